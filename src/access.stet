@@ -8,6 +8,7 @@ import server/auth
 import server/http
 import server/row_ids
 import server/tables
+import server/verbs
 
 // ## Callers
 
@@ -16,6 +17,11 @@ pub type Role = manager | planner | personnel | admin
 pub Role is Json
 pub Role is Row
 
+// The library knows a role by its number.
+expect Int(Role.planner) == 1 and Int(Role.personnel) == 2
+
+pub type Planner = verbs.HasRole<Text, 1>
+pub type Personnel = verbs.HasRole<Text, 2>
 pub type Admin = http.Staff<Text>
 
 // The first migration adds this account.
@@ -50,3 +56,14 @@ pub Accounts is row_ids.Table {
 }
 
 pub fn accounts(_: Admin) -> sql.Writable<Accounts, sql.Everyone> { Accounts.rows() }
+
+pub type People {}
+People is tables.Shared { name = "person" }
+
+pub People is row_ids.Table {
+  Key = Int
+  fn column() -> row_ids.Column { People.whole().ids_in("id") }
+}
+
+pub fn people() -> sql.Rows<People> { People.rows().read_only() }
+pub fn editable_people(_: Personnel) -> sql.Writable<People, sql.Everyone> { People.rows() }

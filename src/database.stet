@@ -22,5 +22,11 @@ pub Migrations is db.Schema {
         insert into account (name, role) values ('admin', 'admin')
         """,
     ),
+    db.step(
+      "create_person",
+      """
+        create table person (id bigserial primary key, name text not null)
+        """,
+    ),
   ]
 }

@@ -1,0 +1,43 @@
+// The people who can fill positions. Nobody is ever deleted, since past charts name them.
+import error
+import json { Json }
+import sql { Row }
+import server/db { Page, Tx }
+import server/http { Created }
+import server/owned
+import server/row
+import server/row_ids { Id }
+import server/verbs { Verbs }
+import ./access { People, Personnel, Planner }
+import ./fields { Name }
+
+pub fn add_routes(edit router: http.Router<Text>) {
+  router.read("GET /people", list_people)
+  router.change("POST /people", add_person)
+  router.change("PUT /people/:id", rename_person)
+}
+
+data NewPerson is Json { name: Name }
+data Person is Json, Row { id: Id<People>, name: Text }
+
+fn list_people(_: Planner, paging: owned.Wanted<1000>) -> Page<Person> {
+  db.page<Person>(access.people(), "id", paging.page())
+}
+
+fn add_person(staff: Personnel, edit tx: Tx, new: NewPerson) -> Created<Person> {
+  Created(
+    row.required(
+      tx.execute_one<Person>(
+        "insert into {access.editable_people(staff)} (name) values ({new.name}) returning *"
+      )
+    )
+  )
+}
+
+fn rename_person(staff: Personnel, edit tx: Tx, id: Int, new: NewPerson) -> Person {
+  error.found(
+    tx.execute_one<Person>(
+      "update {access.editable_people(staff)} set name = {new.name} where id = {id} returning *"
+    )
+  )
+}
