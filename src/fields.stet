@@ -5,3 +5,11 @@ import unicode
 pub type Name = Text
   where not unicode.trim(it).is_empty() and it.char_count() <= 200 and not it.has(0),
     "must have 1 to 200 characters, and can't be blank"
+
+// Identifies a department or a position. Planners choose these, so that one bundle can open a
+// position and also refer to it.
+pub type Code = Text
+  where 1 <= it.size <= 64 and it.bytes.all(c => c is 'a'..='z' | '0'..='9' | '-' | '_'),
+    "must have 1 to 64 lower-case letters, digits, hyphens or underscores"
+
+pub type PersonId = Int

@@ -1,0 +1,23 @@
+// Why some changes can't take effect.
+import json { Json }
+import ./fields { Code, PersonId }
+
+pub table Reason          | message: Str {
+  department_already_open | "The department is already open."
+  department_not_open     | "The department isn't open on that date."
+  position_already_open   | "The position is already open."
+  position_not_open       | "The position isn't open on that date."
+  position_filled         | "Someone still holds the position."
+  not_the_holder          | "The person doesn't hold the position."
+  holds_two_positions     | "The person would hold two positions."
+}
+
+pub Reason is Json
+
+// The other fields say what the reason is about.
+pub data Problem {
+  reason: Reason,
+  department: Code? = none,
+  positions: List<Code> = [],
+  person: PersonId? = none,
+}
