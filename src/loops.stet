@@ -72,3 +72,15 @@ fn climb(positions: Positions, start: Code, cleared: Set<Code>) -> Climb {
 
   :ended(path)
 }
+
+// If there was no loop before, a new one has to pass through a position that has changed.
+pub proof fn none_is_new(before: Positions, now: Positions, changed: [Code]) {
+  require every ring: List<Code> { not is_loop(before, ring) }
+  require every code: Code { changed.has(code) or now.get(code) == before.get(code) }
+  require every code in changed { is_outside_loops(now, code) }
+  claim every ring: List<Code> { not is_loop(now, ring) }
+
+  prove every ring: List<Code> {
+    if is_loop(now, ring) { is_loop(before, ring) }
+  }
+}

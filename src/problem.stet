@@ -1,5 +1,6 @@
 // Why some changes can't take effect.
 import json { Json }
+import ./change { Subject }
 import ./fields { Code, PersonId }
 
 pub table Reason          | message: Str {
@@ -10,6 +11,9 @@ pub table Reason          | message: Str {
   position_filled         | "Someone still holds the position."
   not_the_holder          | "The person doesn't hold the position."
   holds_two_positions     | "The person would hold two positions."
+  superior_not_open       | "The first position would report to the second, which isn't open on that date."
+  reporting_loop          | "These positions would report to each other in a loop."
+  contradiction           | "One change would undo another that takes effect on the same date."
 }
 
 pub Reason is Json
@@ -20,4 +24,11 @@ pub data Problem {
   department: Code? = none,
   positions: List<Code> = [],
   person: PersonId? = none,
+}
+
+pub fn Problem.about(subject: Subject, reason: Reason) -> Problem {
+  match subject {
+    :department(code) => Problem { reason, department: code }
+    :position(code) => Problem { reason, positions: [code] }
+  }
 }

@@ -11,10 +11,40 @@ pub type Sketch {
   pub readonly positions: Map<Code, Position> = Map(),
   pub readonly seats: Map<PersonId, Code> = Map(),  // The position that each person holds.
 }
+  // `seats` agrees with `positions` both ways, so nobody holds two positions.
+  claim every code, position in @positions {
+    if position.holder is some(person) { @seats.get(person) == code }
+  }
+  claim every person, code in @seats { @positions.get(code)?.holder == person }
 
 pub fn Sketch.new() -> Sketch { Sketch {} }
 
-pub fn Sketch.apply(edit self, change: Change) {
+pub fn Sketch.apply_together(edit self, changes: [Change]) {
+  // A position that no change names is left alone.
+  claim every code: Code {
+    changes.filter_map(Change.position).has(code)
+      or @positions.get(code) == (old @positions).get(code)
+  }
+
+  // Only closing something removes it.
+  claim if not changes.any(Change.closes) {
+    (every code, _ in old @positions { @positions.has(code) })
+      and every code, _ in old @departments { @departments.has(code) }
+  }
+
+  for change in changes.sorted_by(Change.phase) { @apply(change) }
+}
+
+fn Sketch.apply(edit self, change: Change) {
+  // It alters nothing but its subject.
+  claim every code: Code {
+    change.position() == code or @positions.get(code) == (old @positions).get(code)
+  }
+
+  claim every code: Code {
+    change.subject() == :department(code) or @departments.get(code) == (old @departments).get(code)
+  }
+
   match change {
     :open_department(new) => {
       if @departments.has(new.department) {
