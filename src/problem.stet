@@ -32,3 +32,9 @@ pub fn Problem.about(subject: Subject, reason: Reason) -> Problem {
     :position(code) => Problem { reason, positions: [code] }
   }
 }
+
+pub fn Problem.subjects(self) -> Set<Subject> {
+  var subjects = Set.of(@positions.map(code => Subject.position(code)))
+  if @department is some(code) { subjects.add(Subject.department(code)) }
+  subjects
+}

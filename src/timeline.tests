@@ -1,0 +1,49 @@
+import ./samples { close, ed, fill, founding, report, retitle }
+
+fn in_month(month: time.Month, id: Int, take changes: List<Change>) -> Scheduled {
+  Scheduled { id, effective_on: Date { year: 2027, month, day: 1 }, changes }
+}
+
+fn play(bundles: [Scheduled]) -> List<Turn> { replay(Chart.empty().after(founding()), bundles) }
+
+test "two bundles that are fine alone can make a loop, on the later one's date" {
+  april = in_month(4, 2, [report("cfo", "cto")])
+  june = in_month(6, 1, [report("cto", "cfo")])
+  unrelated = in_month(6, 3, [retitle("dev", "Analyst")])
+  expect play([april]).size == 1 and play([june]).size == 1
+  expect play([june, unrelated, april]) fails Conflict {
+    on: Date { month: 6, .. },
+    problem: Problem { reason: :reporting_loop, .. },
+    bundles: [1],
+  }
+}
+
+test "a loop is refused even if a later bundle would end it" {
+  expect play([
+    in_month(4, 1, [report("cto", "dev")]),
+    in_month(5, 2, [report("cto", "ceo")]),
+  ]) fails Conflict { on: Date { month: 4, .. }, .. }
+}
+
+test "an earlier bundle can't take away what a later one needs" {
+  hire = in_month(6, 1, [fill("lead", ed)])
+  flatten = in_month(4, 2, [close("lead"), report("dev", "cto")])
+  expect play([hire, flatten]) fails Conflict {
+    problem: Problem { reason: :position_not_open, .. },
+    bundles: [1],
+    ..,
+  }
+}
+
+test "neither of two bundles on one day can override the other" {
+  expect play([
+    in_month(4, 1, [report("dev", "cto")]),
+    in_month(4, 2, [report("dev", "cfo")]),
+  ]) fails Conflict { problem: Problem { reason: :contradiction, .. }, bundles: [1, 2], .. }
+}
+
+test "each turn has just what changed on its day" {
+  turns = play([in_month(5, 1, [close("lead")]), in_month(4, 2, [report("dev", "cto")])])
+  expect turns.map(turn => turn.positions.keys()) == [["dev"], ["lead"]]
+  expect turns[0].positions["dev"]?.reports_to == "cto" and turns[1].positions["lead"] is none
+}
