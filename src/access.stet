@@ -5,7 +5,9 @@ import json { Json }
 import keys
 import sql { Row }
 import server/auth
+import server/db { Tx }
 import server/http
+import server/row
 import server/row_ids
 import server/tables
 import server/verbs
@@ -45,6 +47,10 @@ pub fn sign_in(request: http.SignInRequest, admin_token: keys.Key) -> auth.SignI
   })
 }
 
+pub fn account_id(caller: http.SignedIn<Text>) -> Int {
+  caller.id.to_int() else panic("sign_in gives every caller an account's id")
+}
+
 // ## Tables
 
 pub type Accounts {}
@@ -67,3 +73,40 @@ pub People is row_ids.Table {
 
 pub fn people() -> sql.Rows<People> { People.rows().read_only() }
 pub fn editable_people(_: Personnel) -> sql.Writable<People, sql.Everyone> { People.rows() }
+
+pub type Bundles {}
+Bundles is tables.Shared { name = "bundle" }
+
+pub Bundles is row_ids.Table {
+  Key = Int
+  fn column() -> row_ids.Column { Bundles.whole().ids_in("id") }
+}
+
+pub fn bundles_to_decide(_: Personnel) -> sql.Writable<Bundles, sql.Everyone> { Bundles.rows() }
+
+pub type DepartmentRecords {}
+DepartmentRecords is tables.Shared { name = "department_record" }
+
+pub fn department_records() -> sql.Rows<DepartmentRecords> { DepartmentRecords.rows().read_only() }
+
+pub fn editable_department_records(_: Personnel) -> sql.Writable<DepartmentRecords, sql.Everyone> {
+  DepartmentRecords.rows()
+}
+
+pub type PositionRecords {}
+PositionRecords is tables.Shared { name = "position_record" }
+
+pub fn position_records() -> sql.Rows<PositionRecords> { PositionRecords.rows().read_only() }
+
+pub fn editable_position_records(_: Personnel) -> sql.Writable<PositionRecords, sql.Everyone> {
+  PositionRecords.rows()
+}
+
+type TimelineLock {}
+TimelineLock is tables.Shared { name = "timeline_lock" }
+
+// Waits until no other transaction is changing the timeline, and holds them off until this one
+// ends.
+pub fn lock_timeline(edit tx: Tx, _: Personnel) {
+  _ = row.required(tx.one<Int>("select id from {TimelineLock.rows()} for update"))
+}

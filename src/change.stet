@@ -16,6 +16,10 @@ pub type Change =
 
 pub Change is Json { tag = :member("type") }
 
+// A bundle's changes, as the database keeps them.
+pub type Changes = distinct List<Change>
+pub Changes is Json { is_saved = true }
+
 pub data NamedDepartment { department: Code, name: Name }
 pub data ClosedDepartment { department: Code }
 pub data NewPosition { position: Code, title: Name, department: Code, reports_to: Code? }
@@ -43,6 +47,10 @@ pub fn Change.subject(self) -> Subject {
 
 pub fn Change.position(self) -> Code? {
   if @subject() is :position(code) { code } else { none }
+}
+
+pub fn Change.person(self) -> PersonId? {
+  if self is :fill_position(seat) | :vacate_position(seat) { seat.person } else { none }
 }
 
 pub fn Change.closes(self) -> Bool { self is :close_position(_) | :close_department(_) }

@@ -1,7 +1,9 @@
 // The callers that the tests of the server use.
 import json
-import server/scenarios { TestClient, as_user }
+import server/scenarios { Reply, TestClient, as_user }
 import ./access { Role }
+import ./change { Change }
+import ./samples
 
 pub const admin_token: Str = "the admin's token for tests"
 
@@ -15,4 +17,23 @@ pub fn account(name: Str, role: Role) -> TestClient {
   body = json.object().put("name", name).put("role", role).finish()
   id = admin().post("/accounts", body).int_at("id")
   with_token(name, admin().post("/accounts/{id}/token", "").text_at("token"))
+}
+
+pub fn proposal(on: Str, changes: List<Change>) -> Text {
+  json.object().put("title", "A plan").put("effective_on", on).put("changes", changes).finish()
+}
+
+pub fn record(staff: TestClient, on: Str, changes: List<Change>) -> Reply {
+  staff.post("/records", proposal(on, changes))
+}
+
+// Enters the sample company as of 2027-01-01, and returns the member of personnel staff who did.
+pub fn found_company() -> TestClient {
+  hana = account("hana", :personnel)
+  for name in ["Ada", "Bo", "Cy", "Di", "Ed"] {
+    expect hana.post("/people", json.object().put("name", name).finish()).status() == 201
+  }
+
+  expect record(hana, "2027-01-01", samples.founding()).status() == 201
+  hana
 }

@@ -28,5 +28,47 @@ pub Migrations is db.Schema {
         create table person (id bigserial primary key, name text not null)
         """,
     ),
+    db.step(
+      "create_bundle",
+      """
+        create table bundle (
+          id bigserial primary key,
+          title text not null,
+          effective_on date not null,
+          changes jsonb not null,
+          status text not null check (status in ('draft', 'approved', 'withdrawn')),
+          drafted_by bigint not null references account,
+          approved_by bigint references account,
+          approved_at timestamptz);
+        create index bundle_by_date on bundle (status, effective_on)
+        """,
+    ),
+    db.step(
+      "create_records",
+      """
+        create table department_record (
+          code text not null,
+          starts_on date not null,
+          ends_on date check (ends_on > starts_on),
+          name text not null,
+          primary key (starts_on, code));
+        create unique index latest_department on department_record (code) where ends_on is null;
+        
+        create table position_record (
+          code text not null,
+          starts_on date not null,
+          ends_on date check (ends_on > starts_on),
+          title text not null,
+          department text not null,
+          reports_to text,
+          holder bigint references person,
+          primary key (starts_on, code));
+        create unique index latest_position on position_record (code) where ends_on is null;
+        create index position_by_end on position_record (ends_on) where ends_on is not null;
+        
+        create table timeline_lock (id integer primary key check (id = 1));
+        insert into timeline_lock values (1)
+        """,
+    ),
   ]
 }

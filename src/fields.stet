@@ -1,4 +1,5 @@
 // The kinds of value that callers send. Each is checked as it's read.
+import time { Date }
 import unicode
 
 // A name or a title. Postgres can't store a NUL.
@@ -13,3 +14,11 @@ pub type Code = Text
     "must have 1 to 64 lower-case letters, digits, hyphens or underscores"
 
 pub type PersonId = Int
+
+// Postgres has no year 0, and the day before a Day has to be one that it knows too.
+pub type Day = Date where it.year >= 2, "must be in the year 2 or later"
+
+pub fn day_before(day: Day) -> Date { day.plus_days(-1) else panic("a Day is after the year 0") }
+
+// In UTC.
+pub fn today() -> Date { time.date(Clock.now()) }

@@ -4,7 +4,8 @@ import keys { FakeKeys }
 import server/db { Schema }
 import server/scenarios { anonymous }
 import server/test_db
-import ./clients { account, admin }
+import ./clients { account, admin, found_company, record }
+import ./samples { cy, ed, fill, report, retitle, vacate }
 
 with scenarios
 
@@ -39,5 +40,60 @@ test "personnel staff add and rename people, and planners list them" {
     expect hana.put("/people/2", `{"name":"Bo"}`).status() == 404
     expect hana.post("/people", `{"name":" "}`).status() == 400
     expect paul.post("/people", `{"name":"Bo"}`).status() == 403
+  })
+}
+
+// ## Dated records
+
+test "a record shows from its date on, and not a day sooner" {
+  with_server(() => {
+    hana = found_company()
+    expect record(hana, "2027-02-01", [vacate("dev", cy)]).status() == 201
+    expect hana.get("/chart?on=2026-12-31").int_at("positions.size") == 0
+    expect hana.get("/chart?on=2027-01-31").json_at("positions.3")
+      == `{"code":"dev","title":"DEV","department":"eng","reports_to":"lead","holder":{"id":3,"name":"Cy"}}`
+    expect hana.get("/chart?on=2027-02-01").json_at("positions.3.holder") == "null"
+    expect hana.get("/chart").text_at("on") == "2027-03-01"
+  })
+}
+
+test "a back-dated record carries through the later ones" {
+  with_server(() => {
+    hana = found_company()
+    expect record(hana, "2027-06-01", [report("dev", "cfo")]).status() == 201
+    expect record(hana, "2027-02-01", [retitle("dev", "Analyst")]).status() == 201
+    last = hana.get("/chart?on=9999-12-31")
+    expect last.text_at("positions.3.title") == "Analyst"
+    expect last.text_at("positions.3.reports_to") == "cfo"
+  })
+}
+
+test "a record that would make a loop on the last of all dates is refused whole" {
+  with_server(() => {
+    hana = found_company()
+    expect record(hana, "9999-12-31", [report("cto", "cfo")]).int_at("id") == 2
+    before = hana.get("/chart").body
+
+    refused = record(hana, "2027-02-01", [fill("lead", ed), report("cfo", "cto")])
+    expect refused.status() == 409 and refused.text_at("code") == "reporting_loop"
+    expect refused.json_at("conflict")
+      == `{"on":"9999-12-31","problem":{"reason":"reporting_loop","positions":["cto","cfo"]},"bundles":[2]}`
+    expect hana.get("/chart").body == before
+    expect test_db.rows("select id from bundle").size == 2
+  })
+}
+
+test "a record with bad input gets 400" {
+  with_server(() => {
+    hana = found_company()
+    expect record(hana, "2027-02-01", [fill("lead", 99)]).text_at("code") == "unknown_person"
+    expect record(hana, "2027-02-01", []).status() == 400
+    for day in ["2027-02-30", "0000-06-01", "0001-01-01"] {
+      expect record(hana, day, [fill("lead", ed)]).status() == 400
+    }
+
+    body = clients.proposal("2027-02-01", [fill("lead", ed)])
+    expect hana.post("/records", body.replace("lead", "Le ad")).status() == 400
+    expect hana.post("/records", body.replace("fill_position", "hire")).status() == 400
   })
 }

@@ -9,7 +9,7 @@ import server/row
 import server/row_ids { Id }
 import server/verbs { Verbs }
 import ./access { People, Personnel, Planner }
-import ./fields { Name }
+import ./fields { Name, PersonId }
 
 pub fn add_routes(edit router: http.Router<Text>) {
   router.read("GET /people", list_people)
@@ -40,4 +40,10 @@ fn rename_person(staff: Personnel, edit tx: Tx, id: Int, new: NewPerson) -> Pers
       "update {access.editable_people(staff)} set name = {new.name} where id = {id} returning *"
     )
   )
+}
+
+// An id that nobody has is left out.
+pub fn names(edit tx: Tx, ids: [PersonId]) -> Map<PersonId, Text> {
+  found = tx.all<Person>("select id, name from {access.people()} where id = any({ids})")
+  Map.of(found, person => (person.id.value, person.name))
 }

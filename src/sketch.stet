@@ -1,10 +1,12 @@
 // An org chart that's being changed. Partway through a day's changes, its reporting lines may loop
 // or lead nowhere.
+import sql
 import ./change { Change, Seat }
 import ./fields { Code, Name, PersonId }
 import ./problem { Problem }
 
 pub data Position { title: Name, department: Code, reports_to: Code?, holder: PersonId? }
+pub Position is sql.Row
 
 pub type Sketch {
   pub readonly departments: Map<Code, Name> = Map(),

@@ -1,0 +1,84 @@
+// The dated records of departments and positions, which follow from the approved bundles. A record
+// holds from `starts_on` until the day before `ends_on`, or forever if that's null.
+import error
+import sql { Row }
+import time { Date }
+import server/db { Tx }
+import ./access { Personnel }
+import ./change { Change, NamedDepartment, NewPosition, Seat }
+import ./chart { Chart }
+import ./fields { Code, Name }
+import ./sketch { Position }
+import ./timeline { Turn }
+
+data DepartmentRecord is Row { code: Code, starts_on: Date, name: Name }
+data PositionRecord is Row { code: Code, starts_on: Date, position: Position }
+
+pub fn chart_on(edit tx: Tx, day: Date) -> Chart {
+  departments = tx.all<DepartmentRecord>("""
+    select code, starts_on, name from {access.department_records()}
+    where starts_on <= {day} and (ends_on is null or ends_on > {day})
+    """)
+  positions = tx.all<PositionRecord>("""
+    select code, starts_on, title, department, reports_to, holder from {access.position_records()}
+    where starts_on <= {day} and (ends_on is null or ends_on > {day})
+    """)
+
+  // Building it from changes puts what was stored through the same checks as a bundle.
+  var changes = departments.map(record => {
+    Change.open_department(NamedDepartment { department: record.code, name: record.name })
+  })
+
+  for record in positions {
+    position = record.code
+    Position { title, department, reports_to, holder } = record.position
+    changes.push(:open_position(NewPosition { position, title, department, reports_to }))
+    if holder is some(person) { changes.push(:fill_position(Seat { position, person })) }
+  }
+
+  Chart.empty().after(changes) catch problem {
+    fail error.other("the records for {day} are damaged: {problem.reason}")
+  }
+}
+
+// Forgets all that the records say from the day `from` on, and saves these turns in its place.
+pub fn rewrite(edit tx: Tx, staff: Personnel, from: Date, turns: [Turn]) {
+  departments = access.editable_department_records(staff)
+  tx.execute("delete from {departments} where starts_on >= {from}")
+  tx.execute("update {departments} set ends_on = null where ends_on >= {from}")
+
+  positions = access.editable_position_records(staff)
+  tx.execute("delete from {positions} where starts_on >= {from}")
+  tx.execute("update {positions} set ends_on = null where ends_on >= {from}")
+
+  for turn in turns {
+    if not turn.departments.is_empty() { save_departments(edit tx, staff, turn) }
+    if not turn.positions.is_empty() { save_positions(edit tx, staff, turn) }
+  }
+}
+
+fn save_departments(edit tx: Tx, staff: Personnel, turn: Turn) {
+  records = access.editable_department_records(staff)
+  tx.execute("""
+    update {records} set ends_on = {turn.on}
+    where ends_on is null and code = any({turn.departments.keys()})
+    """)
+  begun = turn.departments.filter_map((code, name) => {
+    DepartmentRecord { code, starts_on: turn.on, name: try name }
+  })
+
+  _ = tx.insert_all(records, begun)
+}
+
+fn save_positions(edit tx: Tx, staff: Personnel, turn: Turn) {
+  records = access.editable_position_records(staff)
+  tx.execute("""
+    update {records} set ends_on = {turn.on}
+    where ends_on is null and code = any({turn.positions.keys()})
+    """)
+  begun = turn.positions.filter_map((code, position) => {
+    PositionRecord { code, starts_on: turn.on, position: try position }
+  })
+
+  _ = tx.insert_all(records, begun)
+}

@@ -1,0 +1,60 @@
+// Keeps the dated records in step with the approved bundles.
+import error
+import json
+import sql { Row }
+import time { Date }
+import server/db { Tx }
+import server/http
+import ./access { Bundles, Personnel }
+import ./change { Changes }
+import ./fields { Day }
+import ./records
+import ./timeline { Conflict, Scheduled }
+
+// Call this in the transaction that approves or withdraws a bundle, with that bundle's date. If the
+// approved bundles no longer make sense together it fails with 409, and so nothing is committed.
+pub fn publish(edit tx: Tx, staff: Personnel, from: Day) {
+  // Everything is read under the lock, so that of two approvals at once, the second sees the first.
+  claim before records.chart_on(_, _) { access.lock_timeline returned _ }
+  claim before approved_from(_, _, _) { access.lock_timeline returned _ }
+  claim before records.rewrite(_, _, _, saved) {
+    last timeline.replay returned checked and identical(saved, checked)
+  }
+
+  access.lock_timeline(edit tx, staff)
+  start = records.chart_on(edit tx, fields.day_before(from))
+  approved = approved_from(edit tx, access.bundles_to_decide(staff).read_only(), from)
+  turns = timeline.replay(start, approved) catch conflict { fail refusal(conflict) }
+  records.rewrite(edit tx, staff, from, turns)
+}
+
+data Approved is Row { id: Int, effective_on: Date, changes: json.AsText<Changes> }
+
+fn approved_from(edit tx: Tx, bundles: sql.Rows<Bundles>, from: Date) -> List<Scheduled> {
+  rows = tx.all<Approved>("""
+    select id, effective_on, changes from {bundles}
+    where status = 'approved' and effective_on >= {from} order by id
+    """)
+  rows.map(row => {
+    Scheduled { id: row.id, effective_on: row.effective_on, changes: row.changes.value.value }
+  })
+}
+
+// ## Replying with a conflict
+
+data Refusal is json.Json { error: Text, code: Text, conflict: Conflict }
+
+fn refusal(conflict: Conflict) -> error.Error {
+  reason = conflict.problem.reason
+  body = json.encode(Refusal { error: reason.message, code: reason.name, conflict })
+  error.with_attachment(error.conflict(code: "{reason}"), "refusal", body.into_bytes())
+}
+
+// The library's usual reply to a failure, apart from a conflict, which has its details too.
+pub fn error_reply(request: http.Request, failure: error.Error) -> http.Response {
+  if failure.attachments() is [("refusal", body)] {
+    return http.json(failure.status, body.utf8_lossy())
+  }
+
+  http.json_errors(request, failure)
+}

@@ -1,0 +1,36 @@
+// How parts of a chart are shown to callers. Every list is in order of its codes.
+import json { Json }
+import server/db { Tx }
+import ./chart { Chart }
+import ./fields { Code, PersonId }
+import ./sketch { Position }
+import ./people
+
+pub data PersonView is Json { id: PersonId, name: Text }
+pub data DepartmentView is Json { code: Code, name: Text }
+
+pub data PositionView {
+  code: Code,
+  title: Text,
+  department: Code,
+  reports_to: Code?,
+  holder: PersonView?,
+}
+
+pub PositionView is Json { writes_null = true }
+
+pub fn departments(chart: Chart) -> List<DepartmentView> {
+  chart.departments()
+    .map((code, name) => DepartmentView { code, name })
+    .sorted_by(view => view.code[..])
+}
+
+// Each of `codes` has to be open in the chart.
+pub fn positions(edit tx: Tx, chart: Chart, codes: [Code]) -> List<PositionView> {
+  names = people.names(edit tx, codes.filter_map(code => chart.positions()[code].holder))
+  codes.sorted().map(code => {
+    Position { title, department, reports_to, holder } = chart.positions()[code]
+    person = holder.map(id => PersonView { id, name: names[id] })
+    PositionView { code, title, department, reports_to, holder: person }
+  })
+}
