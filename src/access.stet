@@ -82,6 +82,13 @@ pub Bundles is row_ids.Table {
   fn column() -> row_ids.Column { Bundles.whole().ids_in("id") }
 }
 
+pub fn bundles(_: Planner) -> sql.Rows<Bundles> { Bundles.rows().read_only() }
+
+// A planner can't reach a bundle that isn't a draft through this, or make one.
+pub fn drafts(_: Planner) -> sql.Writable<Bundles, sql.Everyone> {
+  Bundles.rows().restrict_to("status = 'draft'")
+}
+
 pub fn bundles_to_decide(_: Personnel) -> sql.Writable<Bundles, sql.Everyone> { Bundles.rows() }
 
 pub type DepartmentRecords {}

@@ -1,13 +1,15 @@
 // A bundle is a list of changes that take effect together, on one date.
 import error
+import format
 import json { Json }
 import sql { Row }
-import server/db { Tx }
+import server/db { Page, Tx }
 import server/http { Created }
+import server/owned
 import server/row
 import server/row_ids { Id }
 import server/verbs { Verbs }
-import ./access { Bundles, Personnel }
+import ./access { Bundles, Personnel, Planner }
 import ./change { Change, Changes }
 import ./fields { Day, Name }
 import ./people
@@ -16,7 +18,13 @@ import ./schedule
 pub fn add_routes(edit router: http.Router<Text>) {
   router.with(http.Options { max_body: 8 << 20 }, large => {
     large.change("POST /records", record)
+    large.change("POST /bundles", draft)
+    large.change("PUT /bundles/:id", redraft)
   })
+
+  router.read("GET /bundles", list_bundles)
+  router.query("GET /bundles/:id", show_bundle)
+  router.change("DELETE /bundles/:id", discard)
 }
 
 type Status = draft | approved | withdrawn
@@ -32,10 +40,89 @@ data Summary is Json, Row {
   title: Text,
   effective_on: Day,
   status: Status,
+  revision: Int,
   drafted_by: Int,
   approved_by: Int?,
   approved_at: Moment?,
 }
+
+data Stored is Row { summary: Summary, changes: json.AsText<Changes> }
+
+// ## Reading
+
+data Filter is http.Query { status: Status? = none, from: Day? = none }
+
+fn list_bundles(planner: Planner, filter: Filter, paging: owned.Wanted<100>) -> Page<Summary> {
+  var rows = access.bundles(planner)
+  if filter.status is some(status) { rows = rows.where("status = {status}") }
+  if filter.from is some(from) { rows = rows.where("effective_on >= {from}") }
+  db.page<Summary>(rows, "effective_on, id", paging.page())
+}
+
+data WholeBundle is Json { summary: format.Flat<Summary>, changes: List<Change> }
+
+fn show_bundle(planner: Planner, edit tx: Tx, id: Int) -> WholeBundle {
+  Stored { summary, changes } = error.found(tx.find<Stored>(access.bundles(planner), id))
+  WholeBundle { summary: format.Flat(summary), changes: changes.value.value }
+}
+
+// ## Drafting
+
+// A draft needn't fit the timeline yet, since it may be waiting for another to be approved.
+fn draft(planner: Planner, edit tx: Tx, new: Proposal) -> Created<Summary> {
+  check_not_past(new.effective_on)
+  changes = checked_changes(edit tx, new)
+  Created(row.required(tx.execute_one<Summary>("""
+    insert into {access.drafts(planner)} (title, effective_on, changes, status, drafted_by)
+    values ({new.title}, {new.effective_on}, {changes}, 'draft', {access.account_id(planner.caller)})
+    returning *
+    """)))
+}
+
+fn redraft(planner: Planner, edit tx: Tx, id: Int, new: Proposal) -> Summary {
+  check_not_past(new.effective_on)
+  changes = checked_changes(edit tx, new)
+  tx.execute_one<Summary>("""
+    update {access.drafts(planner)}
+    set title = {new.title}, effective_on = {new.effective_on}, changes = {changes},
+      drafted_by = {access.account_id(planner.caller)}, revision = revision + 1
+    where id = {id} returning *
+    """)
+    else fail no_such_draft(edit tx, planner, id)
+}
+
+fn discard(planner: Planner, edit tx: Tx, id: Int) {
+  deleted = tx.execute_and_count("delete from {access.drafts(planner)} where id = {id}")
+  if deleted == 0 { fail no_such_draft(edit tx, planner, id) }
+}
+
+fn no_such_draft(edit tx: Tx, planner: Planner, id: Int) -> error.Error {
+  bundle = tx.find<Summary>(access.bundles(planner), id) else return error.not_found()
+  wrong_status(bundle.status)
+}
+
+fn wrong_status(status: Status) -> error.Error {
+  error.conflict("The bundle's status is {status}.", code: "wrong_status")
+}
+
+fn check_not_past(day: Day) {
+  if day < fields.today() {
+    fail error.conflict("Its date has passed.", code: "date_passed")
+  }
+}
+
+// People are never deleted, so it's enough to look for them when a bundle is saved.
+fn checked_changes(edit tx: Tx, proposal: Proposal) -> json.AsText<Changes> {
+  named = proposal.changes.filter_map(Change.person)
+  known = people.names(edit tx, named)
+  if named.first_where(id => not known.has(id)) is some(id) {
+    fail error.bad_request("Nobody has the id {id}.", code: "unknown_person")
+  }
+
+  json.AsText(Changes(proposal.changes))
+}
+
+// ## Deciding
 
 // A record is a bundle that personnel staff enter and approve in one step. It may be in the past.
 fn record(staff: Personnel, edit tx: Tx, new: Proposal) -> Created<Summary> {
@@ -49,15 +136,4 @@ fn record(staff: Personnel, edit tx: Tx, new: Proposal) -> Created<Summary> {
     """))
   schedule.publish(edit tx, staff, bundle.effective_on)
   Created(bundle)
-}
-
-// People are never deleted, so it's enough to look for them when a bundle is saved.
-fn checked_changes(edit tx: Tx, proposal: Proposal) -> json.AsText<Changes> {
-  named = proposal.changes.filter_map(Change.person)
-  known = people.names(edit tx, named)
-  if named.first_where(id => not known.has(id)) is some(id) {
-    fail error.bad_request("Nobody has the id {id}.", code: "unknown_person")
-  }
-
-  json.AsText(Changes(proposal.changes))
 }

@@ -27,6 +27,10 @@ pub fn record(staff: TestClient, on: Str, changes: List<Change>) -> Reply {
   staff.post("/records", proposal(on, changes))
 }
 
+pub fn draft(planner: TestClient, on: Str, changes: List<Change>) -> Int {
+  planner.post("/bundles", proposal(on, changes)).int_at("id")
+}
+
 // Enters the sample company as of 2027-01-01, and returns the member of personnel staff who did.
 pub fn found_company() -> TestClient {
   hana = account("hana", :personnel)

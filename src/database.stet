@@ -70,5 +70,11 @@ pub Migrations is db.Schema {
         insert into timeline_lock values (1)
         """,
     ),
+    db.step(
+      "add_bundle_revision",
+      """
+        alter table bundle add revision bigint not null default 1
+        """,
+    ),
   ]
 }

@@ -4,7 +4,7 @@ import keys { FakeKeys }
 import server/db { Schema }
 import server/scenarios { anonymous }
 import server/test_db
-import ./clients { account, admin, found_company, record }
+import ./clients { account, admin, draft, found_company, proposal, record }
 import ./samples { cy, ed, fill, report, retitle, vacate }
 
 with scenarios
@@ -92,8 +92,41 @@ test "a record with bad input gets 400" {
       expect record(hana, day, [fill("lead", ed)]).status() == 400
     }
 
-    body = clients.proposal("2027-02-01", [fill("lead", ed)])
+    body = proposal("2027-02-01", [fill("lead", ed)])
     expect hana.post("/records", body.replace("lead", "Le ad")).status() == 400
     expect hana.post("/records", body.replace("fill_position", "hire")).status() == 400
+  })
+}
+
+// ## Bundles
+
+test "a planner drafts, edits and discards a bundle, and the chart doesn't change" {
+  with_server(() => {
+    (hana, paul) = (found_company(), account("paul", :planner))
+    before = hana.get("/chart?on=2028-01-01").body
+    id = draft(paul, "2027-04-01", [report("dev", "cfo")])
+    edited = paul.put("/bundles/{id}", proposal("2027-05-01", [fill("lead", ed)]))
+    expect edited.int_at("revision") == 2 and edited.text_at("effective_on") == "2027-05-01"
+    expect paul.get("/bundles/{id}").json_at("changes")
+      == `[{"type":"fill_position","position":"lead","person":5}]`
+    expect paul.get("/bundles").int_at("items.size") == 2
+    expect paul.get("/bundles?status=draft").int_at("items.0.id") == id
+    expect paul.get("/bundles?from=2027-05-01").int_at("items.0.id") == id
+    expect hana.get("/chart?on=2028-01-01").body == before
+
+    expect paul.delete("/bundles/{id}").status() == 204
+    expect paul.delete("/bundles/{id}").status() == 404
+  })
+}
+
+test "a planner can't touch an approved bundle, or draft for the past" {
+  with_server(() => {
+    (_, paul) = (found_company(), account("paul", :planner))
+    hire = proposal("2027-03-01", [fill("lead", ed)])
+    expect paul.put("/bundles/1", hire).text_at("code") == "wrong_status"
+    expect paul.delete("/bundles/1").text_at("code") == "wrong_status"
+    expect paul.post("/records", hire).status() == 403
+    expect paul.post("/bundles", hire.replace("03-01", "02-28")).text_at("code") == "date_passed"
+    expect paul.post("/bundles", hire).status() == 201
   })
 }
