@@ -14,6 +14,7 @@ import ./change { Change, Changes }
 import ./fields { Day, Name }
 import ./people
 import ./schedule
+import ./timeline { Conflict, Scheduled }
 
 pub fn add_routes(edit router: http.Router<Text>) {
   router.with(http.Options { max_body: 8 << 20 }, large => {
@@ -25,6 +26,9 @@ pub fn add_routes(edit router: http.Router<Text>) {
   router.read("GET /bundles", list_bundles)
   router.query("GET /bundles/:id", show_bundle)
   router.change("DELETE /bundles/:id", discard)
+  router.query("GET /bundles/:id/check", check_draft)
+  router.change("POST /bundles/:id/approve", approve)
+  router.change("POST /bundles/:id/withdraw", withdraw)
 }
 
 type Status = draft | approved | withdrawn
@@ -124,8 +128,64 @@ fn checked_changes(edit tx: Tx, proposal: Proposal) -> json.AsText<Changes> {
 
 // ## Deciding
 
+data Verdict is Json { revision: Int, fits: Bool, conflict: Conflict? }
+
+fn check_draft(planner: Planner, edit tx: Tx, id: Int) -> Verdict {
+  Stored { summary, changes } = error.found(tx.find<Stored>(access.bundles(planner), id))
+  check_approvable(summary)
+  planned = Scheduled { id, effective_on: summary.effective_on, changes: changes.value.value }
+  conflict = schedule.conflict_with(edit tx, planner, planned)
+  Verdict { revision: summary.revision, fits: conflict is none, conflict }
+}
+
+fn check_approvable(bundle: Summary) {
+  if bundle.status != :draft { fail wrong_status(bundle.status) }
+  check_not_past(bundle.effective_on)
+}
+
+// The revision that the approver read, so that they can't approve an edit that they haven't seen.
+data Approval is Json { revision: Int }
+
+fn approve(staff: Personnel, edit tx: Tx, id: Int, approval: Approval) -> Summary {
+  claim if succeeds { schedule.publish(from: result.effective_on) returned _ }
+
+  bundles = access.bundles_to_decide(staff)
+  bundle = error.found(tx.find_for_update<Summary>(bundles, id))
+  check_approvable(bundle)
+  if bundle.revision != approval.revision {
+    fail error.conflict("The draft is at revision {bundle.revision}.", code: "wrong_revision")
+  }
+
+  approved = row.required(tx.execute_one<Summary>("""
+    update {bundles}
+    set status = 'approved', approved_by = {access.account_id(staff.caller)}, approved_at = now()
+    where id = {id} returning *
+    """))
+  schedule.publish(edit tx, staff, approved.effective_on)
+  approved
+}
+
+// Later bundles may rely on this one, so taking it away is checked just as adding it was.
+fn withdraw(staff: Personnel, edit tx: Tx, id: Int) -> Summary {
+  claim if succeeds { schedule.publish(from: result.effective_on) returned _ }
+
+  bundles = access.bundles_to_decide(staff)
+  bundle = error.found(tx.find_for_update<Summary>(bundles, id))
+  if bundle.status != :approved { fail wrong_status(bundle.status) }
+
+  withdrawn = row.required(tx.execute_one<Summary>("""
+    update {bundles}
+    set status = 'withdrawn', withdrawn_by = {access.account_id(staff.caller)}, withdrawn_at = now()
+    where id = {id} returning *
+    """))
+  schedule.publish(edit tx, staff, withdrawn.effective_on)
+  withdrawn
+}
+
 // A record is a bundle that personnel staff enter and approve in one step. It may be in the past.
 fn record(staff: Personnel, edit tx: Tx, new: Proposal) -> Created<Summary> {
+  claim if succeeds { schedule.publish(from: result.value.effective_on) returned _ }
+
   changes = checked_changes(edit tx, new)
   me = access.account_id(staff.caller)
   bundle = row.required(tx.execute_one<Summary>("""

@@ -31,6 +31,12 @@ pub fn draft(planner: TestClient, on: Str, changes: List<Change>) -> Int {
   planner.post("/bundles", proposal(on, changes)).int_at("id")
 }
 
+pub fn approve(staff: TestClient, id: Int, revision: Int = 1) -> Reply {
+  staff.post("/bundles/{id}/approve", json.object().put("revision", revision).finish())
+}
+
+pub fn withdraw(staff: TestClient, id: Int) -> Reply { staff.post("/bundles/{id}/withdraw", "") }
+
 // Enters the sample company as of 2027-01-01, and returns the member of personnel staff who did.
 pub fn found_company() -> TestClient {
   hana = account("hana", :personnel)

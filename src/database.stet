@@ -76,5 +76,13 @@ pub Migrations is db.Schema {
         alter table bundle add revision bigint not null default 1
         """,
     ),
+    db.step(
+      "add_bundle_withdrawal",
+      """
+        alter table bundle
+          add withdrawn_by bigint references account,
+          add withdrawn_at timestamptz
+        """,
+    ),
   ]
 }

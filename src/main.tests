@@ -1,10 +1,11 @@
 // These tests run the real server beside an empty database, on a simulated network and clock. The
 // clock starts on 2027-03-01.
 import keys { FakeKeys }
+import tasks
 import server/db { Schema }
-import server/scenarios { anonymous }
+import server/scenarios { anonymous, day, kill, start, wait }
 import server/test_db
-import ./clients { account, admin, draft, found_company, proposal, record }
+import ./clients { account, admin, approve, withdraw, draft, found_company, proposal, record }
 import ./samples { cy, ed, fill, report, retitle, vacate }
 
 with scenarios
@@ -88,8 +89,8 @@ test "a record with bad input gets 400" {
     hana = found_company()
     expect record(hana, "2027-02-01", [fill("lead", 99)]).text_at("code") == "unknown_person"
     expect record(hana, "2027-02-01", []).status() == 400
-    for day in ["2027-02-30", "0000-06-01", "0001-01-01"] {
-      expect record(hana, day, [fill("lead", ed)]).status() == 400
+    for on in ["2027-02-30", "0000-06-01", "0001-01-01"] {
+      expect record(hana, on, [fill("lead", ed)]).status() == 400
     }
 
     body = proposal("2027-02-01", [fill("lead", ed)])
@@ -128,5 +129,99 @@ test "a planner can't touch an approved bundle, or draft for the past" {
     expect paul.post("/records", hire).status() == 403
     expect paul.post("/bundles", hire.replace("03-01", "02-28")).text_at("code") == "date_passed"
     expect paul.post("/bundles", hire).status() == 201
+  })
+}
+
+test "a draft that fitted is refused once a bundle that it clashes with is approved" {
+  with_server(() => {
+    (hana, paul) = (found_company(), account("paul", :planner))
+    april = draft(paul, "2027-04-01", [report("cfo", "cto")])
+    june = draft(paul, "2027-06-01", [report("cto", "cfo")])
+    expect paul.get("/bundles/{april}/check").body == `{"revision":1,"fits":true}`
+    expect approve(paul, june).status() == 403
+    expect approve(hana, june).text_at("status") == "approved"
+    expect approve(hana, june).text_at("code") == "wrong_status"
+
+    verdict = paul.get("/bundles/{april}/check")
+    expect verdict.json_at("fits") == "false" and verdict.text_at("conflict.on") == "2027-06-01"
+    expect approve(hana, april).json_at("conflict") == verdict.json_at("conflict")
+    expect paul.get("/bundles/{april}").text_at("status") == "draft"
+
+    expect withdraw(hana, june).text_at("status") == "withdrawn"
+    expect approve(hana, april).status() == 200
+  })
+}
+
+test "a bundle can't be withdrawn if that would leave a loop" {
+  with_server(() => {
+    hana = found_company()
+    lift = record(hana, "2027-04-01", [report("dev", "ceo")]).int_at("id")
+    invert = record(hana, "2027-06-01", [report("cto", "dev")]).int_at("id")
+    expect withdraw(hana, lift).text_at("code") == "reporting_loop"
+    expect withdraw(hana, invert).status() == 200 and withdraw(hana, lift).status() == 200
+    expect withdraw(hana, lift).text_at("code") == "wrong_status"
+    expect hana.get("/chart?on=2028-01-01").json_at("positions")
+      == hana.get("/chart").json_at("positions")
+  })
+}
+
+test "a draft isn't approved if it was edited unseen, or its date has passed" {
+  with_server(() => {
+    hana = found_company()
+    id = draft(hana, "2027-03-01", [fill("lead", ed)])
+    expect hana.put("/bundles/{id}", proposal("2027-03-01", [vacate("dev", cy)])).status() == 200
+    expect approve(hana, id, revision: 1).text_at("code") == "wrong_revision"
+
+    kill()
+    wait(day)
+    start([])
+    expect approve(hana, id, revision: 2).text_at("code") == "date_passed"
+  })
+}
+
+test "of three approvals at once that together make a loop, just two succeed" {
+  with_server(() => {
+    hana = found_company()
+    ids = [
+      draft(hana, "2027-04-01", [report("cfo", "cto")]),
+      draft(hana, "2027-05-01", [report("cto", "dev"), report("lead", "ceo")]),
+      draft(hana, "2027-06-01", [report("dev", "cfo")]),
+    ]
+    statuses = tasks.map_index(3, i => approve(hana, ids[i]).status())
+    expect statuses.sorted() == [200, 200, 409]
+    expect hana.get("/chart?on=2027-06-01").status() == 200
+  })
+}
+
+test "of an edit and an approval at once, just one succeeds" {
+  with_server(() => {
+    (hana, paul) = (found_company(), account("paul", :planner))
+    id = draft(paul, "2027-04-01", [fill("lead", ed)])
+    looping = proposal("2027-04-01", [report("ceo", "dev")])
+    editor = each(0, 1)
+    statuses = tasks.map_index(2, i => {
+      reply = if i == editor { paul.put("/bundles/{id}", looping) } else { approve(hana, id) }
+      reply.status()
+    })
+
+    expect statuses.sorted() == [200, 409]
+  })
+}
+
+test "whatever fails during an approval, the bundle takes effect whole or not at all" {
+  set_time_limit(5m)
+  with_server(() => {
+    hana = found_company()
+    id = draft(hana, "2027-03-01", [samples.rename("eng", "Product"), fill("lead", ed)])
+    retrying = hana.with_header("idempotency-key", "k")
+    _ = simulate(() => approve(retrying, id))
+
+    is_approved = hana.get("/bundles/{id}").text_at("status") == "approved"
+    chart = hana.get("/chart")
+    expect chart.body.contains("Product") == is_approved
+    expect chart.body.contains(`"Ed"`) == is_approved
+
+    expect approve(retrying, id).status() == 200
+    expect hana.get("/chart").text_at("positions.4.holder.name") == "Ed"
   })
 }

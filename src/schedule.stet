@@ -2,10 +2,9 @@
 import error
 import json
 import sql { Row }
-import time { Date }
 import server/db { Tx }
 import server/http
-import ./access { Bundles, Personnel }
+import ./access { Bundles, Personnel, Planner }
 import ./change { Changes }
 import ./fields { Day }
 import ./records
@@ -28,12 +27,20 @@ pub fn publish(edit tx: Tx, staff: Personnel, from: Day) {
   records.rewrite(edit tx, staff, from, turns)
 }
 
-data Approved is Row { id: Int, effective_on: Date, changes: json.AsText<Changes> }
+// What would go wrong if this draft were approved now.
+pub fn conflict_with(edit tx: Tx, planner: Planner, draft: Scheduled) -> Conflict? {
+  start = records.chart_on(edit tx, fields.day_before(draft.effective_on))
+  approved = approved_from(edit tx, access.bundles(planner), draft.effective_on)
+  _ = timeline.replay(start, approved + [draft]) catch conflict { return conflict }
+  none
+}
 
-fn approved_from(edit tx: Tx, bundles: sql.Rows<Bundles>, from: Date) -> List<Scheduled> {
+data Approved is Row { id: Int, effective_on: Day, changes: json.AsText<Changes> }
+
+fn approved_from(edit tx: Tx, bundles: sql.Rows<Bundles>, from: Day) -> List<Scheduled> {
   rows = tx.all<Approved>("""
     select id, effective_on, changes from {bundles}
-    where status = 'approved' and effective_on >= {from} order by id
+    where status = 'approved' and effective_on >= {from}
     """)
   rows.map(row => {
     Scheduled { id: row.id, effective_on: row.effective_on, changes: row.changes.value.value }

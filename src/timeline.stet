@@ -3,11 +3,11 @@ import json { Json }
 import time { Date }
 import ./change { Change }
 import ./chart { Chart }
-import ./fields { Code, Name }
+import ./fields { Code, Day, Name }
 import ./problem { Problem }
 import ./sketch { Position }
 
-pub data Scheduled { id: Int, effective_on: Date, changes: List<Change> }
+pub data Scheduled { id: Int, effective_on: Day, changes: List<Change> }
 
 // What became of each department and position that changed on one day. None means that it closed.
 pub type Turn {
@@ -25,7 +25,7 @@ pub data Conflict is Json { on: Date, problem: Problem, bundles: List<Int> }
 // covers the whole future.
 pub fn replay(take start: Chart, bundles: [Scheduled]) -> List<Turn> {
   var chart = start, turns = List<Turn>()
-  in_order = bundles.sorted_by(bundle => bundle.effective_on)
+  in_order = bundles.sorted_by(bundle => (bundle.effective_on, bundle.id))
   for together in in_order.chunks_by(bundle => bundle.effective_on) {
     on = together[0].effective_on
     changes = together.flat_map(bundle => bundle.changes)
