@@ -1,6 +1,7 @@
 // Who is calling, and which rows they may reach. A statement can't name a table, and has to take it
 // from one of these functions.
 
+import error
 import json { Json }
 import keys
 import sql { Row }
@@ -11,6 +12,7 @@ import server/row
 import server/row_ids
 import server/tables
 import server/verbs
+import ./fields { PersonId }
 
 // ## Callers
 
@@ -25,6 +27,29 @@ expect Int(Role.planner) == 1 and Int(Role.personnel) == 2
 pub type Planner = verbs.HasRole<Text, 1>
 pub type Personnel = verbs.HasRole<Text, 2>
 pub type Admin = http.Staff<Text>
+
+// Anyone with an account, and who they are in the chart.
+pub check Viewer { pub readonly person: PersonId?, pub readonly sees_everyone: Bool }
+
+data LinkedPerson is Row { id: Int, person: PersonId? }
+
+pub Viewer is verbs.Caller<Text> {
+  checks = ["account"]
+
+  fn admit(take by: http.SignedIn<Text>, _: (), edit tx: Tx) -> Viewer {
+    account = row.required(tx.find<LinkedPerson>(Accounts.rows(), account_id(by)))
+    Viewer { person: account.person, sees_everyone: by.role >= Int(Role.planner) }
+  }
+}
+
+// Whose team to show: the person that they asked for, or else their own.
+pub fn Viewer.team_leader(self, asked: PersonId?) -> PersonId {
+  claim if succeeds { @sees_everyone or @person == result }
+
+  leader = asked else @person else fail error.bad_request("Name a person.", code: "no_person")
+  if not @sees_everyone and @person != leader { fail error.forbidden() }
+  leader
+}
 
 // The first migration adds this account.
 const admin_id: Str = "1"

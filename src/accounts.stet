@@ -1,4 +1,5 @@
 // Admins add accounts, and hand out and revoke their tokens.
+import error
 import json { Json }
 import sql { Row }
 import server/auth
@@ -9,7 +10,8 @@ import server/row
 import server/row_ids { Id }
 import server/verbs { Verbs }
 import ./access { Accounts, Admin, Role }
-import ./fields { Name }
+import ./fields { Name, PersonId }
+import ./people
 
 pub fn add_routes(edit router: http.Router<Text>) {
   router.read("GET /accounts", list_accounts)
@@ -20,17 +22,24 @@ pub fn add_routes(edit router: http.Router<Text>) {
   router.change("DELETE /accounts/:id/token", revoke_token)
 }
 
-data NewAccount is Json { name: Name, role: Role }
-data Account is Json, Row { id: Id<Accounts>, name: Text, role: Role }
+// `person` is who the account's user is in the chart, which decides whose team they see.
+data NewAccount is Json { name: Name, role: Role, person: PersonId? }
+data Account is Json, Row { id: Id<Accounts>, name: Text, role: Role, person: PersonId? }
 
 fn list_accounts(admin: Admin, paging: owned.Wanted<100>) -> Page<Account> {
   db.page<Account>(access.accounts(admin), "id", paging.page())
 }
 
 fn add_account(admin: Admin, edit tx: Tx, new: NewAccount) -> Created<Account> {
+  if new.person is some(person) {
+    people.check_known(edit tx, [person])
+  } else if new.role == :manager {
+    fail error.bad_request("A manager's account needs a person.", code: "no_person")
+  }
+
   Created(row.required(tx.execute_one<Account>("""
-    insert into {access.accounts(admin)} (name, role) values ({new.name}, {new.role})
-    returning *
+    insert into {access.accounts(admin)} (name, role, person)
+    values ({new.name}, {new.role}, {new.person}) returning *
     """)))
 }
 

@@ -117,12 +117,7 @@ fn check_not_past(day: Day) {
 
 // People are never deleted, so it's enough to look for them when a bundle is saved.
 fn checked_changes(edit tx: Tx, proposal: Proposal) -> json.AsText<Changes> {
-  named = proposal.changes.filter_map(Change.person)
-  known = people.names(edit tx, named)
-  if named.first_where(id => not known.has(id)) is some(id) {
-    fail error.bad_request("Nobody has the id {id}.", code: "unknown_person")
-  }
-
+  people.check_known(edit tx, proposal.changes.filter_map(Change.person))
   json.AsText(Changes(proposal.changes))
 }
 

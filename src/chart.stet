@@ -1,6 +1,6 @@
 // The organization on one day. The only way to change a Chart is `after`, which keeps its rules.
 import ./change { Change }
-import ./fields { Code, Name }
+import ./fields { Code, Name, PersonId }
 import ./loops { Positions, is_loop }
 import ./problem { Problem }
 import ./sketch { Position, Sketch }
@@ -19,6 +19,13 @@ spec fn is_attached(sketch: Sketch, position: Position) -> Bool {
 pub fn Chart.empty() -> Chart { Chart { sketch: Sketch() } }
 pub fn Chart.departments(self) -> read Map<Code, Name> { @sketch.departments }
 pub fn Chart.positions(self) -> read Positions { @sketch.positions }
+
+pub fn Chart.position_of(self, person: PersonId) -> Code? {
+  // So nobody holds two positions.
+  claim every code, position in @positions() { (position.holder == person) == (result == code) }
+
+  @sketch.seats.get(person)
+}
 
 // Returns the chart once all of these changes have taken effect together. If any of them can't, it
 // fails, and there's no chart that has only some of them.

@@ -13,8 +13,8 @@ fn with_token(name: Str, token: Str) -> TestClient {
 
 pub fn admin() -> TestClient { with_token("admin", admin_token) }
 
-pub fn account(name: Str, role: Role) -> TestClient {
-  body = json.object().put("name", name).put("role", role).finish()
+pub fn account(name: Str, role: Role, person: Int? = none) -> TestClient {
+  body = json.object().put("name", name).put("role", role).put("person", person).finish()
   id = admin().post("/accounts", body).int_at("id")
   with_token(name, admin().post("/accounts/{id}/token", "").text_at("token"))
 }

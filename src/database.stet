@@ -84,5 +84,11 @@ pub Migrations is db.Schema {
           add withdrawn_at timestamptz
         """,
     ),
+    db.step(
+      "add_account_person",
+      """
+        alter table account add person bigint references person
+        """,
+    ),
   ]
 }

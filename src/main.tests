@@ -1,12 +1,13 @@
 // These tests run the real server beside an empty database, on a simulated network and clock. The
 // clock starts on 2027-03-01.
+import json
 import keys { FakeKeys }
 import tasks
 import server/db { Schema }
-import server/scenarios { anonymous, day, kill, start, wait }
+import server/scenarios { Reply, anonymous, day, kill, start, wait }
 import server/test_db
 import ./clients { account, admin, approve, withdraw, draft, found_company, proposal, record }
-import ./samples { cy, ed, fill, report, retitle, vacate }
+import ./samples { ada, bo, cy, ed, fill, report, retitle, vacate }
 
 with scenarios
 
@@ -223,5 +224,30 @@ test "whatever fails during an approval, the bundle takes effect whole or not at
 
     expect approve(retrying, id).status() == 200
     expect hana.get("/chart").text_at("positions.4.holder.name") == "Ed"
+  })
+}
+
+// ## Reports
+
+fn codes(reply: Reply) -> List<Text> {
+  json.parse(reply.body).at("positions").items().map(item => item.at("code").text())
+}
+
+test "a manager sees the team that's theirs on each day, and nobody else's" {
+  with_server(() => {
+    hana = found_company()
+    manager = account("bo", :manager, bo)
+    expect record(hana, "2027-04-01", [report("dev", "cfo")]).status() == 201
+    expect record(hana, "2027-05-01", [vacate("cto", bo)]).status() == 201
+    expect codes(manager.get("/team")) == ["cto", "dev", "lead"]
+    expect codes(manager.get("/team?on=2027-04-01")) == ["cto", "lead"]
+    expect manager.get("/team?on=2027-05-01").body
+      == `{"on":"2027-05-01","person":2,"head":null,"positions":[]}`
+
+    expect manager.get("/team?person={ada}").status() == 403
+    expect codes(hana.get("/team?person={ada}")).size == 5
+    expect hana.get("/team").text_at("code") == "no_person"
+    expect hana.get("/team?person=99").text_at("code") == "unknown_person"
+    expect admin().post("/accounts", `{"name":"x","role":"manager"}`).text_at("code") == "no_person"
   })
 }

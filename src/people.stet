@@ -47,3 +47,10 @@ pub fn names(edit tx: Tx, ids: [PersonId]) -> Map<PersonId, Text> {
   found = tx.all<Person>("select id, name from {access.people()} where id = any({ids})")
   Map.of(found, person => (person.id.value, person.name))
 }
+
+pub fn check_known(edit tx: Tx, ids: [PersonId]) {
+  known = names(edit tx, ids)
+  if ids.first_where(id => not known.has(id)) is some(id) {
+    fail error.bad_request("Nobody has the id {id}.", code: "unknown_person")
+  }
+}

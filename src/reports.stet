@@ -4,12 +4,18 @@ import time { Date }
 import server/db { Tx }
 import server/http
 import server/verbs { Verbs }
-import ./access { Planner }
-import ./fields { Day }
+import ./access { Planner, Viewer }
+import ./chart { Chart }
+import ./fields { Code, Day, PersonId }
+import ./people
 import ./records
+import ./teams
 import ./views { DepartmentView, PositionView }
 
-pub fn add_routes(edit router: http.Router<Text>) { router.query("GET /chart", show_chart) }
+pub fn add_routes(edit router: http.Router<Text>) {
+  router.query("GET /chart", show_chart)
+  router.query("GET /team", show_team)
+}
 
 data When is http.Query { on: Day? = none }
 
@@ -26,4 +32,23 @@ fn show_chart(_: Planner, edit tx: Tx, when: When) -> WholeChart {
   chart = records.chart_on(edit tx, on)
   positions = views.positions(edit tx, chart, chart.positions().keys())
   WholeChart { on, departments: views.departments(chart), positions }
+}
+
+data Whose is http.Query { person: PersonId? = none }
+
+fn leader_for(edit tx: Tx, viewer: Viewer, whose: Whose) -> PersonId {
+  leader = viewer.team_leader(whose.person)
+  people.check_known(edit tx, [leader])
+  leader
+}
+
+// `head` is the person's own position. On a day when they have none, their team is empty.
+data Team { on: Date, person: PersonId, head: Code?, positions: List<PositionView> }
+Team is Json { writes_null = true }
+
+fn show_team(viewer: Viewer, edit tx: Tx, whose: Whose, when: When) -> Team {
+  (person, on) = (leader_for(edit tx, viewer, whose), when.day())
+  chart = records.chart_on(edit tx, on)
+  positions = views.positions(edit tx, chart, teams.team_of(chart, person))
+  Team { on, person, head: chart.position_of(person), positions }
 }
