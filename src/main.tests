@@ -251,3 +251,22 @@ test "a manager sees the team that's theirs on each day, and nobody else's" {
     expect admin().post("/accounts", `{"name":"x","role":"manager"}`).text_at("code") == "no_person"
   })
 }
+
+test "a manager finds who approves for a vacant position, but not other teams' plans" {
+  with_server(() => {
+    hana = found_company()
+    (top, other) = (account("ada", :manager, ada), account("di", :manager, samples.di))
+    expect record(hana, "2027-04-01", [vacate("cto", bo)]).status() == 201
+
+    now = other.get("/positions/lead/approver")
+    expect now.json_at("is_vacant") == "true" and now.text_at("approver.holder.name") == "Bo"
+
+    later = top.get("/positions/lead/approver?on=2027-04-01")
+    expect later.text_at("approver.holder.name") == "Ada" and later.json_at("skipped") == `["cto"]`
+    expect top.get("/positions/ceo/approver").json_at("approver") == "null"
+
+    hidden = other.get("/positions/lead/approver?on=2027-03-02")
+    expect hidden.status() == 404
+    expect hidden.body == other.get("/positions/coo/approver?on=2027-03-02").body
+  })
+}

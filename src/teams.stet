@@ -26,3 +26,31 @@ fn team_under(chart: Chart, head: Code) -> List<Code> {
 
   team
 }
+
+// `skipped` are the vacant positions on the way up, nearest first.
+pub data Escalation { skipped: List<Code>, approver: Code? }
+
+// Finds the nearest filled position above this one. There's none if all of those are vacant.
+pub fn escalate(chart: Chart, code: Code) -> Escalation {
+  require chart.positions().has(code)
+  claim leads_up(chart, code, result.skipped, result.approver)
+  claim every vacant in result.skipped { chart.positions().get(vacant)?.holder is none }
+  claim if result.approver is some(found) { chart.positions().get(found)?.holder is not none }
+
+  var skipped = List<Code>(), above = chart.positions()[code].reports_to
+  while above is some(next) and chart.positions()[next].holder is none {
+    invariant leads_up(chart, code, skipped, above)
+
+    skipped.push(next)
+    above = chart.positions()[next].reports_to
+  }
+
+  Escalation { skipped, approver: above }
+}
+
+// The reporting lines go from `start` through each of `path` in turn, and then to `end`.
+spec fn leads_up(chart: Chart, start: Code, path: [Code], end: Code?) -> Bool {
+  superior(chart, path.last() else start) == end and every i in 0..path.size {
+    superior(chart, if i == 0 { start } else { path[i - 1] }) == path[i]
+  }
+}
