@@ -270,3 +270,32 @@ test "a manager finds who approves for a vacant position, but not other teams' p
     expect hidden.body == other.get("/positions/coo/approver?on=2027-03-02").body
   })
 }
+
+test "comparing two dates shows what changed in a team, or in the whole chart" {
+  with_server(() => {
+    hana = found_company()
+    manager = account("bo", :manager, bo)
+    changes = [
+      report("dev", "cfo"),
+      fill("lead", ed),
+      retitle("cfo", "Treasurer"),
+      samples.rename("hq", "Head office"),
+    ]
+    expect record(hana, "2027-04-01", changes).status() == 201
+
+    team = manager.get("/team/compare?from=2027-03-31&to=2027-04-01")
+    expect codes(team) == ["dev", "lead"]
+    expect team.text_at("positions.0.before.reports_to") == "lead"
+    expect team.json_at("positions.0.after") == "null"
+    expect team.text_at("positions.1.after.holder.name") == "Ed"
+
+    whole = hana.get("/chart/compare?from=2027-03-31&to=2027-04-01")
+    expect codes(whole) == ["cfo", "dev", "lead"]
+    expect whole.text_at("positions.1.after.reports_to") == "cfo"
+    expect whole.int_at("departments.size") == 1
+    expect whole.text_at("departments.0.after.name") == "Head office"
+
+    expect codes(hana.get("/chart/compare?from=2027-04-01&to=2027-04-01")) == []
+    expect hana.get("/chart/compare?from=2027-04-02&to=2027-04-01").status() == 400
+  })
+}

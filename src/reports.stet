@@ -7,6 +7,7 @@ import server/http
 import server/verbs { Verbs }
 import ./access { Planner, Viewer }
 import ./chart { Chart }
+import ./comparison { Difference, differences }
 import ./fields { Code, Day, PersonId }
 import ./people
 import ./records
@@ -15,9 +16,13 @@ import ./views { DepartmentView, PositionView }
 
 pub fn add_routes(edit router: http.Router<Text>) {
   router.query("GET /chart", show_chart)
+  router.query("GET /chart/compare", compare_charts)
   router.query("GET /team", show_team)
+  router.query("GET /team/compare", compare_teams)
   router.query("GET /positions/:code/approver", show_approver)
 }
+
+// ## One date
 
 data When is http.Query { on: Day? = none }
 
@@ -73,4 +78,51 @@ fn show_approver(viewer: Viewer, edit tx: Tx, code: Code, when: When) -> Approve
 
 fn sees_plans_for(viewer: Viewer, chart: Chart, code: Code) -> Bool {
   viewer.sees_everyone or (viewer.person is some(me) and teams.team_of(chart, me).has(code))
+}
+
+// ## Two dates
+
+data Period is http.Query { from: Day, to: Day }
+
+fn Period.in_order(self) -> (Day, Day) {
+  error.check(@from <= @to, "`from` can't be after `to`.", code: "backward_period")
+  (@from, @to)
+}
+
+data ChartComparison is Json {
+  departments: List<Difference<DepartmentView>>,
+  positions: List<Difference<PositionView>>,
+}
+
+fn compare_charts(_: Planner, edit tx: Tx, period: Period) -> ChartComparison {
+  (from, to) = period.in_order()
+  first = records.chart_on(edit tx, from)
+  second = records.chart_on(edit tx, to)
+  before = positions_by_code(edit tx, first, first.positions().keys())
+  after = positions_by_code(edit tx, second, second.positions().keys())
+  ChartComparison {
+    departments: differences(departments_by_code(first), departments_by_code(second)),
+    positions: differences(before, after),
+  }
+}
+
+data TeamComparison is Json { person: PersonId, positions: List<Difference<PositionView>> }
+
+// A position that joins or leaves the team is only shown on the date when it's in it.
+fn compare_teams(viewer: Viewer, edit tx: Tx, whose: Whose, period: Period) -> TeamComparison {
+  person = leader_for(edit tx, viewer, whose)
+  (from, to) = period.in_order()
+  first = records.chart_on(edit tx, from)
+  second = records.chart_on(edit tx, to)
+  before = positions_by_code(edit tx, first, teams.team_of(first, person))
+  after = positions_by_code(edit tx, second, teams.team_of(second, person))
+  TeamComparison { person, positions: differences(before, after) }
+}
+
+fn departments_by_code(chart: Chart) -> Map<Code, DepartmentView> {
+  Map.of(views.departments(chart), view => (view.code, view))
+}
+
+fn positions_by_code(edit tx: Tx, chart: Chart, codes: [Code]) -> Map<Code, PositionView> {
+  Map.of(views.positions(edit tx, chart, codes), view => (view.code, view))
 }
