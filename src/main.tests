@@ -6,8 +6,12 @@ import tasks
 import server/db { Schema }
 import server/scenarios { Reply, anonymous, day, kill, start, wait }
 import server/test_db
+import ./change { Change }
 import ./clients { account, admin, approve, withdraw, draft, found_company, proposal, record }
-import ./samples { ada, bo, cy, ed, fill, report, retitle, vacate }
+import ./samples {
+  ada, bo, close_department, cy, di, ed, fill, move, open_department, rename, report, retitle,
+  vacate,
+}
 
 with scenarios
 
@@ -213,7 +217,7 @@ test "whatever fails during an approval, the bundle takes effect whole or not at
   set_time_limit(5m)
   with_server(() => {
     hana = found_company()
-    id = draft(hana, "2027-03-01", [samples.rename("eng", "Product"), fill("lead", ed)])
+    id = draft(hana, "2027-03-01", [rename("eng", "Product"), fill("lead", ed)])
     retrying = hana.with_header("idempotency-key", "k")
     _ = simulate(() => approve(retrying, id))
 
@@ -255,7 +259,7 @@ test "a manager sees the team that's theirs on each day, and nobody else's" {
 test "a manager finds who approves for a vacant position, but not other teams' plans" {
   with_server(() => {
     hana = found_company()
-    (top, other) = (account("ada", :manager, ada), account("di", :manager, samples.di))
+    (top, other) = (account("ada", :manager, ada), account("di", :manager, di))
     expect record(hana, "2027-04-01", [vacate("cto", bo)]).status() == 201
 
     now = other.get("/positions/lead/approver")
@@ -279,7 +283,7 @@ test "comparing two dates shows what changed in a team, or in the whole chart" {
       report("dev", "cfo"),
       fill("lead", ed),
       retitle("cfo", "Treasurer"),
-      samples.rename("hq", "Head office"),
+      rename("hq", "Head office"),
     ]
     expect record(hana, "2027-04-01", changes).status() == 201
 
@@ -297,5 +301,27 @@ test "comparing two dates shows what changed in a team, or in the whole chart" {
 
     expect codes(hana.get("/chart/compare?from=2027-04-01&to=2027-04-01")) == []
     expect hana.get("/chart/compare?from=2027-04-02&to=2027-04-01").status() == 400
+  })
+}
+
+test "headcount counts moves between departments and brief stays, but not moves within one" {
+  with_server(() => {
+    hana = found_company()
+    steps: List<(Text, List<Change>)> = [
+      ("2027-04-01", [vacate("dev", cy), fill("lead", cy)]),
+      ("2027-05-01", [fill("dev", ed)]),
+      ("2027-06-01", [open_department("lab"), move("dev", "lab")]),
+      ("2027-07-01", [close_department("lab"), move("dev", "hq")]),
+    ]
+    for (on, changes) in steps { expect record(hana, on, changes).status() == 201 }
+
+    counts = hana.get("/headcount?from=2027-01-01&to=2027-07-01")
+    expect counts.json_at("departments.0")
+      == `{"code":"eng","name":"ENG","starting":2,"arrivals":1,"departures":1,"ending":2}`
+    expect counts.json_at("departments.1")
+      == `{"code":"hq","name":"HQ","starting":2,"arrivals":1,"departures":0,"ending":3}`
+    expect counts.json_at("departments.2")
+      == `{"code":"lab","name":"LAB","starting":0,"arrivals":1,"departures":1,"ending":0}`
+    expect hana.get("/headcount?from=2027-07-01&to=2027-01-01").status() == 400
   })
 }

@@ -8,6 +8,7 @@ import ./access { Personnel }
 import ./change { Change, NamedDepartment, NewPosition, Seat }
 import ./chart { Chart }
 import ./fields { Code, Name }
+import ./headcount { Stint }
 import ./sketch { Position }
 import ./timeline { Turn }
 
@@ -39,6 +40,31 @@ pub fn chart_on(edit tx: Tx, day: Date) -> Chart {
   Chart.empty().after(changes) catch problem {
     fail error.other("the records for {day} are damaged: {problem.reason}")
   }
+}
+
+// Each department that's open on any day of the period, in order, with the last name that it has
+// then.
+pub fn departments_during(edit tx: Tx, from: Date, to: Date) -> List<(Code, Name)> {
+  found = tx.all<DepartmentRecord>("""
+    select distinct on (code) code, starts_on, name from {access.department_records()}
+    where starts_on <= {to} and (ends_on is null or ends_on > {from})
+    order by code, starts_on desc
+    """)
+  found.map(record => (record.code, record.name)).sorted()
+}
+
+// The stints that overlap the period. `range_agg` joins a person's records where one begins as
+// another ends. A date outside the period may fall short of the stint's true start or end, but it's
+// still outside the period.
+pub fn stints_during(edit tx: Tx, from: Date, to: Date) -> List<Stint> {
+  tx.all<Stint>("""
+    select department, lower(days) as starts_on, upper(days) as ends_on
+    from (
+      select department, unnest(range_agg(daterange(starts_on, ends_on))) as days
+      from {access.position_records()}
+      where holder is not null and starts_on <= {to} and (ends_on is null or ends_on > {from})
+      group by department, holder) as stint
+    """)
 }
 
 // Forgets all that the records say from the day `from` on, and saves these turns in its place.

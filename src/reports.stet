@@ -1,5 +1,6 @@
 // The routes that read the chart. They show approved changes only.
 import error
+import format
 import json { Json }
 import time { Date }
 import server/db { Tx }
@@ -9,6 +10,7 @@ import ./access { Planner, Viewer }
 import ./chart { Chart }
 import ./comparison { Difference, differences }
 import ./fields { Code, Day, PersonId }
+import ./headcount { Tally }
 import ./people
 import ./records
 import ./teams
@@ -20,6 +22,7 @@ pub fn add_routes(edit router: http.Router<Text>) {
   router.query("GET /team", show_team)
   router.query("GET /team/compare", compare_teams)
   router.query("GET /positions/:code/approver", show_approver)
+  router.query("GET /headcount", show_headcount)
 }
 
 // ## One date
@@ -125,4 +128,22 @@ fn departments_by_code(chart: Chart) -> Map<Code, DepartmentView> {
 
 fn positions_by_code(edit tx: Tx, chart: Chart, codes: [Code]) -> Map<Code, PositionView> {
   Map.of(views.positions(edit tx, chart, codes), view => (view.code, view))
+}
+
+data DepartmentCount is Json { code: Code, name: Text, tally: format.Flat<Tally> }
+data Headcount is Json { departments: List<DepartmentCount> }
+
+fn show_headcount(_: Planner, edit tx: Tx, period: Period) -> Headcount {
+  claim if succeeds {
+    every line in result.departments { line.tally.value.adds_up() }
+  }
+
+  (from, to) = period.in_order()
+  stints = records.stints_during(edit tx, from, to).group_by(stint => stint.department)
+  departments = records.departments_during(edit tx, from, to).map(((code, name)) => {
+    tally = headcount.tally(stints.get(code) else [], from, to)
+    DepartmentCount { code, name, tally: format.Flat(tally) }
+  })
+
+  Headcount { departments }
 }
