@@ -11,20 +11,46 @@ pub fn team_of(chart: Chart, person: PersonId) -> List<Code> {
 // The position `head`, and all that report to it, directly or through others.
 fn team_under(chart: Chart, head: Code) -> List<Code> {
   claim result.has(head)
+  claim every boss in result { has_reports_of(chart, boss, result) }
 
   // A chart has no loops, so this leaves room for nobody from outside the team.
   claim every code in result {
     code == head or superior(chart, code) is some(boss) and result.has(boss)
   }
 
-  reports = chart.positions().keys().group_by(code => chart.positions()[code].reports_to)
+  reports = direct_reports(chart)
   var team: List<Code> = [head], next = 0
   while next < team.size {
-    if reports.get(some(team[next])) is some(direct) { team.extend(direct) }
+    invariant every i in 0..next { has_reports_of(chart, team[i], team) }
+
+    if reports.get(team[next]) is some(direct) { team.extend(direct) }
     next += 1
   }
 
   team
+}
+
+spec fn has_reports_of(chart: Chart, boss: Code, team: [Code]) -> Bool {
+  every code: Code {
+    if superior(chart, code) == boss { team.has(code) }
+  }
+}
+
+fn direct_reports(chart: Chart) -> Map<Code, List<Code>> {
+  claim every boss, direct in result {
+    every code in direct { superior(chart, code) == boss }
+  }
+
+  claim every code: Code {
+    if superior(chart, code) is some(boss) { result.get(boss) is some(direct) and direct.has(code) }
+  }
+
+  var reports = Map<Code, List<Code>>()
+  for code, position in chart.positions() {
+    if position.reports_to is some(boss) { reports.get_or_insert(boss, []).push(code) }
+  }
+
+  reports
 }
 
 // `skipped` are the vacant positions on the way up, nearest first.
