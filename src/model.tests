@@ -1,0 +1,157 @@
+// A slow, plain version of the rules, to compare the server with. It starts from nothing for each
+// question, checks every position on every day, and calls none of the server's functions.
+import random
+import ./change { Change }
+import ./fields { Code }
+import ./samples
+
+pub data Post { title: Text, department: Text, boss: Text?, holder: Int? }
+pub data Company { departments: Map<Text, Text> = Map(), posts: Map<Text, Post> = Map() }
+pub data Plan { id: Int, day: Int, changes: List<Change> }
+
+// It's none if the plans don't make sense on that day or an earlier one.
+pub fn company_on(plans: [Plan], last_day: Int) -> Company? {
+  var company = Company {}
+  for day in 0..=last_day {
+    changes = plans.filter(plan => plan.day == day).flat_map(plan => plan.changes)
+    if changes.any(a => changes.any(b => contradicts(a, b))) { return none }
+    for pass in Pass.all {
+      for change in changes {
+        if not company.apply(pass, change) { return none }
+      }
+    }
+
+    if not company.makes_sense() { return none }
+  }
+
+  company
+}
+
+// Whether one of two changes on the same day would never be seen.
+fn contradicts(first: Change, second: Change) -> Bool {
+  match (first, second) {
+    (:open_department(a), :close_department(b)) => a.department == b.department
+    (:rename_department(a), :rename_department(b)) => a.department == b.department and a != b
+    (:open_position(a), :close_position(b)) => a.position == b.position
+    (:retitle_position(a), :retitle_position(b)) => a.position == b.position and a != b
+    (:move_position(a), :move_position(b)) => a.position == b.position and a != b
+    (:set_reporting_line(a), :set_reporting_line(b)) => a.position == b.position and a != b
+    (:rename_department(a), :close_department(b)) => a.department == b.department
+    (:retitle_position(a), :close_position(b)) => a.position == b.position
+    (:move_position(a), :close_position(b)) => a.position == b.position
+    (:set_reporting_line(a), :close_position(b)) => a.position == b.position
+    (:fill_position(a), :vacate_position(b)) => a == b
+    else => false
+  }
+}
+
+type Pass = opening | altering | filling | closing
+
+// Returns false if the change can't be made.
+fn Company.apply(edit self, pass: Pass, change: Change) -> Bool {
+  match (pass, change) {
+    (:opening, :open_department(new)) => {
+      if @departments.has(new.department) { return false }
+      @departments[new.department] = new.name
+    }
+    (:opening, :open_position(new)) => {
+      if @posts.has(new.position) { return false }
+      @posts[new.position] = Post {
+        title: new.title,
+        department: new.department,
+        boss: new.reports_to,
+        holder: none,
+      }
+    }
+    (:altering, :rename_department(new)) => {
+      edit name = @departments.get(new.department) else return false
+      name = new.name
+    }
+    (:altering, :retitle_position(new)) => {
+      edit post = @posts.get(new.position) else return false
+      post.title = new.title
+    }
+    (:altering, :move_position(new)) => {
+      edit post = @posts.get(new.position) else return false
+      post.department = new.department
+    }
+    (:altering, :set_reporting_line(new)) => {
+      edit post = @posts.get(new.position) else return false
+      post.boss = new.reports_to
+    }
+    (:altering, :vacate_position(seat)) => {
+      edit post = @posts.get(seat.position) else return false
+      return post.holder.take() == seat.person
+    }
+    (:filling, :fill_position(seat)) => {
+      edit post = @posts.get(seat.position) else return false
+      return replace(edit post.holder, seat.person) is none
+    }
+    (:closing, :close_position(closed)) =>
+      return @posts.swap_remove(closed.position) is some(post) and post.holder is none
+    (:closing, :close_department(closed)) =>
+      return @departments.swap_remove(closed.department) is not none
+    else => {}
+  }
+
+  true
+}
+
+fn Company.makes_sense(self) -> Bool {
+  for _, post in @posts {
+    if not @departments.has(post.department) { return false }
+    if post.holder is not none and @posts.count((_, other) => other.holder == post.holder) > 1 {
+      return false
+    }
+
+    var above = copy post.boss
+    for _ in 0..@posts.size {
+      boss = @posts.get(above else break) else return false
+      above = boss.boss
+    }
+
+    if above is not none { return false }
+  }
+
+  true
+}
+
+pub fn Company.people_in(self, department: Str) -> Set<Int> {
+  Set.of(@posts.filter_map((_, post) => if post.department == department {
+    post.holder
+  } else {
+    none
+  }))
+}
+
+// There are so few codes and people that changes often clash.
+const positions: List<Code> = ["ceo", "cfo", "cto", "lead", "dev", "coo"]
+const departments: List<Code> = ["hq", "eng", "lab"]
+
+pub fn any_changes(edit rng: random.Rng) -> List<Change> {
+  first = any_change(edit rng)
+  if rng.below(2) == 0 { return [first] }
+  if first is :vacate_position(seat) {
+    return [first, samples.fill(positions[rng.below(6)], seat.person)]
+  }
+
+  [first, any_change(edit rng)]
+}
+
+fn any_change(edit rng: random.Rng) -> Change {
+  (position, other) = (positions[rng.below(6)], positions[rng.below(6)])
+  (department, person) = (departments[rng.below(3)], 1 + rng.below(5))
+  match rng.below(16) {
+    0 => samples.open_department(department)
+    1 => samples.rename(department, "Name {person}")
+    2 => samples.close_department(department)
+    3 => samples.open(position, department, other)
+    4 => samples.retitle(position, "Title {person}")
+    5 => samples.close(position)
+    6 => samples.report(position, none)
+    7 | 8 => samples.report(position, other)
+    9 | 10 => samples.move(position, department)
+    11 | 12 => samples.fill(position, person)
+    else => samples.vacate(position, person)
+  }
+}
