@@ -4,6 +4,7 @@ import json
 import keys { FakeKeys }
 import random
 import tasks
+import server/access_test { Customer }
 import server/db { Schema }
 import server/scenarios { Reply, TestClient, anonymous, day, kill, start, wait }
 import server/test_db
@@ -49,6 +50,47 @@ test "personnel staff add and rename people, and planners list them" {
     expect hana.post("/people", `{"name":" "}`).status() == 400
     expect paul.post("/people", `{"name":"Bo"}`).status() == 403
   })
+}
+
+fn set_up_roles(name: Str) -> Customer {
+  staff = account("{name}-staff", :personnel)
+  person = staff.post("/people", json.object().put("name", name).finish()).int_at("id")
+  planner = account("{name}-planner", :planner)
+  manager = account("{name}-manager", :manager, person)
+
+  code = "unit{person}"
+  opening: List<Change> = [
+    open_department(code),
+    samples.open(code, code, none),
+    fill(code, person),
+  ]
+  expect record(staff, "2027-01-01", opening).status() == 201
+  id = draft(planner, "2027-04-01", [retitle(code, "A secret title")])
+  expect approve(staff, id).status() == 200 and withdraw(staff, id).status() == 200
+  _ = draft(planner, "2027-04-01", [retitle(code, "A secret title")])
+  expect manager.get("/positions/{code}/approver").status() == 200
+
+  Customer {
+    people: [account("{name}-admin", :admin, person), staff, planner, manager],
+    refused: [
+      (staff, "/accounts/*"),
+      (planner, "/accounts/*"),
+      (manager, "/* except /team/* /positions/:code/approver /healthz"),
+    ],
+    never_changes: [
+      ([planner, manager], "select * from bundle where status <> 'draft'"),
+      ([planner, manager], "select * from department_record"),
+      ([planner, manager], "select * from position_record"),
+      ([planner, manager], "select * from person"),
+    ],
+    never_sees: [([manager], "select changes -> 0 ->> 'title' from bundle where status = 'draft'")],
+  }
+}
+
+// This finds each route by itself, including any that's added later.
+test "each route keeps to the roles" {
+  set_time_limit(5m)
+  access_test.run(with_server, set_up_roles, [:shared("/*")], read_rows: test_db.rows)
 }
 
 // ## Dated records
