@@ -67,7 +67,11 @@ fn set_up_roles(name: Str) -> Customer {
   expect record(staff, "2027-01-01", opening).status() == 201
   id = draft(planner, "2027-04-01", [retitle(code, "A secret title")])
   expect approve(staff, id).status() == 200 and withdraw(staff, id).status() == 200
-  _ = draft(planner, "2027-04-01", [retitle(code, "A secret title")])
+  kept = draft(planner, "2027-04-01", [retitle(code, "A first thought")])
+  secret = proposal("2027-04-01", [retitle(code, "A secret title")])
+  expect planner.put("/bundles/{kept}", secret).status() == 200
+  expect planner.get("/bundles/{kept}/check").status() == 200
+  expect record(staff, "2027-02-01", [retitle(code, "Head")]).status() == 201
   expect manager.get("/positions/{code}/approver").status() == 200
 
   Customer {
@@ -75,6 +79,8 @@ fn set_up_roles(name: Str) -> Customer {
     refused: [
       (staff, "/accounts/*"),
       (planner, "/accounts/*"),
+      (planner, "POST /bundles/:id/*"),
+      (planner, "POST /records"),
       (manager, "/* except /team/* /positions/:code/approver /healthz"),
     ],
     never_changes: [
@@ -175,6 +181,7 @@ test "a planner can't touch an approved bundle, or draft for the past" {
     hire = proposal("2027-03-01", [fill("lead", ed)])
     expect paul.put("/bundles/1", hire).text_at("code") == "wrong_status"
     expect paul.delete("/bundles/1").text_at("code") == "wrong_status"
+    expect withdraw(paul, 1).status() == 403
     expect paul.post("/records", hire).status() == 403
     expect paul.post("/bundles", hire.replace("03-01", "02-28")).text_at("code") == "date_passed"
     expect paul.post("/bundles", hire).status() == 201
