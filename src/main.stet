@@ -16,11 +16,18 @@ import ./reports
 import ./bundles
 import ./people
 
+const longest_replay = 10s
+
 fn add_routes(edit router: http.Router<Text>) {
   accounts.add_routes(edit router)
   people.add_routes(edit router)
-  bundles.add_routes(edit router)
-  reports.add_routes(edit router)
+
+  // These work on a whole chart, and a back-dated record replays all the years since its date.
+  router.with(http.Options { cpu: longest_replay, memory: 1 << 30 }, heavy => {
+    bundles.add_routes(edit heavy)
+    reports.add_routes(edit heavy)
+  })
+
   router.health("/healthz", () => true)
 }
 
@@ -42,6 +49,7 @@ fn main() {
   // Whatever changes the timeline takes one lock, in schedule.publish, and so waits its turn
   // instead of conflicting and starting again.
   var opened = db.open_from_settings(db.all_read_committed())
+  opened.idle_transaction_timeout = longest_replay * 2  // To Postgres, a replay looks idle.
   opened.migrate<database.Migrations>()
 
   // Up to four cores serve requests. They share what's created above, and the database's

@@ -1,0 +1,141 @@
+#!/usr/bin/env python3
+"""Runs two copies of the built server on one database, with a large company and the largest
+bundles, and races approvals between them."""
+import datetime
+import json
+import os
+import subprocess
+import time
+import urllib.error
+import urllib.request
+from concurrent.futures import ThreadPoolExecutor
+
+TOKEN = "the-admin-token-for-this-script"
+PORTS = [int(os.environ["PORT"]), int(os.environ["PORT"]) + 1]
+POSITIONS = 20_000  # Also the most changes that a bundle may have.
+PEOPLE = 2_000
+PLANS = 30
+
+
+def call(method, path, body=None, port=PORTS[0]):
+    request = urllib.request.Request(
+        f"http://127.0.0.1:{port}{path}",
+        method=method,
+        data=None if body is None else json.dumps(body).encode(),
+        headers={"Authorization": f"Bearer {TOKEN}", "Content-Type": "application/json"},
+    )
+    try:
+        with urllib.request.urlopen(request, timeout=60) as reply:
+            return reply.status, reply.read()
+    except urllib.error.HTTPError as refusal:
+        return refusal.code, refusal.read()
+
+
+def expect(status, method, path, body=None):
+    got, text = call(method, path, body)
+    assert got == status, (method, path, got, text[:300])
+    return json.loads(text)
+
+
+def day(offset):
+    return str(datetime.date.today() + datetime.timedelta(days=offset))
+
+
+def bundle(offset, changes):
+    return {"title": "A plan", "effective_on": day(offset), "changes": changes}
+
+
+def change(kind, number, **fields):
+    return {"type": kind, "position": f"p{number}", **fields}
+
+
+def report(number, boss):
+    return change("set_reporting_line", number, reports_to=f"p{boss}")
+
+
+def wait_for(port):
+    for _ in range(300):
+        try:
+            return call("GET", "/healthz", port=port)
+        except OSError:
+            time.sleep(0.1)
+    raise SystemExit("the server didn't start")
+
+
+def build_one_long_chain(pool):
+    list(pool.map(lambda n: expect(201, "POST", "/people", {"name": f"No. {n}"}), range(PEOPLE)))
+    departments = [{"type": "open_department", "department": code, "name": code} for code in "ab"]
+    chain = [
+        change("open_position", n, title="x" * 200, department="a",
+               reports_to=f"p{n - 1}" if n else None)
+        for n in reversed(range(POSITIONS))
+    ]
+    hires = [change("fill_position", n, person=n + 1) for n in range(PEOPLE)]
+    for offset, changes in [(-30, departments), (-20, chain), (-10, hires)]:
+        expect(201, "POST", "/records", bundle(offset, changes))
+    for n in range(PLANS):
+        expect(201, "POST", "/records", bundle(10 + n, [change("move_position", n, department="b")]))
+
+
+def approve_the_largest_bundle(_):
+    titles = [change("retitle_position", n, title="Clerk") for n in range(POSITIONS)]
+    expect(400, "POST", "/bundles", bundle(5, titles + titles[:1]))
+    path = f"/bundles/{expect(201, 'POST', '/bundles', bundle(5, titles))['id']}"
+    assert expect(200, "PUT", path, bundle(6, titles))["revision"] == 2
+    assert expect(200, "GET", path)["changes"] == titles
+    assert expect(200, "GET", f"{path}/check")["fits"]
+    expect(200, "POST", f"{path}/approve", {"revision": 2})
+    expect(200, "POST", f"{path}/withdraw")
+    expect(201, "POST", "/records", bundle(5, titles))
+
+
+def refuse_the_longest_loop(_):
+    refusal = expect(409, "POST", "/records", bundle(2, [report(0, POSITIONS - 1)]))
+    assert len(refusal["conflict"]["problem"]["positions"]) == POSITIONS
+
+
+def read_every_report(_):
+    period = f"from={day(0)}&to=9999-12-31"
+    for path in ["/chart", "/team?person=1", f"/chart/compare?{period}",
+                 f"/team/compare?person=1&{period}"]:
+        assert len(expect(200, "GET", path)["positions"]) == POSITIONS
+    found = expect(200, "GET", f"/positions/p{POSITIONS - 1}/approver")
+    assert found["approver"]["holder"]["id"] == PEOPLE
+    a, b = expect(200, "GET", f"/headcount?{period}")["departments"]
+    assert (a["starting"], a["departures"], a["ending"]) == (PEOPLE, PLANS, PEOPLE - PLANS)
+    assert (b["starting"], b["arrivals"], b["ending"]) == (0, PLANS, PLANS)
+
+
+def read_many_at_once(pool):
+    list(pool.map(lambda n: expect(200, "GET", f"/team?person={n + 1}"), range(32)))
+
+
+def race_halves_of_a_loop(pool):
+    for n in range(POSITIONS, POSITIONS + 10, 2):
+        peers = [change("open_position", m, title="Peer", department="a") for m in (n, n + 1)]
+        expect(201, "POST", "/records", bundle(100, peers))
+        halves = [bundle(101, [report(n, n + 1)]), bundle(102, [report(n + 1, n)])]
+        ids = [expect(201, "POST", "/bundles", half)["id"] for half in halves]
+        replies = pool.map(
+            lambda id, port: call("POST", f"/bundles/{id}/approve", {"revision": 1}, port), ids, PORTS)
+        assert sorted(status for status, _ in replies) == [200, 409]
+
+
+servers = [
+    subprocess.Popen([os.environ["PROGRAM"]], stderr=open(f"{port}.log", "w"),
+                     env={**os.environ, "PORT": str(port), "ADMIN_TOKEN": TOKEN})
+    for port in PORTS
+]
+try:
+    for port in PORTS:
+        wait_for(port)
+    with ThreadPoolExecutor(16) as pool:
+        for stage in [build_one_long_chain, approve_the_largest_bundle, refuse_the_longest_loop,
+                      read_every_report, read_many_at_once, race_halves_of_a_loop]:
+            began = time.monotonic()
+            stage(pool)
+            print(f"{stage.__name__}: {time.monotonic() - began:.1f} s", flush=True)
+finally:
+    for server in servers:
+        server.terminate()
+        server.wait()
