@@ -52,6 +52,8 @@ data Summary is Json, Row {
 
 data Stored is Row { summary: Summary, changes: json.AsText<Changes> }
 
+fn Stored.change_list(self) -> [Change] { @changes.value.value }
+
 // ## Reading
 
 data Filter is http.Query { status: Status? = none, from: Day? = none }
@@ -66,8 +68,8 @@ fn list_bundles(planner: Planner, filter: Filter, paging: owned.Wanted<100>) -> 
 data WholeBundle is Json { summary: format.Flat<Summary>, changes: List<Change> }
 
 fn show_bundle(planner: Planner, edit tx: Tx, id: Int) -> WholeBundle {
-  Stored { summary, changes } = error.found(tx.find<Stored>(access.bundles(planner), id))
-  WholeBundle { summary: format.Flat(summary), changes: changes.value.value }
+  bundle = error.found(tx.find<Stored>(access.bundles(planner), id))
+  WholeBundle { summary: format.Flat(bundle.summary), changes: bundle.change_list() }
 }
 
 // ## Drafting
@@ -126,11 +128,16 @@ fn checked_changes(edit tx: Tx, proposal: Proposal) -> json.AsText<Changes> {
 data Verdict is Json { revision: Int, fits: Bool, conflict: Conflict? }
 
 fn check_draft(planner: Planner, edit tx: Tx, id: Int) -> Verdict {
-  Stored { summary, changes } = error.found(tx.find<Stored>(access.bundles(planner), id))
-  check_approvable(summary)
-  planned = Scheduled { id, effective_on: summary.effective_on, changes: changes.value.value }
+  bundle = error.found(tx.find<Stored>(access.bundles(planner), id))
+  check_approvable(bundle.summary)
+  planned = Scheduled {
+    id,
+    effective_on: bundle.summary.effective_on,
+    changes: bundle.change_list(),
+  }
+
   conflict = schedule.conflict_with(edit tx, planner, planned)
-  Verdict { revision: summary.revision, fits: conflict is none, conflict }
+  Verdict { revision: bundle.summary.revision, fits: conflict is none, conflict }
 }
 
 fn check_approvable(bundle: Summary) {
@@ -145,10 +152,13 @@ fn approve(staff: Personnel, edit tx: Tx, id: Int, approval: Approval) -> Summar
   claim if succeeds { schedule.publish(from: result.effective_on) returned _ }
 
   bundles = access.bundles_to_decide(staff)
-  bundle = error.found(tx.find_for_update<Summary>(bundles, id))
-  check_approvable(bundle)
-  if bundle.revision != approval.revision {
-    fail error.conflict("The draft is at revision {bundle.revision}.", code: "wrong_revision")
+  bundle = error.found(tx.find_for_update<Stored>(bundles, id))
+  check_approvable(bundle.summary)
+  if bundle.summary.revision != approval.revision {
+    fail error.conflict(
+      "The draft is at revision {bundle.summary.revision}.",
+      code: "wrong_revision",
+    )
   }
 
   approved = row.required(tx.execute_one<Summary>("""
@@ -156,7 +166,7 @@ fn approve(staff: Personnel, edit tx: Tx, id: Int, approval: Approval) -> Summar
     set status = 'approved', approved_by = {access.account_id(staff.caller)}, approved_at = now()
     where id = {id} returning *
     """))
-  schedule.publish(edit tx, staff, approved.effective_on)
+  schedule.publish(edit tx, staff, approved.effective_on, bundle.change_list())
   approved
 }
 
@@ -165,15 +175,15 @@ fn withdraw(staff: Personnel, edit tx: Tx, id: Int) -> Summary {
   claim if succeeds { schedule.publish(from: result.effective_on) returned _ }
 
   bundles = access.bundles_to_decide(staff)
-  bundle = error.found(tx.find_for_update<Summary>(bundles, id))
-  if bundle.status != :approved { fail wrong_status(bundle.status) }
+  bundle = error.found(tx.find_for_update<Stored>(bundles, id))
+  if bundle.summary.status != :approved { fail wrong_status(bundle.summary.status) }
 
   withdrawn = row.required(tx.execute_one<Summary>("""
     update {bundles}
     set status = 'withdrawn', withdrawn_by = {access.account_id(staff.caller)}, withdrawn_at = now()
     where id = {id} returning *
     """))
-  schedule.publish(edit tx, staff, withdrawn.effective_on)
+  schedule.publish(edit tx, staff, withdrawn.effective_on, bundle.change_list())
   withdrawn
 }
 
@@ -189,6 +199,6 @@ fn record(staff: Personnel, edit tx: Tx, new: Proposal) -> Created<Summary> {
     values ({new.title}, {new.effective_on}, {changes}, 'approved', {me}, {me}, now())
     returning *
     """))
-  schedule.publish(edit tx, staff, bundle.effective_on)
+  schedule.publish(edit tx, staff, bundle.effective_on, new.changes)
   Created(bundle)
 }

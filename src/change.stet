@@ -45,6 +45,10 @@ pub fn Change.subject(self) -> Subject {
   }
 }
 
+pub fn Change.department(self) -> Code? {
+  if @subject() is :department(code) { code } else { none }
+}
+
 pub fn Change.position(self) -> Code? {
   if @subject() is :position(code) { code } else { none }
 }

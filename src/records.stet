@@ -67,44 +67,51 @@ pub fn stints_during(edit tx: Tx, from: Date, to: Date) -> List<Stint> {
     """)
 }
 
-// Forgets all that the records say from the day `from` on, and saves these turns in its place.
-pub fn rewrite(edit tx: Tx, staff: Personnel, from: Date, turns: [Turn]) {
-  departments = access.editable_department_records(staff)
-  tx.execute("delete from {departments} where starts_on >= {from}")
-  tx.execute("update {departments} set ends_on = null where ends_on >= {from}")
+// Saves the turns from the day `from` on, once `changes` have been approved or withdrawn. A change
+// alters nothing but its subject, so the records of all else are already right.
+pub fn rewrite(edit tx: Tx, staff: Personnel, from: Date, changes: [Change], turns: [Turn]) {
+  rewrite_departments(edit tx, staff, from, Set.of(changes.filter_map(Change.department)), turns)
+  rewrite_positions(edit tx, staff, from, Set.of(changes.filter_map(Change.position)), turns)
+}
 
-  positions = access.editable_position_records(staff)
-  tx.execute("delete from {positions} where starts_on >= {from}")
-  tx.execute("update {positions} set ends_on = null where ends_on >= {from}")
+fn rewrite_departments(edit tx: Tx, staff: Personnel, from: Date, codes: Set<Code>, turns: [Turn]) {
+  records = access.editable_department_records(staff)
+  stale = records.where("code = any({codes.keys()})")
+  tx.execute("delete from {stale} where starts_on >= {from}")
+  tx.execute("update {stale} set ends_on = null where ends_on >= {from}")
 
   for turn in turns {
-    if not turn.departments.is_empty() { save_departments(edit tx, staff, turn) }
-    if not turn.positions.is_empty() { save_positions(edit tx, staff, turn) }
+    changed = turn.departments.keys().filter(code => codes.has(code))
+    if changed.is_empty() { continue }
+
+    tx.execute(
+      "update {records} set ends_on = {turn.on} where ends_on is null and code = any({changed})"
+    )
+    begun = changed.filter_map(code => {
+      DepartmentRecord { code, starts_on: turn.on, name: try turn.departments[code] }
+    })
+
+    _ = tx.insert_all(records, begun)
   }
 }
 
-fn save_departments(edit tx: Tx, staff: Personnel, turn: Turn) {
-  records = access.editable_department_records(staff)
-  tx.execute("""
-    update {records} set ends_on = {turn.on}
-    where ends_on is null and code = any({turn.departments.keys()})
-    """)
-  begun = turn.departments.filter_map((code, name) => {
-    DepartmentRecord { code, starts_on: turn.on, name: try name }
-  })
-
-  _ = tx.insert_all(records, begun)
-}
-
-fn save_positions(edit tx: Tx, staff: Personnel, turn: Turn) {
+fn rewrite_positions(edit tx: Tx, staff: Personnel, from: Date, codes: Set<Code>, turns: [Turn]) {
   records = access.editable_position_records(staff)
-  tx.execute("""
-    update {records} set ends_on = {turn.on}
-    where ends_on is null and code = any({turn.positions.keys()})
-    """)
-  begun = turn.positions.filter_map((code, position) => {
-    PositionRecord { code, starts_on: turn.on, position: try position }
-  })
+  stale = records.where("code = any({codes.keys()})")
+  tx.execute("delete from {stale} where starts_on >= {from}")
+  tx.execute("update {stale} set ends_on = null where ends_on >= {from}")
 
-  _ = tx.insert_all(records, begun)
+  for turn in turns {
+    changed = turn.positions.keys().filter(code => codes.has(code))
+    if changed.is_empty() { continue }
+
+    tx.execute(
+      "update {records} set ends_on = {turn.on} where ends_on is null and code = any({changed})"
+    )
+    begun = changed.filter_map(code => {
+      PositionRecord { code, starts_on: turn.on, position: try turn.positions[code] }
+    })
+
+    _ = tx.insert_all(records, begun)
+  }
 }

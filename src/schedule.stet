@@ -5,18 +5,19 @@ import sql { Row }
 import server/db { Tx }
 import server/http
 import ./access { Bundles, Personnel, Planner }
-import ./change { Changes }
+import ./change { Change, Changes }
 import ./fields { Day }
 import ./records
 import ./timeline { Conflict, Scheduled }
 
-// Call this in the transaction that approves or withdraws a bundle, with that bundle's date. If the
-// approved bundles no longer make sense together it fails with 409, and so nothing is committed.
-pub fn publish(edit tx: Tx, staff: Personnel, from: Day) {
+// Call this in the transaction that approves or withdraws a bundle, with that bundle's date and
+// changes. If the approved bundles no longer make sense together it fails with 409, and so nothing
+// is committed.
+pub fn publish(edit tx: Tx, staff: Personnel, from: Day, changes: [Change]) {
   // Everything is read under the lock, so that of two approvals at once, the second sees the first.
   claim before records.chart_on(_, _) { access.lock_timeline returned _ }
   claim before approved_from(_, _, _) { access.lock_timeline returned _ }
-  claim before records.rewrite(_, _, _, saved) {
+  claim before records.rewrite(turns: saved) {
     last timeline.replay returned checked and identical(saved, checked)
   }
 
@@ -24,7 +25,7 @@ pub fn publish(edit tx: Tx, staff: Personnel, from: Day) {
   start = records.chart_on(edit tx, fields.day_before(from))
   approved = approved_from(edit tx, access.bundles_to_decide(staff).read_only(), from)
   turns = timeline.replay(start, approved) catch conflict { fail refusal(conflict) }
-  records.rewrite(edit tx, staff, from, turns)
+  records.rewrite(edit tx, staff, from, changes, turns)
 }
 
 // What would go wrong if this draft were approved now.
