@@ -48,6 +48,8 @@ data Summary is Json, Row {
   drafted_by: Int,
   approved_by: Int?,
   approved_at: Moment?,
+  withdrawn_by: Int?,
+  withdrawn_at: Moment?,
 }
 
 data Stored is Row { summary: Summary, changes: json.AsText<Changes> }

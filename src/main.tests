@@ -204,6 +204,9 @@ test "a draft that fitted is refused once a bundle that it clashes with is appro
     expect paul.get("/bundles/{april}").text_at("status") == "draft"
 
     expect withdraw(hana, june).text_at("status") == "withdrawn"
+    withdrawn = paul.get("/bundles/{june}")
+    expect ["drafted_by", "approved_by", "withdrawn_by"].map(by => withdrawn.int_at(by))
+      == [3, 2, 2]
     expect approve(hana, april).status() == 200
   })
 }
