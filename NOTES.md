@@ -9,7 +9,9 @@ SPEC.md is silent on these. Each says what the service does until you decide oth
 - **Who approves for a vacant position?** Whoever holds the nearest filled position above it.
 - **Can a person hold two positions, or two people share one?** No. So headcount is the number of
   filled positions.
-- **How much of the future may a manager see?** Only their own team, with approved changes alone.
+- **How much of the future may a manager see?** Only their own team and who approves for its
+  positions, with approved changes alone. Up to today, they can find any position's approver.
+- **Which time zone says what today is?** UTC.
 
 ## Rules that must always hold
 1. Nobody ever reports to themselves, directly or through others, on any date.
@@ -19,4 +21,27 @@ SPEC.md is silent on these. Each says what the service does until you decide oth
 4. Approving or withdrawing one bundle never breaks another that's already approved.
 5. On every date, each position is in an open department and reports to an open position or to none,
    and nobody holds two positions.
-6. Only personnel staff change the chart, and a manager sees no drafts and no other manager's team.
+6. Only personnel staff change the chart, and a manager sees no drafts and no team but their own.
+
+## Other rules
+- A change takes effect at the start of its date, and lasts until another replaces it. A later bundle
+  may replace what an earlier one set.
+- All the changes of one date take effect together, in whatever order or bundles they're listed.
+- No change may undo another on the same date, as by giving a position two superiors, or by altering
+  it and closing it. But what something opens with may be amended on the day that it opens.
+- A position has to be vacated, on that date or before, to be closed or to be filled by someone else.
+- Any number of positions may report to nobody. Departments don't nest, and lines may cross them.
+- A code can be used again from the day after its department or position closes.
+- A draft isn't checked against the timeline when it's saved, and never against other drafts. Its date
+  has to be today or later. Any planner may edit or discard it, and `drafted_by` is its last editor.
+- An approved bundle can't be edited. To move one, withdraw it and any that rely on it, and draft them
+  again. A withdrawn bundle is kept, and can't be approved again.
+- Only the first conflict is reported. Its `bundles` are those of that date which change something
+  that the problem names. A refused record isn't saved, so its own id there leads nowhere.
+- Headcount starts from the chart on `from`, and counts the changes after that day through `to`. A move
+  between departments is a departure and an arrival, and a move within one is neither.
+- A person is never deleted, and their name isn't dated.
+- An account's role is fixed, and its token works until it's revoked or replaced, even if its person
+  has left.
+- A bundle has 1 to 20,000 changes, in at most 8 MiB. A code has up to 64 lower-case letters, digits,
+  hyphens and underscores, and a name or a title up to 200 characters. Years run from 2 to 9999.
