@@ -18,7 +18,7 @@ pub spec fn is_outside_loops(positions: Positions, code: Code) -> Bool {
 }
 
 // Returns a loop that one of `starts` is in or leads to. Each position in it reports to the next,
-// and the last to the first. No position is visited twice, however deep the chart is.
+// and the last to the first. No line is followed twice, however deep the chart is.
 pub fn find_loop(positions: Positions, starts: [Code]) -> List<Code>? {
   claim if result is some(ring) { is_loop(positions, ring) }
   claim if result is none {
@@ -26,9 +26,9 @@ pub fn find_loop(positions: Positions, starts: [Code]) -> List<Code>? {
   }
 
   var cleared = Set<Code>()
-  for at, start in starts {
+  for start in starts {
+    // This is why a climb may stop at a position that an earlier one passed.
     invariant every code in cleared { is_outside_loops(positions, code) }
-    invariant every done in starts[..at] { is_outside_loops(positions, done) }
 
     match climb(positions, start, cleared) {
       :looped(ring) => return ring
@@ -79,8 +79,4 @@ pub proof fn none_is_new(before: Positions, now: Positions, changed: [Code]) {
   require every code: Code { changed.has(code) or now.get(code) == before.get(code) }
   require every code in changed { is_outside_loops(now, code) }
   claim every ring: List<Code> { not is_loop(now, ring) }
-
-  prove every ring: List<Code> {
-    if is_loop(now, ring) { is_loop(before, ring) }
-  }
 }

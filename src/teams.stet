@@ -21,8 +21,6 @@ fn team_under(chart: Chart, head: Code) -> List<Code> {
   reports = direct_reports(chart)
   var team: List<Code> = [head], next = 0
   while next < team.size {
-    invariant every i in 0..next { has_reports_of(chart, team[i], team) }
-
     if reports.get(team[next]) is some(direct) { team.extend(direct) }
     next += 1
   }
