@@ -18,7 +18,19 @@ pub type PersonId = Int
 // Postgres has no year 0, and the day before a Day has to be one that it knows too.
 pub type Day = Date where it.year >= 2, "must be in the year 2 or later"
 
-pub fn day_before(day: Day) -> Date { day.plus_days(-1) else panic("a Day is after the year 0") }
+pub fn day_before(day: Day) -> Date {
+  // No date lies between the two, so a replay that starts from it skips nothing.
+  claim every other: Date { (other <= result) == (other < day) }
+
+  eve = day.plus_days(-1) else panic("a Day is after the year 0")
+  proof time.date_round_trip_from_day(time.epoch_day(day) - 1)
+  prove every other: Date { (other <= eve) == (other < day) } by {
+    time.epoch_day_is_monotonic(other, day)
+    time.epoch_day_is_monotonic(eve, other)
+  }
+
+  eve
+}
 
 // In UTC.
 pub fn today() -> Date { time.date(Clock.now()) }

@@ -2,7 +2,6 @@
 // clock starts on 2027-03-01.
 import json
 import keys { FakeKeys }
-import random
 import tasks
 import server/access_test { Customer }
 import server/db { Schema }
@@ -10,11 +9,11 @@ import server/scenarios { Reply, TestClient, anonymous, day, kill, start, wait }
 import server/test_db
 import ./change { Change }
 import ./clients { account, admin, approve, withdraw, draft, found_company, proposal, record }
-import ./model { Company, Plan, Post }
 import ./samples {
   ada, bo, close_department, cy, di, ed, fill, move, open_department, rename, report, retitle,
   vacate,
 }
+import ./trial { Trial }
 
 with scenarios
 
@@ -136,6 +135,22 @@ test "a record that would make a loop on the last of all dates is refused whole"
       == `{"on":"9999-12-31","problem":{"reason":"reporting_loop","positions":["cto","cfo"]},"bundles":[2]}`
     expect hana.get("/chart").body == before
     expect test_db.rows("select id from bundle").size == 2
+  })
+}
+
+test "a loop can't be made in two halves, on one day or on two days running" {
+  (first, second) = each(
+    ("2027-04-01", "2027-04-01"),
+    ("2027-04-01", "2027-04-02"),
+    ("2027-04-02", "2027-04-01"),
+    ("2027-12-31", "2028-01-01"),
+    ("2028-02-29", "2028-03-01"),
+  )
+  with_server(() => {
+    hana = found_company()
+    expect record(hana, first, [report("cto", "cfo")]).status() == 201
+    refused = record(hana, second, [report("cfo", "cto")])
+    expect refused.status() == 409 and refused.text_at("code") == "reporting_loop"
   })
 }
 
@@ -382,84 +397,24 @@ test "headcount counts moves between departments and brief stays, but not moves 
 
 // ## Against the model
 
-const last_day = 5
-
-fn date_of(number: Int) -> Text { "2027-0{number + 1}-01" }
-
-fn served_company(client: TestClient, number: Int) -> Company {
-  chart = json.parse(client.get("/chart?on={date_of(number)}").body)
-  var company = Company {}
-  for item in chart.at("departments").items() {
-    company.departments[item.at("code").text()] = item.at("name").text()
-  }
-
-  for item in chart.at("positions").items() {
-    company.posts[item.at("code").text()] = Post {
-      title: item.at("title").text(),
-      department: item.at("department").text(),
-      boss: item.at("reports_to").opt_text(),
-      holder: item.at("holder").at("id").opt_int(),
-    }
-  }
-
-  company
-}
-
-fn expect_headcount(client: TestClient, days: [Company], from: Int, to: Int) {
-  counts = json.parse(client.get("/headcount?from={date_of(from)}&to={date_of(to)}").body)
-  var listed = Set<Text>()
-  for line in counts.at("departments").items() {
-    code = line.at("code").text()
-    staff = days[from..to + 1].map(company => company.people_in(code))
-    var arrivals = 0, departures = 0
-    for i in 1..staff.size {
-      arrivals += staff[i].difference(staff[i - 1]).size
-      departures += staff[i - 1].difference(staff[i]).size
-    }
-
-    expect ["starting", "arrivals", "departures", "ending"].map(name => line.at(name).int())
-      == [staff[0].size, arrivals, departures, staff[to - from].size]
-    listed.add(code)
-  }
-
-  expect listed == Set.of(days[from..to + 1].flat_map(company => company.departments.keys()))
-}
-
-// Sends a random record or withdrawal, which has to be accepted exactly if the model accepts it.
-fn act_at_random(staff: TestClient, edit plans: List<Plan>, edit rng: random.Rng) {
-  if plans.size > 1 and rng.below(25) == 0 {
-    id = plans[1 + rng.below(plans.size - 1)].id
-    rest = plans.filter(plan => plan.id != id)
-    fits = model.company_on(rest, last_day) is not none
-    expect withdraw(staff, id).status() == if fits { 200 } else { 409 }
-    if fits { plans = rest }
-  } else {
-    changes = model.any_changes(edit rng)
-    plan = Plan { id: 0, day: rng.below(last_day + 1), changes }
-    fits = model.company_on(plans + [plan], last_day) is not none
-    reply = record(staff, date_of(plan.day), plan.changes)
-    expect reply.status() == if fits { 201 } else { 409 }
-    if fits { plans.push(Plan { ..plan, id: reply.int_at("id") }) }
-  }
-}
+// Changes a month apart can't show that a date is off by a day, so the second list has days
+// running. They cross the end of a month, and today.
+const calendars: List<List<Text>> = [
+  ["2027-01-01", "2027-02-01", "2027-03-01", "2027-04-01", "2027-05-01", "2027-06-01"],
+  ["2027-01-01", "2027-02-28", "2027-03-01", "2027-03-02", "2027-03-03", "2027-03-04"],
+]
 
 test "the server agrees with the model on what fits, on each chart and on each headcount" {
   set_time_limit(5m)
-  var rng = random.new(each(1, 2, 3, 4))
+  (seed, dates) = (each(1, 2, 3, 4), each(calendars))
   with_server(() => {
-    hana = found_company()
-    var plans: List<Plan> = [Plan { id: 1, day: 0, changes: samples.founding() }]
+    var trial = Trial(dates, seed)
     for _ in 0..5 {
-      for _ in 0..100 { act_at_random(hana, edit plans, edit rng) }
-
-      days = List.filled_by(last_day + 1, number => served_company(hana, number))
-      for to, company in days {
-        expect model.company_on(plans, to) == company
-        for from in 0..=to { expect_headcount(hana, days, from, to) }
-      }
+      for _ in 0..100 { trial.act() }
+      trial.compare_reports()
     }
 
     // Agreeing would show little if nearly everything had been refused.
-    expect plans.size > 25
+    expect trial.approved.size > 25
   })
 }

@@ -1,0 +1,94 @@
+// Sends the server random requests, and compares each reply with what the model says.
+import json
+import random
+import server/scenarios { TestClient }
+import ./clients
+import ./model { Company, Plan, Post }
+import ./samples
+
+pub type Trial {
+  staff: TestClient,
+  dates: List<Text>,  // The date of each of the model's days. The company is founded on the first.
+  rng: random.Rng,
+  pub readonly approved: List<Plan>,
+}
+
+pub fn Trial.new(take dates: List<Text>, seed: Int) -> Trial {
+  founding = Plan { id: 1, day: 0, changes: samples.founding() }
+  Trial { staff: clients.found_company(), dates, rng: random.new(seed), approved: [founding] }
+}
+
+// ## Changing the timeline
+
+// Each request has to be accepted exactly if the model accepts it.
+pub fn Trial.act(edit self) {
+  if @approved.size > 1 and @rng.below(25) == 0 { @withdraw() } else { @record() }
+}
+
+fn Trial.fits(self, plans: [Plan]) -> Bool { model.company_on(plans, @dates.size - 1) is not none }
+
+fn Trial.record(edit self) {
+  changes = model.any_changes(edit @rng)
+  plan = Plan { id: 0, day: @rng.below(@dates.size), changes }
+  fits = @fits(@approved + [plan])
+  reply = clients.record(@staff, @dates[plan.day], plan.changes)
+  expect reply.status() == if fits { 201 } else { 409 }
+  if fits { @approved.push(Plan { ..plan, id: reply.int_at("id") }) }
+}
+
+fn Trial.withdraw(edit self) {
+  id = @approved[1 + @rng.below(@approved.size - 1)].id
+  rest = @approved.filter(plan => plan.id != id)
+  fits = @fits(rest)
+  expect clients.withdraw(@staff, id).status() == if fits { 200 } else { 409 }
+  if fits { @approved = rest }
+}
+
+// ## Reading it back
+
+pub fn Trial.compare_reports(self) {
+  days = List.filled_by(@dates.size, day => @served_company(day))
+  for to, company in days {
+    expect model.company_on(@approved, to) == company
+    for from in 0..=to { @compare_headcount(days, from, to) }
+  }
+}
+
+fn Trial.served_company(self, day: Int) -> Company {
+  chart = json.parse(@staff.get("/chart?on={@dates[day]}").body)
+  var company = Company {}
+  for item in chart.at("departments").items() {
+    company.departments[item.at("code").text()] = item.at("name").text()
+  }
+
+  for item in chart.at("positions").items() {
+    company.posts[item.at("code").text()] = Post {
+      title: item.at("title").text(),
+      department: item.at("department").text(),
+      boss: item.at("reports_to").opt_text(),
+      holder: item.at("holder").at("id").opt_int(),
+    }
+  }
+
+  company
+}
+
+fn Trial.compare_headcount(self, days: [Company], from: Int, to: Int) {
+  counts = json.parse(@staff.get("/headcount?from={@dates[from]}&to={@dates[to]}").body)
+  var listed = Set<Text>()
+  for line in counts.at("departments").items() {
+    code = line.at("code").text()
+    staff = days[from..to + 1].map(company => company.people_in(code))
+    var arrivals = 0, departures = 0
+    for i in 1..staff.size {
+      arrivals += staff[i].difference(staff[i - 1]).size
+      departures += staff[i - 1].difference(staff[i]).size
+    }
+
+    expect ["starting", "arrivals", "departures", "ending"].map(name => line.at(name).int())
+      == [staff[0].size, arrivals, departures, staff[to - from].size]
+    listed.add(code)
+  }
+
+  expect listed == Set.of(days[from..to + 1].flat_map(company => company.departments.keys()))
+}
