@@ -226,6 +226,23 @@ test "a draft that fitted is refused once a bundle that it clashes with is appro
   })
 }
 
+test "a check counts the bundles that are approved for the draft's own date" {
+  with_server(() => {
+    (hana, paul) = (found_company(), account("paul", :planner))
+    changes = [report("cto", "cfo"), open_department("lab")]
+    expect record(hana, "2027-04-01", changes).status() == 201
+
+    clashing = draft(paul, "2027-04-01", [report("cfo", "cto")])
+    verdict = paul.get("/bundles/{clashing}/check")
+    expect verdict.text_at("conflict.problem.reason") == "reporting_loop"
+    expect approve(hana, clashing).json_at("conflict") == verdict.json_at("conflict")
+
+    relying = draft(paul, "2027-04-01", [move("dev", "lab")])
+    expect paul.get("/bundles/{relying}/check").json_at("fits") == "true"
+    expect approve(hana, relying).status() == 200
+  })
+}
+
 test "a bundle can't be withdrawn if that would leave a loop" {
   with_server(() => {
     hana = found_company()
@@ -410,11 +427,11 @@ test "the server agrees with the model on what fits, on each chart and on each h
   with_server(() => {
     var trial = Trial(dates, seed)
     for _ in 0..5 {
-      for _ in 0..100 { trial.act() }
+      for _ in 0..150 { trial.act() }
       trial.compare_reports()
     }
 
     // Agreeing would show little if nearly everything had been refused.
-    expect trial.approved.size > 25
+    expect trial.approved.size > 25 and trial.drafts_approved > 2
   })
 }

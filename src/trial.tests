@@ -1,7 +1,7 @@
 // Sends the server random requests, and compares each reply with what the model says.
 import json
 import random
-import server/scenarios { TestClient }
+import server/scenarios { Reply, TestClient }
 import ./clients
 import ./model { Company, Plan, Post }
 import ./samples
@@ -11,6 +11,8 @@ pub type Trial {
   dates: List<Text>,  // The date of each of the model's days. The company is founded on the first.
   rng: random.Rng,
   pub readonly approved: List<Plan>,
+  drafts: List<Plan> = [],
+  pub readonly drafts_approved: Int = 0,
 }
 
 pub fn Trial.new(take dates: List<Text>, seed: Int) -> Trial {
@@ -22,26 +24,68 @@ pub fn Trial.new(take dates: List<Text>, seed: Int) -> Trial {
 
 // Each request has to be accepted exactly if the model accepts it.
 pub fn Trial.act(edit self) {
-  if @approved.size > 1 and @rng.below(25) == 0 { @withdraw() } else { @record() }
+  if @rng.below(3) == 0 {
+    // A few drafts are left waiting, so that the timeline changes under them.
+    if @drafts.size < 5 { @draft() } else { @decide() }
+  } else if @approved.size > 1 and @rng.below(25) == 0 {
+    @withdraw()
+  } else {
+    @record()
+  }
 }
 
-fn Trial.fits(self, plans: [Plan]) -> Bool { model.company_on(plans, @dates.size - 1) is not none }
+// The first date on which these plans make no sense together.
+fn Trial.first_conflict(self, plans: [Plan]) -> Text? {
+  for day, date in @dates {
+    if model.company_on(plans, day) is none { return date }
+  }
+
+  none
+}
+
+// Returns whether the request that would leave `plans` approved was accepted.
+fn Trial.compare_decision(self, plans: [Plan], reply: Reply, success: Int) -> Bool {
+  conflict = @first_conflict(plans)
+  expect reply.status() == if conflict is none { success } else { 409 }
+  if conflict is some(date) { expect reply.text_at("conflict.on") == date }
+  conflict is none
+}
 
 fn Trial.record(edit self) {
   changes = model.any_changes(edit @rng)
   plan = Plan { id: 0, day: @rng.below(@dates.size), changes }
-  fits = @fits(@approved + [plan])
   reply = clients.record(@staff, @dates[plan.day], plan.changes)
-  expect reply.status() == if fits { 201 } else { 409 }
-  if fits { @approved.push(Plan { ..plan, id: reply.int_at("id") }) }
+  if @compare_decision(@approved + [plan], reply, 201) {
+    @approved.push(Plan { ..plan, id: reply.int_at("id") })
+  }
 }
 
 fn Trial.withdraw(edit self) {
   id = @approved[1 + @rng.below(@approved.size - 1)].id
   rest = @approved.filter(plan => plan.id != id)
-  fits = @fits(rest)
-  expect clients.withdraw(@staff, id).status() == if fits { 200 } else { 409 }
-  if fits { @approved = rest }
+  if @compare_decision(rest, clients.withdraw(@staff, id), 200) { @approved = rest }
+}
+
+// A draft can't be for the past, and the test's clock is at 2027-03-01.
+fn Trial.draft(edit self) {
+  past = @dates.count(date => date < "2027-03-01")
+  (day, changes) = (past + @rng.below(@dates.size - past), model.any_changes(edit @rng))
+  @drafts.push(Plan { id: clients.draft(@staff, @dates[day], changes), day, changes })
+}
+
+// Checks the oldest draft and then approves it. The check has to foretell the approval exactly.
+fn Trial.decide(edit self) {
+  plan = @drafts.remove(0)
+  verdict = @staff.get("/bundles/{plan.id}/check")
+  reply = clients.approve(@staff, plan.id)
+  if @compare_decision(@approved + [plan], reply, 200) {
+    expect verdict.body == `{"revision":1,"fits":true}`
+    @approved.push(plan)
+    @drafts_approved += 1
+  } else {
+    expect verdict.json_at("fits") == "false"
+    expect verdict.json_at("conflict") == reply.json_at("conflict")
+  }
 }
 
 // ## Reading it back
