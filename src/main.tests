@@ -284,6 +284,50 @@ test "of three approvals at once that together make a loop, just two succeed" {
   })
 }
 
+// Sends two requests at once, and returns their statuses. Each of the server's statements is held
+// up in turn. Left to chance, one request nearly always finishes before the other has read
+// anything, and a missing lock wouldn't show.
+fn race(first: concurrent fn() -> Reply, second: concurrent fn() -> Reply) -> List<Int> {
+  replies =
+    simulate(only: [:slow], () => tasks.map_index(2, i => if i == 0 { first() } else { second() }))
+  replies.map(reply => reply.status())
+}
+
+test "of a withdrawal and an approval that relies on it, at once, just one succeeds" {
+  set_time_limit(5m)
+  with_server(() => {
+    hana = found_company()
+    lift = record(hana, "2027-04-01", [report("dev", "ceo")]).int_at("id")
+    invert = draft(hana, "2027-06-01", [report("cto", "dev")])
+    statuses = race(() => withdraw(hana, lift), () => approve(hana, invert))
+    expect statuses.sorted() == [200, 409]
+
+    // The bundles and the chart are as the winner left them.
+    saved = [lift, invert].map(id => hana.get("/bundles/{id}").text_at("status"))
+    chart = hana.get("/chart?on=2027-06-01")
+    bosses = [chart.text_at("positions.2.reports_to"), chart.text_at("positions.3.reports_to")]
+    if statuses[0] == 200 {
+      expect saved == ["withdrawn", "draft"] and bosses == ["ceo", "lead"]
+    } else {
+      expect saved == ["approved", "approved"] and bosses == ["dev", "ceo"]
+    }
+  })
+}
+
+test "of two withdrawals at once that together leave a loop, just one succeeds" {
+  set_time_limit(5m)
+  with_server(() => {
+    hana = found_company()
+
+    // Either of these takes dev out from under cto.
+    first = record(hana, "2027-04-01", [report("dev", "ceo")]).int_at("id")
+    second = record(hana, "2027-05-01", [report("lead", "ceo")]).int_at("id")
+    expect record(hana, "2027-06-01", [report("cto", "dev")]).status() == 201
+    expect race(() => withdraw(hana, first), () => withdraw(hana, second)).sorted() == [200, 409]
+    expect hana.get("/chart?on=2027-06-01").status() == 200
+  })
+}
+
 test "of an edit and an approval at once, just one succeeds" {
   with_server(() => {
     (hana, paul) = (found_company(), account("paul", :planner))
@@ -296,6 +340,21 @@ test "of an edit and an approval at once, just one succeeds" {
     })
 
     expect statuses.sorted() == [200, 409]
+  })
+}
+
+// The edit in the test above would be refused anyway, for its loop.
+test "a harmless edit at once with an approval is never approved unseen" {
+  set_time_limit(5m)
+  with_server(() => {
+    (hana, paul) = (found_company(), account("paul", :planner))
+    id = draft(paul, "2027-04-01", [fill("lead", ed)])
+    edited = proposal("2027-04-01", [retitle("lead", "Chief")])
+    statuses = race(() => approve(hana, id), () => paul.put("/bundles/{id}", edited))
+    expect statuses.sorted() == [200, 409]
+
+    chart = hana.get("/chart?on=2027-04-01").body
+    expect chart.contains(`"Ed"`) == (statuses[0] == 200) and not chart.contains("Chief")
   })
 }
 
@@ -314,6 +373,24 @@ test "whatever fails during an approval, the bundle takes effect whole or not at
 
     expect approve(retrying, id).status() == 200
     expect hana.get("/chart").text_at("positions.4.holder.name") == "Ed"
+  })
+}
+
+test "whatever fails during a withdrawal, the bundle is taken back whole or not at all" {
+  set_time_limit(5m)
+  with_server(() => {
+    hana = found_company()
+    id = record(hana, "2027-03-01", [rename("eng", "Product"), fill("lead", ed)]).int_at("id")
+    retrying = hana.with_header("idempotency-key", "k")
+    _ = simulate(() => withdraw(retrying, id))
+
+    is_approved = hana.get("/bundles/{id}").text_at("status") == "approved"
+    chart = hana.get("/chart")
+    expect chart.body.contains("Product") == is_approved
+    expect chart.body.contains(`"Ed"`) == is_approved
+
+    expect withdraw(retrying, id).status() == 200
+    expect hana.get("/chart").json_at("positions.4.holder") == "null"
   })
 }
 
