@@ -1,26 +1,50 @@
 // Who is below a position, and who is above it.
 import ./chart { Chart }
 import ./fields { Code, PersonId }
+import ./loops { is_loop }
 
 spec fn superior(chart: Chart, code: Code) -> Code? { chart.positions().get(code)?.reports_to }
 
+// The person's position and all below it, or nothing if they hold none.
 pub fn team_of(chart: Chart, person: PersonId) -> List<Code> {
+  claim is_team_of(chart, person, result)
+
   team_under(chart, chart.position_of(person) else return [])
 }
 
-// The position `head`, and all that report to it, directly or through others.
-fn team_under(chart: Chart, head: Code) -> List<Code> {
-  claim result.has(head)
-  claim every boss in result { has_reports_of(chart, boss, result) }
+pub spec fn is_team_of(chart: Chart, person: PersonId, team: [Code]) -> Bool {
+  head = chart.position_of(person) else return team.size == 0
+  is_team_under(chart, head, team)
+}
 
-  // A chart has no loops, so this leaves room for nobody from outside the team.
-  claim every code in result {
-    code == head or superior(chart, code) is some(boss) and result.has(boss)
-  }
+// It has the position `head` and all that report to it, directly or through others, once each. A
+// chart has no loops, so the last part leaves room for nobody from outside the team.
+spec fn is_team_under(chart: Chart, head: Code, team: [Code]) -> Bool {
+  team.has(head)
+    and team.all_distinct(code => code)
+    and (every boss in team { has_reports_of(chart, boss, team) })
+    and every code in team { code == head or reports_into(chart, code, team) }
+}
+
+spec fn reports_into(chart: Chart, code: Code, team: [Code]) -> Bool {
+  superior(chart, code) is some(boss) and team.has(boss)
+}
+
+fn team_under(chart: Chart, head: Code) -> List<Code> {
+  claim is_team_under(chart, head, result)
 
   reports = direct_reports(chart)
   var team: List<Code> = [head], next = 0
   while next < team.size {
+    invariant team.has(head) and team.all_distinct(code => code)
+    invariant every i in 0..next { has_reports_of(chart, team[i], team) }
+    invariant every code in team { code == head or reports_into(chart, code, team[..next]) }
+
+    // The head can't turn up again as someone's report, or the team would be a loop.
+    prove not is_loop(chart.positions(), team)
+    prove not reports_into(chart, head, team)
+    prove every code in team { superior(chart, code) != team[next] }
+
     if reports.get(team[next]) is some(direct) { team.extend(direct) }
     next += 1
   }
@@ -39,16 +63,58 @@ fn direct_reports(chart: Chart) -> Map<Code, List<Code>> {
     every code in direct { superior(chart, code) == boss }
   }
 
+  claim every _, direct in result { direct.all_distinct(code => code) }
+
   claim every code: Code {
     if superior(chart, code) is some(boss) { result.get(boss) is some(direct) and direct.has(code) }
   }
 
   var reports = Map<Code, List<Code>>()
-  for code, position in chart.positions() {
+  positions = chart.positions()
+  for code, position in positions {
+    invariant every boss, direct in reports {
+      direct.all_distinct(each => each)
+        and every done in direct { superior(chart, done) == boss and not _rest.has(done) }
+    }
+
+    invariant every done: Code {
+      if not _rest.has(done) and superior(chart, done) is some(boss) {
+        reports.get(boss) is some(direct) and direct.has(done)
+      }
+    }
+
     if position.reports_to is some(boss) { reports.get_or_insert(boss, []).push(code) }
   }
 
   reports
+}
+
+// What's planned for the rest of the company makes no difference to who is in a team. Two charts
+// give the same one unless the person moves, or a line that leads from or into the team does.
+pub proof fn other_lines_are_ignored(
+  a: Chart,
+  b: Chart,
+  person: PersonId,
+  in_a: [Code],
+  in_b: [Code],
+) {
+  require is_team_of(a, person, in_a), is_team_of(b, person, in_b)
+  require a.position_of(person) == b.position_of(person)
+  require every code: Code {
+    if in_a.has(code) or reports_into(b, code, in_a) { superior(a, code) == superior(b, code) }
+  }
+
+  claim every code: Code { in_a.has(code) == in_b.has(code) }
+
+  // Positions that were in just one of the two would report to each other, in a loop.
+  only_a = in_a.filter(code => not in_b.has(code))
+  only_b = in_b.filter(code => not in_a.has(code))
+  prove not is_loop(a.positions(), only_a)
+  prove not is_loop(b.positions(), only_b)
+  prove every code in only_a { reports_into(a, code, only_a) }
+  prove every code in only_b { reports_into(b, code, only_b) }
+  prove only_a.size == 0
+  prove only_b.size == 0
 }
 
 // `skipped` are the vacant positions on the way up, nearest first.

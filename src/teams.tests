@@ -1,10 +1,12 @@
-import ./samples { ada, bo, founding, vacate }
+import ./samples { ada, bo, ed, founding, vacate }
 
 fn company() -> Chart { Chart.empty().after(founding()) }
 
 expect team_under(company(), "cto") == ["cto", "lead", "dev"]
 expect team_under(company(), "dev") == ["dev"]
 expect team_under(company(), "ceo").size == 5
+expect team_of(company(), bo) == ["cto", "lead", "dev"]
+expect team_of(company(), ed).is_empty()
 
 test "approval passes up over vacant positions, as far as the top" {
   expect escalate(company(), "lead") == Escalation { skipped: [], approver: "cto" }
