@@ -37,14 +37,21 @@ pub Viewer is verbs.Caller<Text> {
   checks = ["account"]
 
   fn admit(take by: http.SignedIn<Text>, _: (), edit tx: Tx) -> Viewer {
+    claim if succeeds and by.role == Int(Role.manager) { not result.sees_everyone }
+
     account = row.required(tx.find<LinkedPerson>(Accounts.rows(), account_id(by)))
     Viewer { person: account.person, sees_everyone: by.role >= Int(Role.planner) }
   }
 }
 
+pub spec fn Viewer.may_see_team_of(self, leader: PersonId) -> Bool {
+  @sees_everyone or @person == leader
+}
+
 // Whose team to show: the person that they asked for, or else their own.
 pub fn Viewer.team_leader(self, asked: PersonId?) -> PersonId {
-  claim if succeeds { @sees_everyone or @person == result }
+  claim if succeeds { @may_see_team_of(result) and (asked else @person) == result }
+  claim if (asked else @person) is some(leader) and @may_see_team_of(leader) { succeeds }
 
   leader = asked else @person else fail error.bad_request("Name a person.", code: "no_person")
   if not @sees_everyone and @person != leader { fail error.forbidden() }

@@ -419,6 +419,22 @@ test "a manager sees the team that's theirs on each day, and nobody else's" {
   })
 }
 
+test "a manager can name themselves but nobody else, to see a team or to compare it" {
+  path = each("/team?on=2027-04-01", "/team/compare?from=2026-01-01&to=2027-04-01")
+  with_server(() => {
+    (_, paul) = (found_company(), account("paul", :planner))
+    manager = account("bo", :manager, bo)
+    expect codes(manager.get("{path}&person={bo}")) == ["cto", "dev", "lead"]
+
+    // These are their boss, a peer, their own report, someone with no position, and nobody.
+    for other in [ada, di, cy, ed, 99] {
+      expect manager.get("{path}&person={other}").status() == 403
+    }
+
+    expect codes(paul.get("{path}&person={di}")) == ["cfo"]
+  })
+}
+
 test "a manager finds who approves for a vacant position, but not other teams' plans" {
   with_server(() => {
     hana = found_company()

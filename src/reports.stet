@@ -47,6 +47,8 @@ fn show_chart(_: Planner, edit tx: Tx, when: When) -> WholeChart {
 data Whose is http.Query { person: PersonId? = none }
 
 fn leader_for(edit tx: Tx, viewer: Viewer, whose: Whose) -> PersonId {
+  claim if succeeds { viewer.may_see_team_of(result) }
+
   leader = viewer.team_leader(whose.person)
   people.check_known(edit tx, [leader])
   leader
@@ -57,7 +59,21 @@ data Team { on: Date, person: PersonId, head: Code?, positions: List<PositionVie
 Team is Json { writes_null = true }
 
 fn show_team(viewer: Viewer, edit tx: Tx, whose: Whose, when: When) -> Team {
-  (person, on) = (leader_for(edit tx, viewer, whose), when.day())
+  claim never uses records.chart_on except [team_on]
+
+  person = leader_for(edit tx, viewer, whose)
+  team_on(edit tx, viewer, person, when.day())
+}
+
+// The routes that show a team get it here, and never hold the rest of the chart.
+fn team_on(edit tx: Tx, viewer: Viewer, person: PersonId, on: Date) -> Team {
+  proved require viewer.may_see_team_of(person)
+  claim if succeeds {
+    any records.chart_on(_, day) returned chart {
+      day == on and views.shows_just(result.positions, chart, teams.team_of(chart, person))
+    }
+  }
+
   chart = records.chart_on(edit tx, on)
   positions = views.positions(edit tx, chart, teams.team_of(chart, person))
   Team { on, person, head: chart.position_of(person), positions }
@@ -67,6 +83,12 @@ data Approver { on: Date, is_vacant: Bool, skipped: List<Code>, approver: Positi
 Approver is Json { writes_null = true }
 
 fn show_approver(viewer: Viewer, edit tx: Tx, code: Code, when: When) -> Approver {
+  // About the future, a manager only gets an answer for a position in their own team.
+  claim if succeeds and not viewer.sees_everyone {
+    (any fields.today() returned today { result.on <= today })
+      or any teams.team_of(_, leader) returned team { viewer.person == leader and team.has(code) }
+  }
+
   on = when.day()
   chart = records.chart_on(edit tx, on)
   position = error.found(chart.positions().get(code))
@@ -101,8 +123,8 @@ fn compare_charts(_: Planner, edit tx: Tx, period: Period) -> ChartComparison {
   (from, to) = period.in_order()
   first = records.chart_on(edit tx, from)
   second = records.chart_on(edit tx, to)
-  before = positions_by_code(edit tx, first, first.positions().keys())
-  after = positions_by_code(edit tx, second, second.positions().keys())
+  before = by_code(views.positions(edit tx, first, first.positions().keys()))
+  after = by_code(views.positions(edit tx, second, second.positions().keys()))
   ChartComparison {
     departments: differences(departments_by_code(first), departments_by_code(second)),
     positions: differences(before, after),
@@ -113,12 +135,12 @@ data TeamComparison is Json { person: PersonId, positions: List<Difference<Posit
 
 // A position that joins or leaves the team is only shown on the date when it's in it.
 fn compare_teams(viewer: Viewer, edit tx: Tx, whose: Whose, period: Period) -> TeamComparison {
+  claim never uses records.chart_on except [team_on]
+
   person = leader_for(edit tx, viewer, whose)
   (from, to) = period.in_order()
-  first = records.chart_on(edit tx, from)
-  second = records.chart_on(edit tx, to)
-  before = positions_by_code(edit tx, first, teams.team_of(first, person))
-  after = positions_by_code(edit tx, second, teams.team_of(second, person))
+  before = by_code(team_on(edit tx, viewer, person, from).positions)
+  after = by_code(team_on(edit tx, viewer, person, to).positions)
   TeamComparison { person, positions: differences(before, after) }
 }
 
@@ -126,8 +148,8 @@ fn departments_by_code(chart: Chart) -> Map<Code, DepartmentView> {
   Map.of(views.departments(chart), view => (view.code, view))
 }
 
-fn positions_by_code(edit tx: Tx, chart: Chart, codes: [Code]) -> Map<Code, PositionView> {
-  Map.of(views.positions(edit tx, chart, codes), view => (view.code, view))
+fn by_code(positions: [PositionView]) -> Map<Code, PositionView> {
+  Map.of(positions, view => (view.code, view))
 }
 
 data DepartmentCount is Json { code: Code, name: Text, tally: format.Flat<Tally> }

@@ -25,8 +25,21 @@ pub fn departments(chart: Chart) -> List<DepartmentView> {
     .sorted_by(view => view.code[..])
 }
 
+// There's a view for each of `codes` and for nothing else, and it says what the chart does.
+pub spec fn shows_just(shown: [PositionView], chart: Chart, codes: [Code]) -> Bool {
+  is_permutation(shown.map(view => view.code), codes) and every view in shown {
+    chart.positions().get(view.code) is some(position)
+      and view.title == position.title
+      and view.department == position.department
+      and view.reports_to == position.reports_to
+      and view.holder?.id == position.holder
+  }
+}
+
 // Each of `codes` has to be open in the chart.
 pub fn positions(edit tx: Tx, chart: Chart, codes: [Code]) -> List<PositionView> {
+  claim if succeeds { shows_just(result, chart, codes) }
+
   names = people.names(edit tx, codes.filter_map(code => chart.positions()[code].holder))
   codes.sorted().map(code => {
     Position { title, department, reports_to, holder } = chart.positions()[code]
