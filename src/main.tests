@@ -7,6 +7,7 @@ import server/access_test { Customer }
 import server/db { Schema }
 import server/scenarios { Reply, TestClient, anonymous, day, kill, start, wait }
 import server/test_db
+import server/two_worlds
 import ./change { Change }
 import ./clients { account, admin, approve, withdraw, draft, found_company, proposal, record }
 import ./samples {
@@ -502,6 +503,40 @@ test "headcount counts moves between departments and brief stays, but not moves 
     expect counts.json_at("departments.2")
       == `{"code":"lab","name":"LAB","starting":0,"arrivals":1,"departures":1,"ending":0}`
     expect hana.get("/headcount?from=2027-07-01&to=2027-01-01").status() == 400
+  })
+}
+
+// ## What a manager can't tell
+
+// `two_worlds` plays this with the secret and without it. It compares the manager's replies here,
+// and then to every route, including any that's added later.
+test "a manager can't tell that there's a draft, or what's approved for other teams" {
+  set_time_limit(10m)
+  two_worlds.run(with_server, worlds => {
+    hana = found_company()
+    manager = account("bo", :manager, bo)
+    _ = worlds.secretly(owner: hana, outsiders: [manager], () => {
+      _ = draft(hana, "2027-03-02", [vacate("cto", bo), report("dev", "cfo")])
+      record(hana, "2027-03-02", [
+        rename("hq", "Head office"),
+        samples.open("coo", "hq", "ceo"),
+        fill("coo", ed),
+        vacate("cfo", di),
+        samples.close("cfo"),
+      ])
+    })
+
+    _ = approve(manager, 2)  // That's the draft's id.
+
+    // Both are for tomorrow, the first day that's hidden.
+    for whose in ["", "&person={di}"] {
+      _ = manager.get("/team?on=2027-03-02{whose}")
+      _ = manager.get("/team/compare?from=2027-03-01&to=2027-03-02{whose}")
+    }
+
+    for code in ["cfo", "coo", "dev"] {
+      _ = manager.get("/positions/{code}/approver?on=2027-03-02")
+    }
   })
 }
 
