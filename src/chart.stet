@@ -31,7 +31,17 @@ pub fn Chart.position_of(self, person: PersonId) -> Code? {
 // fails, and there's no chart that has only some of them.
 pub fn Chart.after(take self, changes: [Change]) -> Chart {
   claim if succeeds {
-    every change in changes { shows(result.sketch, change) }
+    every change in changes { result.shows(change) }
+  }
+
+  // What no change names is left alone.
+  claim if succeeds {
+    every code: Code {
+      (changes.filter_map(Change.position).has(code)
+          or result.positions().get(code) == (old self).positions().get(code))
+        and (changes.filter_map(Change.department).has(code)
+          or result.departments().get(code) == (old self).departments().get(code))
+    }
   }
 
   var sketch = take @sketch
@@ -57,6 +67,8 @@ pub fn Chart.after(take self, changes: [Change]) -> Chart {
   proof loops.none_is_new(before, sketch.positions, changed)
   Chart { sketch }
 }
+
+pub spec fn Chart.shows(self, change: Change) -> Bool { shows(@sketch, change) }
 
 // Whether a change's effect can be seen. What a department or a position opens with is only a
 // starting point, which another change may amend on the same day.

@@ -23,10 +23,8 @@ pub fn day_before(day: Day) -> Date {
   claim every other: Date { (other <= result) == (other < day) }
 
   eve = day.plus_days(-1) else panic("a Day is after the year 0")
-  proof time.date_round_trip_from_day(time.epoch_day(day) - 1)
   prove every other: Date { (other <= eve) == (other < day) } by {
     time.epoch_day_is_monotonic(other, day)
-    time.epoch_day_is_monotonic(eve, other)
   }
 
   eve

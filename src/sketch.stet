@@ -28,6 +28,12 @@ pub fn Sketch.apply_together(edit self, changes: [Change]) {
       or @positions.get(code) == (old @positions).get(code)
   }
 
+  // So is a department.
+  claim every code: Code {
+    changes.filter_map(Change.department).has(code)
+      or @departments.get(code) == (old @departments).get(code)
+  }
+
   // Only closing something removes it.
   claim if not changes.any(Change.closes) {
     (every code, _ in old @positions { @positions.has(code) })

@@ -43,7 +43,6 @@ fn team_under(chart: Chart, head: Code) -> List<Code> {
     // The head can't turn up again as someone's report, or the team would be a loop.
     prove not is_loop(chart.positions(), team)
     prove not reports_into(chart, head, team)
-    prove every code in team { superior(chart, code) != team[next] }
 
     if reports.get(team[next]) is some(direct) { team.extend(direct) }
     next += 1

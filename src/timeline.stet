@@ -1,9 +1,12 @@
 // Plays bundles forward in time, to find what each day's chart is or why there can't be one.
+part proofs/timeline
+
 import json { Json }
 import time { Date }
-import ./change { Change }
+import ./change { Change, Subject }
 import ./chart { Chart }
 import ./fields { Code, Day, Name }
+import ./loops { is_loop }
 import ./problem { Problem }
 import ./sketch { Position }
 
@@ -14,33 +17,187 @@ pub type Turn {
   pub readonly on: Date,
   pub readonly departments: Map<Code, Name?>,
   pub readonly positions: Map<Code, Position?>,
+  pub readonly chart: ProofOnly<Chart>,  // The whole chart that day.
 }
 
 // The first day that wouldn't make sense. `bundles` are those of that day that change something
 // which the problem names.
 pub data Conflict is Json { on: Date, problem: Problem, bundles: List<Int> }
 
+// ## What the turns say about any date
+
+// The last word on a position up to that day, which is what its saved records will say.
+spec fn position_on(start: Chart, turns: [Turn], day: Date, code: Code) -> Position? {
+  last = turns.last() else return start.positions().get(code)
+  if last.on <= day and last.positions.get(code) is some(position) { return position }
+  position_on(start, turns[..turns.size - 1], day, code)
+}
+
+spec fn department_on(start: Chart, turns: [Turn], day: Date, code: Code) -> Name? {
+  last = turns.last() else return start.departments().get(code)
+  if last.on <= day and last.departments.get(code) is some(name) { return name }
+  department_on(start, turns[..turns.size - 1], day, code)
+}
+
+// The chart of the last turn up to that day.
+spec fn chart_on(start: Chart, turns: [Turn], day: Date) -> Chart {
+  last = turns.last() else return start
+  if last.on <= day { last.chart } else { chart_on(start, turns[..turns.size - 1], day) }
+}
+
+// Read on that day, the turns give exactly this chart.
+spec fn spell_out(start: Chart, turns: [Turn], day: Date, chart: Chart) -> Bool {
+  every code: Code {
+    position_on(start, turns, day, code) == chart.positions().get(code)
+      and department_on(start, turns, day, code) == chart.departments().get(code)
+  }
+}
+
+spec fn is_loop_on(start: Chart, turns: [Turn], day: Date, ring: [Code]) -> Bool {
+  ring.size > 0 and every code in ring {
+    position_on(start, turns, day, code)?.reports_to is some(boss) and ring.has(boss)
+  }
+}
+
+spec fn are_in_order(turns: [Turn]) -> Bool {
+  every i in 0..turns.size {
+    every j in 0..i { turns[j].on < turns[i].on }
+  }
+}
+
+// It only has what a bundle of its date names.
+spec fn is_asked_for(turn: Turn, bundles: [Scheduled]) -> Bool {
+  (every code, _ in turn.departments { is_named(bundles, turn.on, :department(code)) })
+    and every code, _ in turn.positions { is_named(bundles, turn.on, :position(code)) }
+}
+
+spec fn is_named(bundles: [Scheduled], day: Date, subject: Subject) -> Bool {
+  any bundle in bundles {
+    bundle.effective_on == day and any change in bundle.changes { change.subject() == subject }
+  }
+}
+
+// ## Replaying
+
 // `start` is the chart before the earliest of the bundles, which can be in any order. Those that
-// share a date take effect together. A chart only changes on those dates, so checking each of them
-// covers the whole future.
+// share a date take effect together.
 pub fn replay(take start: Chart, bundles: [Scheduled]) -> List<Turn> {
+  // On every date, the turns so far add up to a Chart, and so keep all of its rules.
+  claim if succeeds {
+    every day: Date {
+      spell_out(old start, result, day, chart_on(old start, result, day))
+    }
+  }
+
+  // Above all, there's no date on which someone reports to themselves.
+  claim if succeeds {
+    every day: Date {
+      every ring: List<Code> { not is_loop_on(old start, result, day, ring) }
+    }
+  }
+
+  // Each bundle takes effect whole, on its own date.
+  claim if succeeds {
+    every bundle in bundles {
+      every change in bundle.changes {
+        chart_on(old start, result, bundle.effective_on).shows(change)
+      }
+    }
+  }
+
+  // Nothing else changes.
+  claim if succeeds {
+    every turn in result { is_asked_for(turn, bundles) }
+  }
+
+  claim if succeeds { are_in_order(result) }
+
+  spec first = start
+  by_date = bundles.group_by(bundle => bundle.effective_on)
+  dates = by_date.keys().sorted()
+  prove dates.all_distinct(date => date)
+  prove every i in 0..dates.size {
+    every j in 0..i { dates[j] < dates[i] }
+  }
+
   var chart = start, turns = List<Turn>()
-  in_order = bundles.sorted_by(bundle => (bundle.effective_on, bundle.id))
-  for together in in_order.chunks_by(bundle => bundle.effective_on) {
-    on = together[0].effective_on
+  for at, on in dates {
+    invariant turns.size == at and every i in 0..at { turns[i].on == dates[i] }
+    invariant follow_from(first, turns)
+    invariant identical(chart, last_chart(first, turns))
+    invariant every turn in turns { is_asked_for(turn, bundles) and has_all(turn, bundles) }
+
+    together = by_date[on].sorted_by(bundle => bundle.id)
     changes = together.flat_map(bundle => bundle.changes)
+    prove every bundle in bundles {
+      if bundle.effective_on == on { together.has(bundle) }
+    }
+
+    prove every bundle in together { bundles.has(bundle) and bundle.effective_on == on }
+    prove every bundle in together {
+      every change in bundle.changes { changes.has(change) }
+    }
+
+    prove every change in changes {
+      any bundle in together { bundle.changes.has(change) }
+    }
+
     chart = chart.after(changes) catch problem {
       fail Conflict { on, bundles: involved_in(problem, together), problem }
     }
 
-    turns.push(turn_of(chart, on, changes))
+    turn = turn_of(chart, on, changes)
+    prove follows(last_chart(first, turns), turn)
+    prove is_asked_for(turn, bundles)
+    prove has_all(turn, bundles)
+    turns.push(turn)
+  }
+
+  prove are_in_order(turns)
+  prove every day: Date { spell_out(first, turns, day, chart_on(first, turns, day)) } by {
+    turns_add_up(first, turns, day)
+  }
+
+  prove every day: Date {
+    every ring: List<Code> { not is_loop_on(first, turns, day, ring) }
+  } by {
+    no_loop_on(first, turns, day, chart_on(first, turns, day))
+  }
+
+  prove every i in 0..turns.size {
+    identical(chart_on(first, turns, turns[i].on), turns[i].chart)
+  } by {
+    chart_on_turn(first, turns, i)
+  }
+
+  prove every bundle in bundles { dates.has(bundle.effective_on) }
+  prove every bundle in bundles {
+    any turn in turns { turn.on == bundle.effective_on }
   }
 
   turns
 }
 
 fn turn_of(chart: Chart, on: Date, changes: [Change]) -> Turn {
-  var turn = Turn { on, departments: Map(), positions: Map() }
+  claim result.on == on and identical(result.chart, chart)
+  claim every code, name in result.departments {
+    name == chart.departments().get(code)
+      and any change in changes { change.subject() == :department(code) }
+  }
+
+  claim every code, position in result.positions {
+    position == chart.positions().get(code)
+      and any change in changes { change.subject() == :position(code) }
+  }
+
+  claim every change in changes {
+    match change.subject() {
+      :department(code) => result.departments.has(code)
+      :position(code) => result.positions.has(code)
+    }
+  }
+
+  var turn = Turn { on, departments: Map(), positions: Map(), chart: proof_only(chart) }
   for change in changes {
     match change.subject() {
       :department(code) => turn.departments[code] = chart.departments().get(code)

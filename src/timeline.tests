@@ -47,3 +47,20 @@ test "each turn has just what changed on its day" {
   expect turns.map(turn => turn.positions.keys()) == [["dev"], ["lead"]]
   expect turns[0].positions["dev"]?.reports_to == "cto" and turns[1].positions["lead"] is none
 }
+
+test "dates are played in order, however far apart they are and however they're listed" {
+  last = Scheduled {
+    id: 1,
+    effective_on: Date { year: 9999, month: 12, day: 31 },
+    changes: [close("lead")],
+  }
+
+  first = Scheduled {
+    id: 2,
+    effective_on: Date { year: 2, month: 1, day: 1 },
+    changes: [report("dev", "cto")],
+  }
+
+  expect play([last, first]).map(turn => turn.on.year) == [2, 9999]
+  expect play([]).is_empty()
+}
