@@ -115,7 +115,6 @@ pub fn replay(take start: Chart, bundles: [Scheduled]) -> List<Turn> {
   spec first = start
   by_date = bundles.group_by(bundle => bundle.effective_on)
   dates = by_date.keys().sorted()
-  prove dates.all_distinct(date => date)
   prove every i in 0..dates.size {
     every j in 0..i { dates[j] < dates[i] }
   }
@@ -129,52 +128,15 @@ pub fn replay(take start: Chart, bundles: [Scheduled]) -> List<Turn> {
 
     together = by_date[on].sorted_by(bundle => bundle.id)
     changes = together.flat_map(bundle => bundle.changes)
-    prove every bundle in bundles {
-      if bundle.effective_on == on { together.has(bundle) }
-    }
-
-    prove every bundle in together { bundles.has(bundle) and bundle.effective_on == on }
-    prove every bundle in together {
-      every change in bundle.changes { changes.has(change) }
-    }
-
-    prove every change in changes {
-      any bundle in together { bundle.changes.has(change) }
-    }
-
+    proof gathers_the_day(bundles, on, together, changes)
     chart = chart.after(changes) catch problem {
       fail Conflict { on, bundles: involved_in(problem, together), problem }
     }
 
-    turn = turn_of(chart, on, changes)
-    prove follows(last_chart(first, turns), turn)
-    prove is_asked_for(turn, bundles)
-    prove has_all(turn, bundles)
-    turns.push(turn)
+    turns.push(turn_of(chart, on, changes))
   }
 
-  prove are_in_order(turns)
-  prove every day: Date { spell_out(first, turns, day, chart_on(first, turns, day)) } by {
-    turns_add_up(first, turns, day)
-  }
-
-  prove every day: Date {
-    every ring: List<Code> { not is_loop_on(first, turns, day, ring) }
-  } by {
-    no_loop_on(first, turns, day, chart_on(first, turns, day))
-  }
-
-  prove every i in 0..turns.size {
-    identical(chart_on(first, turns, turns[i].on), turns[i].chart)
-  } by {
-    chart_on_turn(first, turns, i)
-  }
-
-  prove every bundle in bundles { dates.has(bundle.effective_on) }
-  prove every bundle in bundles {
-    any turn in turns { turn.on == bundle.effective_on }
-  }
-
+  proof cover_every_date(first, turns, bundles)
   turns
 }
 

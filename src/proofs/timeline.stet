@@ -30,6 +30,59 @@ spec fn follow_from(start: Chart, turns: [Turn]) -> Bool {
   follows(last_chart(start, earlier), last) and follow_from(start, earlier)
 }
 
+proof fn gathers_the_day(bundles: [Scheduled], on: Date, together: [Scheduled], changes: [Change]) {
+  require is_permutation(together, bundles.filter(bundle => bundle.effective_on == on))
+  require identical(changes, together.flat_map(bundle => bundle.changes))
+  claim every change in changes { is_named(bundles, on, change.subject()) }
+  claim every bundle in bundles {
+    if bundle.effective_on == on {
+      every change in bundle.changes { changes.has(change) }
+    }
+  }
+
+  prove every bundle in bundles {
+    if bundle.effective_on == on { together.has(bundle) }
+  }
+
+  prove every bundle in together { bundles.has(bundle) and bundle.effective_on == on }
+  prove every bundle in together {
+    every change in bundle.changes { changes.has(change) }
+  }
+
+  prove every change in changes {
+    any bundle in together { bundle.changes.has(change) }
+  }
+}
+
+proof fn cover_every_date(start: Chart, turns: [Turn], bundles: [Scheduled]) {
+  require follow_from(start, turns), are_in_order(turns)
+  require every turn in turns { has_all(turn, bundles) }
+  require every bundle in bundles {
+    any turn in turns { turn.on == bundle.effective_on }
+  }
+
+  claim every day: Date { spell_out(start, turns, day, chart_on(start, turns, day)) } by {
+    turns_add_up(start, turns, day)
+  }
+
+  claim every day: Date {
+    every ring: List<Code> { not is_loop_on(start, turns, day, ring) }
+  } by {
+    turns_add_up(start, turns, day)
+    no_loop_on(start, turns, day, chart_on(start, turns, day))
+  }
+
+  claim every bundle in bundles {
+    every change in bundle.changes { chart_on(start, turns, bundle.effective_on).shows(change) }
+  }
+
+  prove every i in 0..turns.size {
+    identical(chart_on(start, turns, turns[i].on), turns[i].chart)
+  } by {
+    chart_on_turn(start, turns, i)
+  }
+}
+
 proof fn turns_add_up(start: Chart, turns: [Turn], day: Date) {
   require follow_from(start, turns), are_in_order(turns)
   claim spell_out(start, turns, day, chart_on(start, turns, day))
