@@ -2,10 +2,12 @@
 import error
 import json
 import sql { Row }
+import time { Date }
 import server/db { Tx }
 import server/http
 import ./access { Bundles, Personnel, Planner }
 import ./change { Change, Changes }
+import ./chart { Chart }
 import ./fields { Day }
 import ./records
 import ./timeline { Conflict, Scheduled }
@@ -17,9 +19,21 @@ pub fn publish(edit tx: Tx, staff: Personnel, from: Day, changes: [Change]) {
   // Everything is read under the lock, so that of two approvals at once, the second sees the first.
   claim before records.chart_on(_, _) { access.lock_timeline returned _ }
   claim before approved_from(_, _, _) { access.lock_timeline returned _ }
-  claim before records.rewrite(turns: saved) {
-    last timeline.replay returned checked and identical(saved, checked)
+
+  // The replay leaves out nothing that was read, and what's saved is its answer.
+  claim before timeline.replay(start, played) {
+    was_read_on_eve(start, from)
+      and any approved_from(_, _, since) returned approved { since == from and played == approved }
   }
+
+  claim before records.rewrite(_, _, since, named, saved) {
+    since == from
+      and named == changes
+      and last timeline.replay returned checked
+      and identical(saved, checked)
+  }
+
+  claim if succeeds { records.rewrite returned _ }
 
   access.lock_timeline(edit tx, staff)
   start = records.chart_on(edit tx, fields.day_before(from))
@@ -30,10 +44,26 @@ pub fn publish(edit tx: Tx, staff: Personnel, from: Day, changes: [Change]) {
 
 // What would go wrong if this draft were approved now.
 pub fn conflict_with(edit tx: Tx, planner: Planner, draft: Scheduled) -> Conflict? {
+  // It replays what an approval would, and only says that the draft fits if that replay succeeds.
+  claim before timeline.replay(start, played) {
+    was_read_on_eve(start, draft.effective_on)
+      and any approved_from(_, _, since) returned approved {
+        since == draft.effective_on and played == approved + [draft]
+      }
+  }
+
+  claim if succeeds { (result is none) == (timeline.replay returned _) }
+
   start = records.chart_on(edit tx, fields.day_before(draft.effective_on))
   approved = approved_from(edit tx, access.bundles(planner), draft.effective_on)
   _ = timeline.replay(start, approved + [draft]) catch conflict { return conflict }
   none
+}
+
+spec fn was_read_on_eve(start: Chart, day: Day) -> Bool {
+  any records.chart_on(_, eve) returned chart {
+    identical(start, chart) and every other: Date { (other <= eve) == (other < day) }
+  }
 }
 
 data Approved is Row { id: Int, effective_on: Day, changes: json.AsText<Changes> }
