@@ -1,5 +1,6 @@
 // The tables.
 import server/db
+import server/db_rules
 import server/idempotency_sql
 
 pub type Migrations {}
@@ -88,6 +89,90 @@ pub Migrations is db.Schema {
       "add_account_person",
       """
         alter table account add person bigint references person
+        """,
+    ),
+    db.step("index_departments", "create index department_by_code on department_record (code)"),
+    db_rules.always(
+      "department_records_are_apart",
+      "department_record",
+      """
+        not exists (
+          select 1 from department_record later
+          where later.code = department_record.code
+            and later.starts_on > department_record.starts_on
+            and later.starts_on < coalesce(department_record.ends_on, 'infinity'))
+        """,
+    ),
+    // No two records of one position overlap, and nor do two of one holder. Exclusion constraints
+    // would say the same, but made a large bundle eight times slower. So each statement notes whose
+    // records it added or lengthened, and from when, and those are checked together at the commit.
+    // The last statement here has the rows that are already stored checked too.
+    db.step(
+      "keep_position_records_apart",
+      """
+        create table unchecked_records (codes text[], holders bigint[], since date not null);
+
+        create function note_unchecked_records() returns trigger language plpgsql
+        set enable_nestloop = off set jit = off as $$
+        begin
+          if tg_op = 'INSERT' then
+            insert into unchecked_records
+            select array_agg(code), array_agg(holder), min(starts_on) from written
+            having count(*) > 0;
+          else
+            insert into unchecked_records
+            select array_agg(written.code), array_agg(written.holder),
+              min(coalesce(was.ends_on, written.starts_on))
+            from written left join was
+              on (was.code, was.starts_on) = (written.code, written.starts_on)
+              and was.holder is not distinct from written.holder
+            where was.code is null or was.ends_on < coalesce(written.ends_on, 'infinity')
+            having count(*) > 0;
+          end if;
+          return null;
+        end $$;
+
+        create trigger note_inserts after insert on position_record
+          referencing new table as written execute function note_unchecked_records();
+        create trigger note_updates after update on position_record
+          referencing old table as was new table as written
+          execute function note_unchecked_records();
+
+        create function check_noted_records() returns trigger language plpgsql
+        set plan_cache_mode = force_custom_plan set jit = off as $$
+        declare
+          noted record;
+        begin
+          with taken as (delete from unchecked_records returning *)
+          select array(select distinct unnest(codes) from taken) as codes,
+            array(select distinct unnest(holders) from taken) as holders,
+            (select min(since) from taken) as since
+          into noted;
+          if noted.since is null then return null; end if;
+
+          perform from timeline_lock for update;
+          if exists (
+            select from (
+              select ends_on, holder,
+                lead(starts_on) over (partition by code collate "C" order by starts_on) as next_of_code,
+                lead(starts_on) over (partition by holder order by starts_on) as next_of_holder
+              from position_record
+              where (ends_on is null or ends_on > noted.since)
+                and (code = any(noted.codes) or holder = any(noted.holders))) as dated
+            where next_of_code < coalesce(ends_on, 'infinity')
+              or holder is not null and next_of_holder < coalesce(ends_on, 'infinity'))
+          then
+            raise check_violation using message = 'records of one position or one holder overlap';
+          end if;
+          return null;
+        end $$;
+
+        create constraint trigger position_records_are_apart after insert on unchecked_records
+          initially deferred for each row execute function check_noted_records();
+
+        insert into unchecked_records
+        select array_agg(code), array_agg(holder), min(starts_on) from position_record
+        having count(*) > 0
         """,
     ),
   ]

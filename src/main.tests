@@ -2,6 +2,7 @@
 // clock starts on 2027-03-01.
 import json
 import keys { FakeKeys }
+import sql
 import tasks
 import server/access_test { Customer }
 import server/db { Schema }
@@ -392,6 +393,84 @@ test "whatever fails during a withdrawal, the bundle is taken back whole or not 
 
     expect withdraw(retrying, id).status() == 200
     expect hana.get("/chart").json_at("positions.4.holder") == "null"
+  })
+}
+
+// ## What the database refuses
+
+// Whether these statements can be committed together, by a route with a bug or by another program.
+fn can_commit(statements: [Sql]) -> Bool {
+  with db.Pool = db.new_pool(), db.Db = test_db.of_scene() {
+    db.transaction(tx => {
+      for statement in statements { tx.execute(db.unchecked(statement)) }
+    }) catch e {
+      expect e.cause is :constraint(_) | :rejected  // a trigger of ours, or a rule of db_rules
+      return false
+    }
+  }
+
+  true
+}
+
+fn position_record(code: Str, starts_on: Str, ends_on: Str?, holder: Int?) -> Sql {
+  """
+    insert into position_record (code, starts_on, ends_on, title, department, holder)
+    values ({code}, {starts_on}::text::date, {ends_on}::text::date, 'Clerk', 'hq', {holder})
+    """
+}
+
+test "the database refuses two records of a position for one date" {
+  with_server(() => {
+    _ = found_company()
+    expect not can_commit([position_record("lead", "2026-01-01", "2027-01-02", none)])
+    expect not can_commit([position_record("lead", "9999-12-30", "9999-12-31", none)])
+    expect can_commit([position_record("lead", "2026-01-01", "2027-01-01", none)])
+    expect not can_commit(["update position_record set ends_on = ends_on + 1"])
+    expect not can_commit(["update position_record set starts_on = starts_on - 1"])
+  })
+}
+
+test "the database refuses a person in two positions on one date" {
+  with_server(() => {
+    _ = found_company()
+    expect not can_commit([position_record("coo", "2026-01-01", "2027-01-02", ada)])
+    expect not can_commit(["update position_record set holder = 1 where code = 'lead'"])
+
+    // It's the commit that counts, and not the order of the steps.
+    hire = position_record("coo", "2027-06-01", none, ada)
+    expect not can_commit([hire])
+    expect can_commit([
+      hire,
+      "update position_record set ends_on = '2027-06-01' where code = 'ceo'",
+    ])
+  })
+}
+
+test "a database from before these rules is upgraded, with its records" {
+  older = database.Migrations.steps[..9]
+  stored: List<Sql> = [
+    "insert into department_record values ('hq', '2026-01-01', null, 'HQ')",
+    "insert into position_record values ('ceo', '2026-01-01', '2026-02-01', 'Boss', 'hq')",
+    "insert into position_record values ('ceo', '2026-02-01', null, 'CEO', 'hq')",
+  ]
+  test_db.run(main, older, inserts: stored, () => {
+    expect admin().get("/chart").text_at("positions.0.title") == "CEO"
+    expect not can_commit(["update position_record set ends_on = ends_on + 1"])
+  })
+}
+
+test "the database refuses two records of a department for one date" {
+  with_server(() => {
+    _ = found_company()
+    expect not can_commit([
+      "insert into department_record values ('hq', '2026-01-01', '2027-01-02', 'Old')",
+    ])
+    expect not can_commit([
+      "insert into department_record values ('hq', '2028-01-01', '2028-01-02', 'New')",
+    ])
+    expect can_commit([
+      "insert into department_record values ('hq', '2026-01-01', '2027-01-01', 'Old')",
+    ])
   })
 }
 
