@@ -175,5 +175,16 @@ pub Migrations is db.Schema {
         having count(*) > 0
         """,
     ),
+    // The records follow from the approved bundles, so one of those can only be withdrawn.
+    db_rules.on_update(
+      "decided_bundle_is_final",
+      "bundle",
+      """
+        old.status = 'draft' or (
+          old.status = 'approved' and new.status = 'withdrawn'
+            and new.effective_on = old.effective_on and new.changes = old.changes)
+        """,
+    ),
+    db_rules.on_delete("decided_bundle_is_kept", "bundle", "old.status = 'draft'"),
   ]
 }

@@ -446,6 +446,20 @@ test "the database refuses a person in two positions on one date" {
   })
 }
 
+test "the database refuses to alter or delete a bundle that has been approved" {
+  with_server(() => {
+    hana = found_company()
+    expect not can_commit(["update bundle set changes = '[]'"])
+    expect not can_commit(["update bundle set status = 'draft'"])
+    expect not can_commit(["update bundle set status = 'withdrawn', effective_on = '2030-01-01'"])
+    expect not can_commit(["delete from bundle"])
+
+    expect withdraw(hana, 1).status() == 200
+    expect not can_commit(["update bundle set status = 'approved'"])
+    expect not can_commit(["delete from bundle"])
+  })
+}
+
 test "a database from before these rules is upgraded, with its records" {
   older = database.Migrations.steps[..9]
   stored: List<Sql> = [
