@@ -20,6 +20,24 @@ pub fn Chart.empty() -> Chart { Chart { sketch: Sketch() } }
 pub fn Chart.departments(self) -> read Map<Code, Name> { @sketch.departments }
 pub fn Chart.positions(self) -> read Positions { @sketch.positions }
 
+// It fails if these break any of the rules.
+pub fn Chart.of(take departments: Map<Code, Name>, take positions: Positions) -> Chart {
+  claim if succeeds {
+    identical(result.departments(), old departments)
+      and identical(result.positions(), old positions)
+  }
+
+  sketch = Sketch.of(departments, positions)
+  for code, position in sketch.positions { check_attached(sketch, code, position) }
+  codes = sketch.positions.keys()
+  if loops.find_loop(sketch.positions, codes) is some(ring) {
+    fail Problem { reason: :reporting_loop, positions: ring }
+  }
+
+  proof loops.none_is_new(Map(), sketch.positions, codes)
+  Chart { sketch }
+}
+
 pub fn Chart.position_of(self, person: PersonId) -> Code? {
   // So nobody holds two positions.
   claim every code, position in @positions() { (position.holder == person) == (result == code) }

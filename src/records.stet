@@ -5,41 +5,37 @@ import sql { Row }
 import time { Date }
 import server/db { Tx }
 import ./access { Personnel }
-import ./change { Change, NamedDepartment, NewPosition, Seat }
+import ./change { Change }
 import ./chart { Chart }
 import ./fields { Code, Name }
 import ./headcount { Stint }
-import ./sketch { Position }
+import ./history { PositionRecord }
 import ./timeline { Turn }
 
 data DepartmentRecord is Row { code: Code, starts_on: Date, name: Name }
-data PositionRecord is Row { code: Code, starts_on: Date, position: Position }
 
 pub fn chart_on(edit tx: Tx, day: Date) -> Chart {
   departments = tx.all<DepartmentRecord>("""
     select code, starts_on, name from {access.department_records()}
     where starts_on <= {day} and (ends_on is null or ends_on > {day})
     """)
-  positions = tx.all<PositionRecord>("""
-    select code, starts_on, title, department, reports_to, holder from {access.position_records()}
-    where starts_on <= {day} and (ends_on is null or ends_on > {day})
-    """)
-
-  // Building it from changes puts what was stored through the same checks as a bundle.
-  var changes = departments.map(record => {
-    Change.open_department(NamedDepartment { department: record.code, name: record.name })
-  })
-
-  for record in positions {
-    position = record.code
-    Position { title, department, reports_to, holder } = record.position
-    changes.push(:open_position(NewPosition { position, title, department, reports_to }))
-    if holder is some(person) { changes.push(:fill_position(Seat { position, person })) }
+  names = Map.of(departments, record => (record.code, record.name))
+  if names.size < departments.size {
+    fail error.other("the records for {day} are damaged: a department has two")
   }
 
-  Chart.empty().after(changes) catch problem {
+  positions = positions_during(edit tx, day, day)
+  history.chart_of(names, positions, day) catch problem {
     fail error.other("the records for {day} are damaged: {problem.reason}")
   }
+}
+
+// The records that hold on any day of the period.
+pub fn positions_during(edit tx: Tx, from: Date, to: Date) -> List<PositionRecord> {
+  tx.all<PositionRecord>("""
+    select * from {access.position_records()}
+    where starts_on <= {to} and (ends_on is null or ends_on > {from})
+    """)
 }
 
 // Each department that's open on any day of the period, in order, with the last name that it has
@@ -109,7 +105,7 @@ fn rewrite_positions(edit tx: Tx, staff: Personnel, from: Date, codes: Set<Code>
       "update {records} set ends_on = {turn.on} where ends_on is null and code = any({changed})"
     )
     begun = changed.filter_map(code => {
-      PositionRecord { code, starts_on: turn.on, position: try turn.positions[code] }
+      PositionRecord { code, starts_on: turn.on, ends_on: none, position: try turn.positions[code] }
     })
 
     _ = tx.insert_all(records, begun)

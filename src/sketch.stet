@@ -21,6 +21,29 @@ pub type Sketch {
 
 pub fn Sketch.new() -> Sketch { Sketch {} }
 
+pub fn Sketch.of(take departments: Map<Code, Name>, take positions: Map<Code, Position>) -> Sketch {
+  claim if succeeds {
+    identical(result.departments, old departments) and identical(result.positions, old positions)
+  }
+
+  var seats = Map<PersonId, Code>()
+  for code, position in positions {
+    invariant every person, held in seats { positions.get(held)?.holder == person }
+    invariant every done, filled in positions {
+      if not _rest.has(done) and filled.holder is some(person) { seats.get(person) == done }
+    }
+
+    person = position.holder else continue
+    if seats.get(person) is some(held) {
+      fail Problem { reason: :holds_two_positions, positions: [held, code], person }
+    }
+
+    seats[person] = code
+  }
+
+  Sketch { departments, positions, seats }
+}
+
 pub fn Sketch.apply_together(edit self, changes: [Change]) {
   // A position that no change names is left alone.
   claim every code: Code {
