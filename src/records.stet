@@ -8,7 +8,6 @@ import ./access { Personnel }
 import ./change { Change }
 import ./chart { Chart }
 import ./fields { Code, Name }
-import ./headcount { Stint }
 import ./history { PositionRecord }
 import ./timeline { Turn }
 
@@ -47,20 +46,6 @@ pub fn departments_during(edit tx: Tx, from: Date, to: Date) -> List<(Code, Name
     order by code, starts_on desc
     """)
   found.map(record => (record.code, record.name)).sorted()
-}
-
-// The stints that overlap the period. `range_agg` joins a person's records where one begins as
-// another ends. A date outside the period may fall short of the stint's true start or end, but it's
-// still outside the period.
-pub fn stints_during(edit tx: Tx, from: Date, to: Date) -> List<Stint> {
-  tx.all<Stint>("""
-    select department, lower(days) as starts_on, upper(days) as ends_on
-    from (
-      select department, unnest(range_agg(daterange(starts_on, ends_on))) as days
-      from {access.position_records()}
-      where holder is not null and starts_on <= {to} and (ends_on is null or ends_on > {from})
-      group by department, holder) as stint
-    """)
 }
 
 // Saves the turns from the day `from` on, once `changes` have been approved or withdrawn. A change

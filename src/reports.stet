@@ -1,6 +1,5 @@
 // The routes that read the chart. They show approved changes only.
 import error
-import format
 import json { Json }
 import time { Date }
 import server/db { Tx }
@@ -10,7 +9,7 @@ import ./access { Planner, Viewer }
 import ./chart { Chart }
 import ./comparison { Difference, differences }
 import ./fields { Code, Day, PersonId }
-import ./headcount { Tally }
+import ./headcount
 import ./people
 import ./records
 import ./teams
@@ -152,20 +151,19 @@ fn by_code(positions: [PositionView]) -> Map<Code, PositionView> {
   Map.of(positions, view => (view.code, view))
 }
 
-data DepartmentCount is Json { code: Code, name: Text, tally: format.Flat<Tally> }
-data Headcount is Json { departments: List<DepartmentCount> }
+data Headcount is Json { departments: List<headcount.Line> }
 
 fn show_headcount(_: Planner, edit tx: Tx, period: Period) -> Headcount {
   claim if succeeds {
-    every line in result.departments { line.tally.value.adds_up() }
+    any records.positions_during(_, first, last) returned saved {
+      first == period.from
+        and last == period.to
+        and every line in result.departments { line.is_right(saved, first, last) }
+    }
   }
 
   (from, to) = period.in_order()
-  stints = records.stints_during(edit tx, from, to).group_by(stint => stint.department)
-  departments = records.departments_during(edit tx, from, to).map(((code, name)) => {
-    tally = headcount.tally(stints.get(code) else [], from, to)
-    DepartmentCount { code, name, tally: format.Flat(tally) }
-  })
-
-  Headcount { departments }
+  departments = records.departments_during(edit tx, from, to)
+  positions = records.positions_during(edit tx, from, to)
+  Headcount { departments: headcount.report(departments, positions, from, to) }
 }
