@@ -14,18 +14,16 @@ pub fn PositionRecord.covers(self, day: Date) -> Bool {
   @starts_on <= day and not (@ends_on is some(end) and end <= day)
 }
 
+// The chart has a position for each record of that day, just as the record says, and no others.
+pub spec fn has_just(chart: Chart, records: [PositionRecord], day: Date) -> Bool {
+  current = records.filter(record => record.covers(day))
+  chart.positions().keys() == current.map(record => record.code)
+    and chart.positions().values() == current.map(record => record.position)
+}
+
 // It fails if the records of that day break any of a chart's rules.
 pub fn chart_of(take departments: Map<Code, Name>, records: [PositionRecord], day: Date) -> Chart {
-  // It has a position for each record of that day, just as the record says, and no others.
-  claim if succeeds {
-    result.positions().keys()
-      == records.filter(record => record.covers(day)).map(record => record.code)
-  }
-
-  claim if succeeds {
-    result.positions().values()
-      == records.filter(record => record.covers(day)).map(record => record.position)
-  }
+  claim if succeeds { has_just(result, records, day) }
 
   var positions = Map<Code, Position>()
   for at, record in records {

@@ -14,6 +14,12 @@ import ./timeline { Turn }
 data DepartmentRecord is Row { code: Code, starts_on: Date, name: Name }
 
 pub fn chart_on(edit tx: Tx, day: Date) -> Chart {
+  claim if succeeds {
+    any positions_during(_, from, to) returned saved {
+      from == day and to == day and history.has_just(result, saved, day)
+    }
+  }
+
   departments = tx.all<DepartmentRecord>("""
     select code, starts_on, name from {access.department_records()}
     where starts_on <= {day} and (ends_on is null or ends_on > {day})

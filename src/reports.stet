@@ -84,9 +84,13 @@ Approver is Json { writes_null = true }
 fn show_approver(viewer: Viewer, edit tx: Tx, code: Code, when: When) -> Approver {
   // About the future, a manager only gets an answer for a position in their own team.
   claim if succeeds and not viewer.sees_everyone {
-    (any fields.today() returned today { result.on <= today })
-      or any teams.team_of(_, leader) returned team { viewer.person == leader and team.has(code) }
+    any records.chart_on(_, day) returned chart {
+      (any fields.today() returned today { day <= today })
+        or viewer.person is some(me) and teams.team_of(chart, me).has(code)
+    }
   }
+
+  claim records.chart_on.calls.size <= 1
 
   on = when.day()
   chart = records.chart_on(edit tx, on)
