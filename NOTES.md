@@ -22,6 +22,8 @@ SPEC.md is silent on these. Each says what the service does until you decide oth
 5. On every date, each position is in an open department and reports to an open position or to none,
    and nobody holds two positions.
 6. Only personnel staff change the chart, and a manager sees no drafts and no team but their own.
+7. A department or a position has at most one record for any date.
+8. Checking a draft gives the answer that approving it would, if nothing changes in between.
 
 ## Other rules
 - A change takes effect at the start of its date, and lasts until another replaces it. A later bundle

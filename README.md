@@ -80,21 +80,45 @@ the last page's `next`. To retry a write safely, send an `Idempotency-Key` heade
 **Proved,** for every input:
 - No chart that the service works out or shows has a reporting loop, a position in a closed
   department or under a closed position, or a person in two positions. Any loop that it finds is real.
-- Every line of a headcount report adds up.
-- Given a chart and a position, the team has all the positions below it and no others, and the
-  approver is the nearest filled position above it.
-- An approval, a record or a withdrawal only succeeds after a replay of the timeline has.
+- If a replay of some bundles succeeds, those rules hold on every date, whether or not a bundle has
+  that date. No bundle is left out, and a department or a position only changes on a date when a
+  bundle names it.
+- An approval, a record or a withdrawal only succeeds after such a replay has, and no other route can
+  change which bundles are approved. The replay starts from the chart of the day before, has all the
+  bundles that were read under the timeline's lock, and its answer is what's handed on to be saved.
+  A check of a draft replays what it reads and the draft, and says that it fits just if that succeeds.
+- A day's chart has exactly the positions of that day's records, among those that were read.
+- Every line of a headcount report adds up. Its `starting` and `ending` are the numbers of filled
+  positions in the charts that the same records give for those dates.
+- A team has the person's position and all below it, once each, and no others. Reporting lines
+  elsewhere make no difference to who is in it. The approver is the nearest filled position above.
+- The team routes only fetch a manager their own team, with each position as that day's chart has it.
+  For a future date, a manager only gets the approver of a position in that team.
+
+The proofs stop at SQL. They know that a statement was sent, but not which rows it read or wrote.
 
 **Checked on every call:** each of a day's changes can be seen in that day's chart, or the bundle is
-refused. A chart that's read from the database goes through the same checks as a bundle.
+refused. Records that break a chart's rules fail the read, and are never shown as a chart.
+
+**Checked by the database at every commit,** whoever writes:
+- No two records of a department or of a position overlap, and nobody holds two positions on one date.
+- An approved bundle keeps its date and its changes, and can only be withdrawn. A withdrawn one stays
+  as it is, and neither can be deleted.
+
+The database doesn't look for loops or dangling lines, so it wouldn't stop another program saving one.
 
 **Only tested:**
-- That the replay covers every later bundle, that bundles which fit are accepted, that the saved
-  records match the replay, and that each headcount figure is right. The server is compared with a
-  plain model over random records and withdrawals.
-- That a bundle is saved whole or not at all, through crashes and lost replies.
-- That approvals which race, even on two copies of the server, can't make a loop.
-- What each role may see and do, and comparisons of dates.
+- That the statements read the right bundles and records, that the saved records match the replay,
+  and that a change leaves the rest of its position alone. That bundles which fit are accepted, that a
+  check foretells its approval, and that a headcount has the right departments, arrivals and
+  departures. For all of these the server is compared with a plain model, over random records, drafts,
+  approvals and withdrawals, on dates a month apart and on days running.
+- That an approval or a withdrawal is saved whole or not at all, through crashes and lost replies.
+- That approvals and withdrawals which race can't make a loop, and that an edit which races an
+  approval isn't approved unseen. Approvals are also raced on two copies of the server.
+- That a manager's replies are the same with and without a draft and another team's plans.
+- Who the caller is, what each role may do, and what a comparison of two dates lists.
 
 With 10,000 positions and 100,000 past changes, reading a chart or approving a future change took
-under 0.1 s. A record that was dated before all of those changes took about 1 s.
+under 0.1 s, and a headcount over all of those years under 0.2 s. A record that was dated before all
+of those changes took under 1 s if it named one position, and about 8 s if it named every one.
