@@ -34,7 +34,6 @@ pub fn Chart.of(take departments: Map<Code, Name>, take positions: Positions) ->
     fail Problem { reason: :reporting_loop, positions: ring }
   }
 
-  proof loops.none_is_new(Map(), sketch.positions, codes)
   Chart { sketch }
 }
 

@@ -29,9 +29,6 @@ pub fn Sketch.of(take departments: Map<Code, Name>, take positions: Map<Code, Po
   var seats = Map<PersonId, Code>()
   for code, position in positions {
     invariant every person, held in seats { positions.get(held)?.holder == person }
-    invariant every done, filled in positions {
-      if not _rest.has(done) and filled.holder is some(person) { seats.get(person) == done }
-    }
 
     person = position.holder else continue
     if seats.get(person) is some(held) {

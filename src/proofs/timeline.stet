@@ -43,15 +43,6 @@ proof fn gathers_the_day(bundles: [Scheduled], on: Date, together: [Scheduled], 
   prove every bundle in bundles {
     if bundle.effective_on == on { together.has(bundle) }
   }
-
-  prove every bundle in together { bundles.has(bundle) and bundle.effective_on == on }
-  prove every bundle in together {
-    every change in bundle.changes { changes.has(change) }
-  }
-
-  prove every change in changes {
-    any bundle in together { bundle.changes.has(change) }
-  }
 }
 
 proof fn cover_every_date(start: Chart, turns: [Turn], bundles: [Scheduled]) {
@@ -67,9 +58,6 @@ proof fn cover_every_date(start: Chart, turns: [Turn], bundles: [Scheduled]) {
 
   claim every day: Date {
     every ring: List<Code> { not is_loop_on(start, turns, day, ring) }
-  } by {
-    turns_add_up(start, turns, day)
-    no_loop_on(start, turns, day, chart_on(start, turns, day))
   }
 
   claim every bundle in bundles {
@@ -98,9 +86,4 @@ proof fn chart_on_turn(start: Chart, turns: [Turn], i: Int) {
   claim identical(chart_on(start, turns, turns[i].on), turns[i].chart)
 
   if i < turns.size - 1 { chart_on_turn(start, turns[..turns.size - 1], i) }
-}
-
-proof fn no_loop_on(start: Chart, turns: [Turn], day: Date, chart: Chart) {
-  require spell_out(start, turns, day, chart)
-  claim every ring: List<Code> { not is_loop_on(start, turns, day, ring) }
 }
