@@ -105,6 +105,7 @@ refused. Records that break a chart's rules fail the read, and are never shown a
 - An approved bundle keeps its date and its changes, and can only be withdrawn. A withdrawn one stays
   as it is, and neither can be deleted.
 
+An upgrade checks the stored records too, and the server won't start if any overlap.
 The database doesn't look for loops or dangling lines, so it wouldn't stop another program saving one.
 
 **Only tested:**
