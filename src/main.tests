@@ -245,6 +245,30 @@ test "a check counts the bundles that are approved for the draft's own date" {
   })
 }
 
+test "a bundle can't override what another of its date opens a position with" {
+  with_server(() => {
+    hana = found_company()
+    opening = draft(hana, "2027-04-01", [samples.open("coo", "hq", "ceo")])
+    rival = draft(hana, "2027-04-01", [report("coo", "cfo")])
+    expect approve(hana, opening).status() == 200
+
+    refused = approve(hana, rival)
+    expect refused.status() == 409
+    expect refused.json_at("conflict")
+      == `{"on":"2027-04-01","problem":{"reason":"contradiction","positions":["coo"]},"bundles":[2,3]}`
+    expect hana.get("/bundles/{rival}/check").json_at("conflict") == refused.json_at("conflict")
+    expect hana.get("/chart?on=2027-04-01").text_at("positions.2.reports_to") == "ceo"
+  })
+}
+
+test "a record can correct what a position opened with in the past" {
+  with_server(() => {
+    hana = found_company()
+    expect record(hana, "2027-01-01", [retitle("dev", "Analyst")]).status() == 201
+    expect hana.get("/chart?on=2027-01-01").text_at("positions.3.title") == "Analyst"
+  })
+}
+
 test "a bundle can't be withdrawn if that would leave a loop" {
   with_server(() => {
     hana = found_company()
