@@ -261,6 +261,48 @@ test "a bundle can't override what another of its date opens a position with" {
   })
 }
 
+// The department and the position that the test below opens.
+fn new_parts(staff: TestClient) -> List<Text> {
+  chart = staff.get("/chart?on=2027-03-01")
+  [chart.json_at("departments.2"), chart.json_at("positions.2")]
+}
+
+test "what a bundle opens is as it would be alone, whatever else is approved for that date" {
+  amendments: List<Change> = [
+    rename("lab", "Research"),
+    retitle("coo", "Chief"),
+    move("coo", "eng"),
+    report("coo", "cfo"),
+  ]
+  restatements: List<Change> = [
+    rename("lab", "LAB"),
+    retitle("coo", "COO"),
+    move("coo", "hq"),
+    report("coo", "ceo"),
+  ]
+  (own, is_drafted) = (each(0, 2, 4), each(false, true))
+  with_server(() => {
+    hana = found_company()
+    opening = amendments[..own] + [open_department("lab"), samples.open("coo", "hq", "ceo")]
+    expect record(hana, "2027-03-01", opening).status() == 201
+    alone = new_parts(hana)
+
+    var accepted = List<Change>()
+    for rival in amendments + restatements + [report("coo", none)] {
+      reply = if is_drafted {
+        approve(hana, draft(hana, "2027-03-01", [rival]))
+      } else {
+        record(hana, "2027-03-01", [rival])
+      }
+
+      expect new_parts(hana) == alone
+      if reply.status() < 300 { accepted.push(rival) }
+    }
+
+    expect accepted == amendments[..own] + restatements[own..]
+  })
+}
+
 test "a record can correct what a position opened with in the past" {
   with_server(() => {
     hana = found_company()

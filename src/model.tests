@@ -45,6 +45,25 @@ fn contradicts(first: Change, second: Change) -> Bool {
   }
 }
 
+// Whether `rival` changes what `opener` opens with on the same day, in a way that `opener` doesn't.
+pub fn overrides(rival: Plan, opener: Plan) -> Bool {
+  rival.day == opener.day and rival.changes.any(change => {
+    not opener.changes.has(change) and opener.changes.any(opening => amends(change, opening))
+  })
+}
+
+fn amends(change: Change, opening: Change) -> Bool {
+  match (change, opening) {
+    (:rename_department(a), :open_department(b)) => a.department == b.department and a != b
+    (:retitle_position(a), :open_position(b)) => a.position == b.position and a.title != b.title
+    (:move_position(a), :open_position(b)) =>
+      a.position == b.position and a.department != b.department
+    (:set_reporting_line(a), :open_position(b)) =>
+      a.position == b.position and a.reports_to != b.reports_to
+    else => false
+  }
+}
+
 type Pass = opening | altering | filling | closing
 
 // Returns false if the change can't be made.

@@ -6,6 +6,8 @@ import ./clients
 import ./model { Company, Plan, Post }
 import ./samples
 
+const today: Str = "2027-03-01"  // By the test's clock.
+
 pub type Trial {
   staff: TestClient,
   dates: List<Text>,  // The date of each of the model's days. The company is founded on the first.
@@ -36,8 +38,15 @@ pub fn Trial.act(edit self) {
 
 // The first date on which these plans make no sense together.
 fn Trial.first_conflict(self, plans: [Plan]) -> Text? {
+  added = plans.first_where(plan => not @approved.has(plan))
   for day, date in @dates {
     if model.company_on(plans, day) is none { return date }
+    if date >= today
+        and added is some(new)
+        and new.day == day
+        and plans.any(other => model.overrides(new, other) or model.overrides(other, new)) {
+      return date
+    }
   }
 
   none
@@ -66,9 +75,9 @@ fn Trial.withdraw(edit self) {
   if @compare_decision(rest, clients.withdraw(@staff, id), 200) { @approved = rest }
 }
 
-// A draft can't be for the past, and the test's clock is at 2027-03-01.
+// A draft can't be for the past.
 fn Trial.draft(edit self) {
-  past = @dates.count(date => date < "2027-03-01")
+  past = @dates.count(date => date < today)
   (day, changes) = (past + @rng.below(@dates.size - past), model.any_changes(edit @rng))
   @drafts.push(Plan { id: clients.draft(@staff, @dates[day], changes), day, changes })
 }
