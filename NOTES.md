@@ -30,7 +30,8 @@ SPEC.md is silent on these. Each says what the service does until you decide oth
   may replace what an earlier one set.
 - All the changes of one date take effect together, in whatever order or bundles they're listed.
 - No change may undo another on the same date, as by giving a position two superiors, or by altering
-  it and closing it. But what something opens with may be amended on the day that it opens.
+  it and closing it. What something opens with may be amended on that date only by the same bundle, or
+  by a record once the date has passed.
 - A position has to be vacated, on that date or before, to be closed or to be filled by someone else.
 - Any number of positions may report to nobody. Departments don't nest, and lines may cross them.
 - A code can be used again from the day after its department or position closes.

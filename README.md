@@ -86,7 +86,7 @@ the last page's `next`. To retry a write safely, send an `Idempotency-Key` heade
 - An approval, a record or a withdrawal only succeeds after such a replay has, and no other route can
   change which bundles are approved. The replay starts from the chart of the day before, has all the
   bundles that were read under the timeline's lock, and its answer is what's handed on to be saved.
-  A check of a draft replays what it reads and the draft, and says that it fits just if that succeeds.
+  A check of a draft replays what it reads and the draft, and only says that it fits if that succeeds.
 - A day's chart has exactly the positions of that day's records, among those that were read.
 - Every line of a headcount report adds up. Its `starting` and `ending` are the numbers of filled
   positions in the charts that the same records give for those dates.
@@ -98,7 +98,7 @@ the last page's `next`. To retry a write safely, send an `Idempotency-Key` heade
 The proofs stop at SQL. They know that a statement was sent, but not which rows it read or wrote.
 
 **Checked on every call:** each of a day's changes can be seen in that day's chart, or the bundle is
-refused. Records that break a chart's rules fail the read, and are never shown as a chart.
+refused. For an opening, that only asks that the department or the position is there. Records that break a chart's rules fail the read, and are never shown as a chart.
 
 **Checked by the database at every commit,** whoever writes:
 - No two records of a department or of a position overlap, and nobody holds two positions on one date.
@@ -114,6 +114,8 @@ The database doesn't look for loops or dangling lines, so it wouldn't stop anoth
   check foretells its approval, and that a headcount has the right departments, arrivals and
   departures. For all of these the server is compared with a plain model, over random records, drafts,
   approvals and withdrawals, on dates a month apart and on days running.
+- That a department or a position opens with the details that its bundle gives it, whatever else is
+  approved for that date.
 - That an approval or a withdrawal is saved whole or not at all, through crashes and lost replies.
 - That approvals and withdrawals which race can't make a loop, and that an edit which races an
   approval isn't approved unseen. Approvals are also raced on two copies of the server.

@@ -56,6 +56,10 @@ data Stored is Row { summary: Summary, changes: json.AsText<Changes> }
 
 fn Stored.change_list(self) -> [Change] { @changes.value.value }
 
+fn Summary.scheduled(self, changes: [Change]) -> Scheduled {
+  Scheduled { id: @id.value, effective_on: @effective_on, changes }
+}
+
 // ## Reading
 
 data Filter is http.Query { status: Status? = none, from: Day? = none }
@@ -132,12 +136,7 @@ data Verdict is Json { revision: Int, fits: Bool, conflict: Conflict? }
 fn check_draft(planner: Planner, edit tx: Tx, id: Int) -> Verdict {
   bundle = error.found(tx.find<Stored>(access.bundles(planner), id))
   check_approvable(bundle.summary)
-  planned = Scheduled {
-    id,
-    effective_on: bundle.summary.effective_on,
-    changes: bundle.change_list(),
-  }
-
+  planned = bundle.summary.scheduled(bundle.change_list())
   conflict = schedule.conflict_with(edit tx, planner, planned)
   Verdict { revision: bundle.summary.revision, fits: conflict is none, conflict }
 }
@@ -147,11 +146,15 @@ fn check_approvable(bundle: Summary) {
   check_not_past(bundle.effective_on)
 }
 
+spec fn was_published(summary: Summary) -> Bool {
+  any schedule.publish(_, _, bundle, _) returned _ { bundle.effective_on == summary.effective_on }
+}
+
 // The revision that the approver read, so that they can't approve an edit that they haven't seen.
 data Approval is Json { revision: Int }
 
 fn approve(staff: Personnel, edit tx: Tx, id: Int, approval: Approval) -> Summary {
-  claim if succeeds { schedule.publish(from: result.effective_on) returned _ }
+  claim if succeeds { was_published(result) }
 
   bundles = access.bundles_to_decide(staff)
   bundle = error.found(tx.find_for_update<Stored>(bundles, id))
@@ -168,13 +171,13 @@ fn approve(staff: Personnel, edit tx: Tx, id: Int, approval: Approval) -> Summar
     set status = 'approved', approved_by = {access.account_id(staff.caller)}, approved_at = now()
     where id = {id} returning *
     """))
-  schedule.publish(edit tx, staff, approved.effective_on, bundle.change_list())
+  schedule.publish(edit tx, staff, approved.scheduled(bundle.change_list()), :approval)
   approved
 }
 
 // Later bundles may rely on this one, so taking it away is checked just as adding it was.
 fn withdraw(staff: Personnel, edit tx: Tx, id: Int) -> Summary {
-  claim if succeeds { schedule.publish(from: result.effective_on) returned _ }
+  claim if succeeds { was_published(result) }
 
   bundles = access.bundles_to_decide(staff)
   bundle = error.found(tx.find_for_update<Stored>(bundles, id))
@@ -185,13 +188,13 @@ fn withdraw(staff: Personnel, edit tx: Tx, id: Int) -> Summary {
     set status = 'withdrawn', withdrawn_by = {access.account_id(staff.caller)}, withdrawn_at = now()
     where id = {id} returning *
     """))
-  schedule.publish(edit tx, staff, withdrawn.effective_on, bundle.change_list())
+  schedule.publish(edit tx, staff, withdrawn.scheduled(bundle.change_list()), :withdrawal)
   withdrawn
 }
 
 // A record is a bundle that personnel staff enter and approve in one step. It may be in the past.
 fn record(staff: Personnel, edit tx: Tx, new: Proposal) -> Created<Summary> {
-  claim if succeeds { schedule.publish(from: result.value.effective_on) returned _ }
+  claim if succeeds { was_published(result.value) }
 
   changes = checked_changes(edit tx, new)
   me = access.account_id(staff.caller)
@@ -201,6 +204,12 @@ fn record(staff: Personnel, edit tx: Tx, new: Proposal) -> Created<Summary> {
     values ({new.title}, {new.effective_on}, {changes}, 'approved', {me}, {me}, now())
     returning *
     """))
-  schedule.publish(edit tx, staff, bundle.effective_on, new.changes)
+  decision: schedule.Decision = if new.effective_on < fields.today() {
+    :correction
+  } else {
+    :approval
+  }
+
+  schedule.publish(edit tx, staff, bundle.scheduled(new.changes), decision)
   Created(bundle)
 }

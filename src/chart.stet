@@ -88,7 +88,7 @@ pub fn Chart.after(take self, changes: [Change]) -> Chart {
 pub spec fn Chart.shows(self, change: Change) -> Bool { shows(@sketch, change) }
 
 // Whether a change's effect can be seen. What a department or a position opens with is only a
-// starting point, which another change may amend on the same day.
+// starting point, which another change may amend on the same day, as far as openings.stet allows.
 fn shows(sketch: Sketch, change: Change) -> Bool {
   positions = sketch.positions
   match change {

@@ -6,40 +6,49 @@ import time { Date }
 import server/db { Tx }
 import server/http
 import ./access { Bundles, Personnel, Planner }
-import ./change { Change, Changes }
+import ./change { Changes }
 import ./chart { Chart }
 import ./fields { Day }
 import ./records
 import ./timeline { Conflict, Scheduled }
 
-// Call this in the transaction that approves or withdraws a bundle, with that bundle's date and
-// changes. If the approved bundles no longer make sense together it fails with 409, and so nothing
-// is committed.
-pub fn publish(edit tx: Tx, staff: Personnel, from: Day, changes: [Change]) {
+// A correction is a record with a past date.
+pub type Decision = approval | correction | withdrawal
+
+// Call this in the transaction that has just approved or withdrawn `bundle`. If the approved
+// bundles no longer make sense together it fails with 409, and so nothing is committed.
+pub fn publish(edit tx: Tx, staff: Personnel, bundle: Scheduled, decision: Decision) {
   // Everything is read under the lock, so that of two approvals at once, the second sees the first.
   claim before records.chart_on(_, _) { access.lock_timeline returned _ }
   claim before approved_from(_, _, _) { access.lock_timeline returned _ }
 
   // The replay leaves out nothing that was read, and what's saved is its answer.
   claim before timeline.replay(start, played) {
-    was_read_on_eve(start, from)
-      and any approved_from(_, _, since) returned approved { since == from and played == approved }
+    was_read_on_eve(start, bundle.effective_on)
+      and any approved_from(_, _, since) returned approved {
+        since == bundle.effective_on and played == approved
+      }
   }
 
   claim before records.rewrite(_, _, since, named, saved) {
-    since == from
-      and named == changes
+    since == bundle.effective_on
+      and named == bundle.changes
       and last timeline.replay returned checked
       and identical(saved, checked)
   }
 
   claim if succeeds { records.rewrite returned _ }
 
+  from = bundle.effective_on
   access.lock_timeline(edit tx, staff)
   start = records.chart_on(edit tx, fields.day_before(from))
   approved = approved_from(edit tx, access.bundles_to_decide(staff).read_only(), from)
+  if decision is :approval and timeline.clash_of_openings(bundle, approved) is some(conflict) {
+    fail refusal(conflict)
+  }
+
   turns = timeline.replay(start, approved) catch conflict { fail refusal(conflict) }
-  records.rewrite(edit tx, staff, from, changes, turns)
+  records.rewrite(edit tx, staff, from, bundle.changes, turns)
 }
 
 // What would go wrong if this draft were approved now.
@@ -53,10 +62,15 @@ pub fn conflict_with(edit tx: Tx, planner: Planner, draft: Scheduled) -> Conflic
   }
 
   claim if succeeds { (result is none) == (timeline.replay returned _) }
+  claim if succeeds {
+    timeline.replay called or timeline.clash_of_openings returned some(_)
+  }
 
   start = records.chart_on(edit tx, fields.day_before(draft.effective_on))
   approved = approved_from(edit tx, access.bundles(planner), draft.effective_on)
-  _ = timeline.replay(start, approved + [draft]) catch conflict { return conflict }
+  planned = approved + [draft]
+  if timeline.clash_of_openings(draft, planned) is some(conflict) { return conflict }
+  _ = timeline.replay(start, planned) catch conflict { return conflict }
   none
 }
 

@@ -7,6 +7,7 @@ import ./change { Change, Subject }
 import ./chart { Chart }
 import ./fields { Code, Day, Name }
 import ./loops { is_loop }
+import ./openings { Openings }
 import ./problem { Problem }
 import ./sketch { Position }
 
@@ -168,6 +169,24 @@ fn turn_of(chart: Chart, on: Date, changes: [Change]) -> Turn {
   }
 
   turn
+}
+
+// ## Conflicts
+
+// Where `added` would override what another of its date's bundles opens, or be overridden by one. A
+// replay lets that pass, because a correction of the past may do it.
+pub fn clash_of_openings(added: Scheduled, bundles: [Scheduled]) -> Conflict? {
+  together = bundles.filter(bundle => bundle.effective_on == added.effective_on)
+  var ours = Openings(), all = Openings()
+  ours.add(added.changes)
+  for bundle in together { all.add(bundle.changes) }
+
+  changes = together.flat_map(bundle => bundle.changes)
+  overriding = added.changes.first_where(change => all.are_overridden_by(change))
+    else changes.first_where(change => ours.are_overridden_by(change))
+    else return none
+  problem = Problem.about(overriding.subject(), :contradiction)
+  Conflict { on: added.effective_on, bundles: involved_in(problem, together), problem }
 }
 
 fn involved_in(problem: Problem, bundles: [Scheduled]) -> List<Int> {

@@ -42,6 +42,17 @@ test "neither of two bundles on one day can override the other" {
   ]) fails Conflict { problem: Problem { reason: :contradiction, .. }, bundles: [1, 2], .. }
 }
 
+test "an opening clashes with an amendment whichever is added, and not with a third bundle" {
+  bundles = [
+    in_month(4, 1, [samples.open("coo", "hq", "ceo")]),
+    in_month(4, 2, [retitle("coo", "Chief")]),
+    in_month(4, 3, [retitle("dev", "Analyst")]),
+    in_month(5, 4, [retitle("coo", "Head")]),
+  ]
+  expect bundles.map(added => clash_of_openings(added, bundles)?.bundles else [])
+    == [[1, 2], [1, 2], [], []]
+}
+
 test "each turn has just what changed on its day" {
   turns = play([in_month(5, 1, [close("lead")]), in_month(4, 2, [report("dev", "cto")])])
   expect turns.map(turn => turn.positions.keys()) == [["dev"], ["lead"]]
