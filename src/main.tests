@@ -40,6 +40,22 @@ test "only an admin hands out tokens, and one that's replaced or revoked stops w
   })
 }
 
+test "an admin can't get a new token by a request that they began before theirs was revoked" {
+  with_server(() => {
+    eve = account("eve", :admin)
+    statuses = tasks.map_index(2, i => {
+      if i == 0 {
+        return eve.with_slow_body(400ms).post("/accounts/2/token", `{    }`).status()
+      }
+
+      wait(100ms)
+      admin().delete("/accounts/2/token").status()
+    })
+
+    expect statuses == [401, 204]
+  })
+}
+
 test "personnel staff add and rename people, and planners list them" {
   with_server(() => {
     (hana, paul) = (account("hana", :personnel), account("paul", :planner))

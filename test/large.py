@@ -5,6 +5,7 @@ import datetime
 import json
 import os
 import subprocess
+import threading
 import time
 import urllib.error
 import urllib.request
@@ -17,12 +18,12 @@ PEOPLE = 2_000
 PLANS = 30
 
 
-def call(method, path, body=None, port=PORTS[0]):
+def call(method, path, body=None, port=PORTS[0], token=TOKEN):
     request = urllib.request.Request(
         f"http://127.0.0.1:{port}{path}",
         method=method,
         data=None if body is None else json.dumps(body).encode(),
-        headers={"Authorization": f"Bearer {TOKEN}", "Content-Type": "application/json"},
+        headers={"Authorization": f"Bearer {token}", "Content-Type": "application/json"},
     )
     try:
         with urllib.request.urlopen(request, timeout=60) as reply:
@@ -121,6 +122,26 @@ def race_halves_of_a_loop(pool):
         assert sorted(status for status, _ in replies) == [200, 409]
 
 
+def revoke_a_token_that_keeps_writing(pool):
+    account = expect(201, "POST", "/accounts", {"name": "Eve", "role": "personnel"})
+    path = f"/accounts/{account['id']}/token"
+    token = expect(201, "POST", path)["token"]
+
+    def write_until_refused(n):
+        record = bundle(200, [change("retitle_position", n, title="Spam")])
+        for _ in range(20):
+            status, _ = call("POST", "/records", record, PORTS[n % 2], token)
+            if status != 201:
+                return status
+            has_written.set()
+
+    has_written = threading.Event()
+    last_statuses = pool.map(write_until_refused, range(4))
+    assert has_written.wait(60)
+    assert call("DELETE", path)[0] == 204
+    assert list(last_statuses) == [401] * 4
+
+
 servers = [
     subprocess.Popen([os.environ["PROGRAM"]], stderr=open(f"{port}.log", "w"),
                      env={**os.environ, "PORT": str(port), "ADMIN_TOKEN": TOKEN})
@@ -131,7 +152,8 @@ try:
         wait_for(port)
     with ThreadPoolExecutor(16) as pool:
         for stage in [build_one_long_chain, approve_the_largest_bundle, refuse_the_longest_loop,
-                      read_every_report, read_many_at_once, race_halves_of_a_loop]:
+                      read_every_report, read_many_at_once, race_halves_of_a_loop,
+                      revoke_a_token_that_keeps_writing]:
             began = time.monotonic()
             stage(pool)
             print(f"{stage.__name__}: {time.monotonic() - began:.1f} s", flush=True)
