@@ -56,6 +56,39 @@ test "an admin can't get a new token by a request that they began before theirs 
   })
 }
 
+test "no write is carried out after its token has been revoked or replaced" {
+  ending = each("DELETE", "POST")
+  with_server(() => {
+    hana = found_company()
+    id = draft(hana, "2027-04-01", [fill("lead", ed)])
+    plan = proposal("2027-04-01", [retitle("lead", "Chief")])
+    writes: List<(Text, Text, Text)> = [
+      ("POST", "/accounts", `{"name":"Eve","role":"admin"}`),
+      ("POST", "/accounts/2/token", `{    }`),
+      ("DELETE", "/accounts/2/token", `{    }`),
+      ("POST", "/people", `{"name":"Eve"}`),
+      ("PUT", "/people/1", `{"name":"Eve"}`),
+      ("POST", "/records", plan),
+      ("POST", "/bundles", plan),
+      ("PUT", "/bundles/{id}", plan),
+      ("DELETE", "/bundles/{id}", `{    }`),
+      ("POST", "/bundles/{id}/approve", `{"revision":1}`),
+      ("POST", "/bundles/1/withdraw", `{    }`),
+    ]
+    eve = account("eve", :admin).with_slow_body(900ms)
+    statuses = tasks.map_index(writes.size + 1, i => {
+      if writes.get(i) is some((method, path, body)) {
+        return eve.call(method, path, body).status()
+      }
+
+      wait(300ms)
+      admin().call(ending, "/accounts/3/token", "").status()
+    })
+
+    expect statuses == writes.map(_ => 401) + [if ending == "POST" { 201 } else { 204 }]
+  })
+}
+
 test "personnel staff add and rename people, and planners list them" {
   with_server(() => {
     (hana, paul) = (account("hana", :personnel), account("paul", :planner))
