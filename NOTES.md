@@ -24,6 +24,8 @@ SPEC.md is silent on these. Each says what the service does until you decide oth
 6. Only personnel staff change the chart, and a manager sees no drafts and no team but their own.
 7. A department or a position has at most one record for any date.
 8. Checking a draft gives the answer that approving it would, if nothing changes in between.
+9. Once a token has been revoked or replaced, nothing more is saved with it. Its holder can't put that
+   off by sending more requests.
 
 ## Other rules
 - A change takes effect at the start of its date, and lasts until another replaces it. A later bundle

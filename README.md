@@ -119,6 +119,7 @@ The database doesn't look for loops or dangling lines, so it wouldn't stop anoth
 - That an approval or a withdrawal is saved whole or not at all, through crashes and lost replies.
 - That approvals and withdrawals which race can't make a loop, and that an edit which races an
   approval isn't approved unseen. Approvals are also raced on two copies of the server.
+- That no write is saved after its token is revoked or replaced, and that a busy token can be revoked.
 - That a manager's replies are the same with and without a draft and another team's plans.
 - Who the caller is, what each role may do, and what a comparison of two dates lists.
 

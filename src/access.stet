@@ -22,24 +22,46 @@ pub Role is Json
 pub Role is Row
 
 // The library knows a role by its number.
-expect Int(Role.planner) == 1 and Int(Role.personnel) == 2
+expect [Role.planner, Role.personnel, Role.admin].map(role => Int(role)) == [1, 2, 3]
 
-pub type Planner = verbs.HasRole<Text, 1>
-pub type Personnel = verbs.HasRole<Text, 2>
-pub type Admin = http.Staff<Text>
+// An account, and the token that it signed in with. That's none for ADMIN_TOKEN, which isn't
+// stored.
+pub type Bearer { account: Int, token_hash: [u8; 32]? }
+
+// These may only read.
+pub type Planner = verbs.HasRole<Bearer, 1>
+pub type Admin = http.Staff<Bearer>
+
+// Someone whose role is at least `least`, and whose token can't be revoked or replaced until their
+// transaction ends. Every table that can be written asks for one.
+pub check Writer<least> { pub readonly account: Int }
+
+pub type Drafter = Writer<1>
+pub type Personnel = Writer<2>
+pub type AccountEditor = Writer<3>
+
+pub Writer<least> is verbs.Caller<Bearer> {
+  checks = ["token"]
+  role = least
+
+  fn admit(take by: http.SignedIn<Bearer>, _: (), edit tx: Tx) -> Writer<least> {
+    hold_token(edit tx, by.id)
+    Writer { account: by.id.account }
+  }
+}
 
 // Anyone with an account, and who they are in the chart.
 pub check Viewer { pub readonly person: PersonId?, pub readonly sees_everyone: Bool }
 
 data LinkedPerson is Row { id: Int, person: PersonId? }
 
-pub Viewer is verbs.Caller<Text> {
+pub Viewer is verbs.Caller<Bearer> {
   checks = ["account"]
 
-  fn admit(take by: http.SignedIn<Text>, _: (), edit tx: Tx) -> Viewer {
+  fn admit(take by: http.SignedIn<Bearer>, _: (), edit tx: Tx) -> Viewer {
     claim if succeeds and by.role == Int(Role.manager) { not result.sees_everyone }
 
-    account = row.required(tx.find<LinkedPerson>(Accounts.rows(), account_id(by)))
+    account = row.required(tx.find<LinkedPerson>(Accounts.rows(), by.id.account))
     Viewer { person: account.person, sees_everyone: by.role >= Int(Role.planner) }
   }
 }
@@ -58,29 +80,49 @@ pub fn Viewer.team_leader(self, asked: PersonId?) -> PersonId {
   leader
 }
 
+// ## Tokens
+
 // The first migration adds this account.
-const admin_id: Str = "1"
+const first_admin = 1
 
 data TokenOwner is Row { id: Int, role: Role }
 
 // The first admin's token is a setting. Every other is stored, as its hash.
-pub fn sign_in(request: http.SignInRequest, admin_token: keys.Key) -> auth.SignIn<Text> {
+pub fn sign_in(request: http.SignInRequest, admin_token: keys.Key) -> auth.SignIn<Bearer> {
   proof = auth.verify_key("ADMIN_TOKEN", request.bearer(), admin_token) catch e {
     return auth.key_unavailable(e)
   }
 
   if proof is not none {
-    return auth.by_proof_lookup(proof, _ => :found(copy admin_id, Int(Role.admin)))
+    admin = Bearer { account: first_admin, token_hash: none }
+    return auth.by_proof_lookup_with_id(proof, _ => :found(admin, Int(Role.admin)), Bearer.id)
   }
 
-  auth.by_hash(request.bearer(), hash => {
-    owner = Accounts.whole().find_by_token<TokenOwner>("token_hash", hash) else return :unknown
-    :found("{owner.id}", Int(owner.role))
-  })
+  auth.by_hash_with_id(request.bearer(), find_bearer, Bearer.id)
 }
 
-pub fn account_id(caller: http.SignedIn<Text>) -> Int {
-  caller.id.to_int() else panic("sign_in gives every caller an account's id")
+fn Bearer.id(self) -> Text { "{@account}" }
+
+fn find_bearer(take hash: [u8; 32]) -> auth.LookupResult<Bearer> {
+  owner = Accounts.whole().find_by_token<TokenOwner>("token_hash", hash) else return :unknown
+  :found(Bearer { account: owner.id, token_hash: hash }, Int(owner.role))
+}
+
+// A write shares its account's advisory lock, and a change of token takes it alone. The row's own
+// lock wouldn't do, since Postgres lets new sharers of that go ahead of an update that's waiting.
+fn hold_token(edit tx: Tx, bearer: Bearer) {
+  hash = bearer.token_hash else return
+  _ = tx.one<Int>("select 1 from pg_advisory_xact_lock_shared({bearer.account})")
+  current = tx.one<Int>("select id from {Accounts.rows()} where token_hash = {hash}")
+  if current is none {
+    fail error.new(401, "The token no longer works.", code: "token_revoked")
+  }
+}
+
+// Waits for the account's writes that are under way. Any later one with its old token is refused.
+pub fn set_token(edit tx: Tx, _: AccountEditor, account: Int, hash: [u8; 32]?) {
+  _ = tx.one<Int>("select 1 from pg_advisory_xact_lock({account})")
+  tx.must_change("update {Accounts.rows()} set token_hash = {hash} where id = {account}")
 }
 
 // ## Tables
@@ -93,7 +135,11 @@ pub Accounts is row_ids.Table {
   fn column() -> row_ids.Column { Accounts.whole().ids_in("id") }
 }
 
-pub fn accounts(_: Admin) -> sql.Writable<Accounts, sql.Everyone> { Accounts.rows() }
+pub fn accounts(_: Admin) -> sql.Rows<Accounts> { Accounts.rows().read_only() }
+
+pub fn editable_accounts(_: AccountEditor) -> sql.Writable<Accounts, sql.Everyone> {
+  Accounts.rows()
+}
 
 pub type People {}
 People is tables.Shared { name = "person" }
@@ -115,9 +161,10 @@ pub Bundles is row_ids.Table {
 }
 
 pub fn bundles(_: Planner) -> sql.Rows<Bundles> { Bundles.rows().read_only() }
+pub fn bundles_seen_by(_: Drafter) -> sql.Rows<Bundles> { Bundles.rows().read_only() }
 
 // A planner can't reach a bundle that isn't a draft through this, or make one.
-pub fn drafts(_: Planner) -> sql.Writable<Bundles, sql.Everyone> {
+pub fn drafts(_: Drafter) -> sql.Writable<Bundles, sql.Everyone> {
   Bundles.rows().restrict_to("status = 'draft'")
 }
 

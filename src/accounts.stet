@@ -9,11 +9,11 @@ import server/owned
 import server/row
 import server/row_ids { Id }
 import server/verbs { Verbs }
-import ./access { Accounts, Admin, Role }
+import ./access { AccountEditor, Accounts, Admin, Role }
 import ./fields { Name, PersonId }
 import ./people
 
-pub fn add_routes(edit router: http.Router<Text>) {
+pub fn add_routes(edit router: http.Router<access.Bearer>) {
   router.read("GET /accounts", list_accounts)
   router.change("POST /accounts", add_account)
 
@@ -30,7 +30,7 @@ fn list_accounts(admin: Admin, paging: owned.Wanted<100>) -> Page<Account> {
   db.page<Account>(access.accounts(admin), "id", paging.page())
 }
 
-fn add_account(admin: Admin, edit tx: Tx, new: NewAccount) -> Created<Account> {
+fn add_account(admin: AccountEditor, edit tx: Tx, new: NewAccount) -> Created<Account> {
   if new.person is some(person) {
     people.check_known(edit tx, [person])
   } else if new.role == :manager {
@@ -38,18 +38,18 @@ fn add_account(admin: Admin, edit tx: Tx, new: NewAccount) -> Created<Account> {
   }
 
   Created(row.required(tx.execute_one<Account>("""
-    insert into {access.accounts(admin)} (name, role, person)
+    insert into {access.editable_accounts(admin)} (name, role, person)
     values ({new.name}, {new.role}, {new.person}) returning *
     """)))
 }
 
 // The account's last token stops working.
-fn replace_token(admin: Admin, edit tx: Tx, id: Int) -> http.Response {
+fn replace_token(admin: AccountEditor, edit tx: Tx, id: Int) -> http.Response {
   token = auth.new_token()
-  tx.must_change("update {access.accounts(admin)} set token_hash = {token.hash} where id = {id}")
+  access.set_token(edit tx, admin, id, token.hash)
   http.json_with_token(201, "token", token)
 }
 
-fn revoke_token(admin: Admin, edit tx: Tx, id: Int) {
-  tx.must_change("update {access.accounts(admin)} set token_hash = null where id = {id}")
+fn revoke_token(admin: AccountEditor, edit tx: Tx, id: Int) {
+  access.set_token(edit tx, admin, id, none)
 }

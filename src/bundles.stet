@@ -9,14 +9,14 @@ import server/owned
 import server/row
 import server/row_ids { Id }
 import server/verbs { Verbs }
-import ./access { Bundles, Personnel, Planner }
+import ./access { Bundles, Drafter, Personnel, Planner }
 import ./change { Change, Changes }
 import ./fields { Day, Name }
 import ./people
 import ./schedule
 import ./timeline { Conflict, Scheduled }
 
-pub fn add_routes(edit router: http.Router<Text>) {
+pub fn add_routes(edit router: http.Router<access.Bearer>) {
   router.with(http.Options { max_body: 8 << 20 }, large => {
     large.change("POST /records", record)
     large.change("POST /bundles", draft)
@@ -81,35 +81,35 @@ fn show_bundle(planner: Planner, edit tx: Tx, id: Int) -> WholeBundle {
 // ## Drafting
 
 // A draft needn't fit the timeline yet, since it may be waiting for another to be approved.
-fn draft(planner: Planner, edit tx: Tx, new: Proposal) -> Created<Summary> {
+fn draft(planner: Drafter, edit tx: Tx, new: Proposal) -> Created<Summary> {
   check_not_past(new.effective_on)
   changes = checked_changes(edit tx, new)
   Created(row.required(tx.execute_one<Summary>("""
     insert into {access.drafts(planner)} (title, effective_on, changes, status, drafted_by)
-    values ({new.title}, {new.effective_on}, {changes}, 'draft', {access.account_id(planner.caller)})
+    values ({new.title}, {new.effective_on}, {changes}, 'draft', {planner.account})
     returning *
     """)))
 }
 
-fn redraft(planner: Planner, edit tx: Tx, id: Int, new: Proposal) -> Summary {
+fn redraft(planner: Drafter, edit tx: Tx, id: Int, new: Proposal) -> Summary {
   check_not_past(new.effective_on)
   changes = checked_changes(edit tx, new)
   tx.execute_one<Summary>("""
     update {access.drafts(planner)}
     set title = {new.title}, effective_on = {new.effective_on}, changes = {changes},
-      drafted_by = {access.account_id(planner.caller)}, revision = revision + 1
+      drafted_by = {planner.account}, revision = revision + 1
     where id = {id} returning *
     """)
     else fail no_such_draft(edit tx, planner, id)
 }
 
-fn discard(planner: Planner, edit tx: Tx, id: Int) {
+fn discard(planner: Drafter, edit tx: Tx, id: Int) {
   deleted = tx.execute_and_count("delete from {access.drafts(planner)} where id = {id}")
   if deleted == 0 { fail no_such_draft(edit tx, planner, id) }
 }
 
-fn no_such_draft(edit tx: Tx, planner: Planner, id: Int) -> error.Error {
-  bundle = tx.find<Summary>(access.bundles(planner), id) else return error.not_found()
+fn no_such_draft(edit tx: Tx, planner: Drafter, id: Int) -> error.Error {
+  bundle = tx.find<Summary>(access.bundles_seen_by(planner), id) else return error.not_found()
   wrong_status(bundle.status)
 }
 
@@ -168,7 +168,7 @@ fn approve(staff: Personnel, edit tx: Tx, id: Int, approval: Approval) -> Summar
 
   approved = row.required(tx.execute_one<Summary>("""
     update {bundles}
-    set status = 'approved', approved_by = {access.account_id(staff.caller)}, approved_at = now()
+    set status = 'approved', approved_by = {staff.account}, approved_at = now()
     where id = {id} returning *
     """))
   schedule.publish(edit tx, staff, approved.scheduled(bundle.change_list()), :approval)
@@ -185,7 +185,7 @@ fn withdraw(staff: Personnel, edit tx: Tx, id: Int) -> Summary {
 
   withdrawn = row.required(tx.execute_one<Summary>("""
     update {bundles}
-    set status = 'withdrawn', withdrawn_by = {access.account_id(staff.caller)}, withdrawn_at = now()
+    set status = 'withdrawn', withdrawn_by = {staff.account}, withdrawn_at = now()
     where id = {id} returning *
     """))
   schedule.publish(edit tx, staff, withdrawn.scheduled(bundle.change_list()), :withdrawal)
@@ -197,7 +197,7 @@ fn record(staff: Personnel, edit tx: Tx, new: Proposal) -> Created<Summary> {
   claim if succeeds { was_published(result.value) }
 
   changes = checked_changes(edit tx, new)
-  me = access.account_id(staff.caller)
+  me = staff.account
   bundle = row.required(tx.execute_one<Summary>("""
     insert into {access.bundles_to_decide(staff)}
       (title, effective_on, changes, status, drafted_by, approved_by, approved_at)

@@ -21,7 +21,7 @@ const longest_replay = 10s
 // Only these can change which bundles are approved, and each of them claims to publish that.
 claim never uses access.bundles_to_decide except [bundles.approve, bundles.withdraw, bundles.record]
 
-fn add_routes(edit router: http.Router<Text>) {
+fn add_routes(edit router: http.Router<access.Bearer>) {
   accounts.add_routes(edit router)
   people.add_routes(edit router)
 

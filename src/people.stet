@@ -11,7 +11,7 @@ import server/verbs { Verbs }
 import ./access { People, Personnel, Planner }
 import ./fields { Name, PersonId }
 
-pub fn add_routes(edit router: http.Router<Text>) {
+pub fn add_routes(edit router: http.Router<access.Bearer>) {
   router.read("GET /people", list_people)
   router.change("POST /people", add_person)
   router.change("PUT /people/:id", rename_person)

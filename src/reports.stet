@@ -15,7 +15,7 @@ import ./records
 import ./teams
 import ./views { DepartmentView, PositionView }
 
-pub fn add_routes(edit router: http.Router<Text>) {
+pub fn add_routes(edit router: http.Router<access.Bearer>) {
   router.query("GET /chart", show_chart)
   router.query("GET /chart/compare", compare_charts)
   router.query("GET /team", show_team)
