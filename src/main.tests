@@ -40,6 +40,14 @@ test "only an admin hands out tokens, and one that's replaced or revoked stops w
   })
 }
 
+test "ADMIN_TOKEN is never said to be revoked or replaced, since it goes on working" {
+  with_server(() => {
+    for reply in [admin().delete("/accounts/1/token"), admin().post("/accounts/1/token", "")] {
+      expect reply.status() == 409 and reply.text_at("code") == "token_is_a_setting"
+    }
+  })
+}
+
 test "an admin can't get a new token by a request that they began before theirs was revoked" {
   with_server(() => {
     eve = account("eve", :admin)
