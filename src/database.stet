@@ -186,5 +186,14 @@ pub Migrations is db.Schema {
         """,
     ),
     db_rules.on_delete("decided_bundle_is_kept", "bundle", "old.status = 'draft'"),
+    // Its one token is ADMIN_TOKEN.
+    db.step(
+      "first_admin_has_no_stored_token",
+      """
+        update account set token_hash = null where id = 1;
+        alter table account
+          add constraint first_admin_has_no_stored_token check (id <> 1 or token_hash is null)
+        """,
+    ),
   ]
 }

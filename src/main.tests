@@ -589,9 +589,12 @@ test "a database from before these rules is upgraded, with its records" {
     "insert into department_record values ('hq', '2026-01-01', null, 'HQ')",
     "insert into position_record values ('ceo', '2026-01-01', '2026-02-01', 'Boss', 'hq')",
     "insert into position_record values ('ceo', '2026-02-01', null, 'CEO', 'hq')",
+    "update account set token_hash = sha256('a second token')",
   ]
   test_db.run(main, older, inserts: stored, () => {
     expect admin().get("/chart").text_at("positions.0.title") == "CEO"
+    expect test_db.rows("select id from account where token_hash is not null").is_empty()
+    expect not can_commit(["update account set token_hash = sha256('another')"])
     expect not can_commit(["update position_record set ends_on = ends_on + 1"])
   })
 }
