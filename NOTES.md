@@ -48,5 +48,6 @@ SPEC.md is silent on these. Each says what the service does until you decide oth
 - A person is never deleted, and their name isn't dated.
 - An account's role is fixed, and its token works until it's revoked or replaced, even if its person
   has left.
+- Account 1's only token is `ADMIN_TOKEN`, so revoking or replacing it gets 409. Change the setting.
 - A bundle has 1 to 20,000 changes, in at most 8 MiB. A code has up to 64 lower-case letters, digits,
   hyphens and underscores, and a name or a title up to 200 characters. Years run from 2 to 9999.

@@ -105,7 +105,8 @@ refused. For an opening, that only asks that the department or the position is t
 - An approved bundle keeps its date and its changes, and can only be withdrawn. A withdrawn one stays
   as it is, and neither can be deleted.
 
-An upgrade checks the stored records too, and the server won't start if any overlap.
+An upgrade checks the stored records too, and the server won't start if any overlap. It also
+revokes any token that account 1 has besides `ADMIN_TOKEN`.
 The database doesn't look for loops or dangling lines, so it wouldn't stop another program saving one.
 
 **Only tested:**

@@ -121,6 +121,10 @@ fn hold_token(edit tx: Tx, bearer: Bearer) {
 
 // Waits for the account's writes that are under way. Any later one with its old token is refused.
 pub fn set_token(edit tx: Tx, _: AccountEditor, account: Int, hash: [u8; 32]?) {
+  if account == first_admin {
+    fail error.conflict("Change ADMIN_TOKEN and restart instead.", code: "token_is_a_setting")
+  }
+
   _ = tx.one<Int>("select 1 from pg_advisory_xact_lock({account})")
   tx.must_change("update {Accounts.rows()} set token_hash = {hash} where id = {account}")
 }
