@@ -674,6 +674,27 @@ test "a manager finds who approves for a vacant position, but not other teams' p
   })
 }
 
+test "a manager learns who will approve for their team, but not what's planned for that person" {
+  with_server(() => {
+    hana = found_company()
+    manager = account("bo", :manager, bo)
+    takeover = [
+      samples.open("buyer", "hq", none),
+      report("ceo", "buyer"),
+      retitle("ceo", "Adviser"),
+    ]
+    expect record(hana, "2027-03-02", takeover).status() == 201
+
+    path = "/positions/cto/approver?on=2027-03-02"
+    expect manager.get(path).json_at("approver") == `{"code":"ceo","holder":{"id":1,"name":"Ada"}}`
+    expect hana.get(path).text_at("approver.reports_to") == "buyer"
+
+    // They see the whole position today, and on any date if it's in their team.
+    expect manager.get("/positions/cto/approver").text_at("approver.title") == "CEO"
+    expect manager.get("/positions/dev/approver?on=2027-03-02").text_at("approver.title") == "CTO"
+  })
+}
+
 test "comparing two dates shows what changed in a team, or in the whole chart" {
   with_server(() => {
     hana = found_company()
