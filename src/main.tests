@@ -763,6 +763,10 @@ test "a manager can't tell that there's a draft, or what's approved for other te
         fill("coo", ed),
         vacate("cfo", di),
         samples.close("cfo"),
+        samples.open("chair", "hq", none),
+        report("ceo", "chair"),
+        retitle("ceo", "Adviser"),
+        move("ceo", "eng"),
       ])
     })
 
@@ -774,7 +778,7 @@ test "a manager can't tell that there's a draft, or what's approved for other te
       _ = manager.get("/team/compare?from=2027-03-01&to=2027-03-02{whose}")
     }
 
-    for code in ["cfo", "coo", "dev"] {
+    for code in ["ceo", "cfo", "chair", "coo", "cto", "dev", "lead"] {
       _ = manager.get("/positions/{code}/approver?on=2027-03-02")
     }
   })
