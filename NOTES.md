@@ -10,7 +10,8 @@ SPEC.md is silent on these. Each says what the service does until you decide oth
 - **Can a person hold two positions, or two people share one?** No. So headcount is the number of
   filled positions.
 - **How much of the future may a manager see?** Only their own team and who approves for its
-  positions, with approved changes alone. Up to today, they can find any position's approver.
+  positions, with approved changes alone. That includes the codes of the vacant positions that an
+  approval skips. Up to today, they can find any position's approver, and so piece the chart together.
 - **Which time zone says what today is?** UTC.
 
 ## Rules that must always hold

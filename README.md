@@ -93,7 +93,8 @@ the last page's `next`. To retry a write safely, send an `Idempotency-Key` heade
 - A team has the person's position and all below it, once each, and no others. Reporting lines
   elsewhere make no difference to who is in it. The approver is the nearest filled position above.
 - The team routes only fetch a manager their own team, with each position as that day's chart has it.
-  For a future date, a manager only gets the approver of a position in that team.
+  For a future date, a manager only gets the approver of a position in that team. If the approver is
+  outside it, they only get that position's `code` and `holder`.
 
 The proofs stop at SQL. They know that a statement was sent, but not which rows it read or wrote.
 

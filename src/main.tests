@@ -690,7 +690,8 @@ test "a manager learns who will approve for their team, but not what's planned f
     expect hana.get(path).text_at("approver.reports_to") == "buyer"
 
     // They see the whole position today, and on any date if it's in their team.
-    expect manager.get("/positions/cto/approver").text_at("approver.title") == "CEO"
+    expect manager.get("/positions/cto/approver").json_at("approver")
+      == `{"code":"ceo","title":"CEO","department":"hq","reports_to":null,"holder":{"id":1,"name":"Ada"}}`
     expect manager.get("/positions/dev/approver?on=2027-03-02").text_at("approver.title") == "CTO"
   })
 }

@@ -13,7 +13,7 @@ import ./headcount
 import ./people
 import ./records
 import ./teams
-import ./views { DepartmentView, PositionView }
+import ./views { DepartmentView, PersonView, PositionView }
 
 pub fn add_routes(edit router: http.Router<access.Bearer>) {
   router.query("GET /chart", show_chart)
@@ -78,15 +78,33 @@ fn team_on(edit tx: Tx, viewer: Viewer, person: PersonId, on: Date) -> Team {
   Team { on, person, head: chart.position_of(person), positions }
 }
 
-data Approver { on: Date, is_vacant: Bool, skipped: List<Code>, approver: PositionView? }
+data Approver { on: Date, is_vacant: Bool, skipped: List<Code>, approver: ApproverView? }
 Approver is Json { writes_null = true }
 
+// A manager may know who will approve for their team, but not what else is planned for that person.
+data ApproverView is Json {
+  code: Code,
+  title: Text? = none,
+  department: Code? = none,
+  reports_to: Code?? = none,
+  holder: PersonView?,
+}
+
+spec fn ApproverView.has_details(self) -> Bool {
+  @title is not none or @department is not none or @reports_to is not none
+}
+
 fn show_approver(viewer: Viewer, edit tx: Tx, code: Code, when: When) -> Approver {
-  // About the future, a manager only gets an answer for a position in their own team.
+  // About the future, a manager only gets an answer for a position in their own team, and only sees
+  // the approver's whole position if that's in it too.
   claim if succeeds and not viewer.sees_everyone {
     any records.chart_on(_, day) returned chart {
       (any fields.today() returned today { day <= today })
-        or viewer.person is some(me) and teams.team_of(chart, me).has(code)
+        or viewer.person is some(me)
+          and teams.team_of(chart, me).has(code)
+          and if result.approver is some(view) and view.has_details() {
+            teams.team_of(chart, me).has(view.code)
+          }
     }
   }
 
@@ -97,10 +115,20 @@ fn show_approver(viewer: Viewer, edit tx: Tx, code: Code, when: When) -> Approve
   position = error.found(chart.positions().get(code))
 
   // This is a 404 too, so that a manager can't learn which positions are planned for other teams.
-  if on > fields.today() and not sees_plans_for(viewer, chart, code) { fail error.not_found() }
+  is_planned = on > fields.today()
+  if is_planned and not sees_plans_for(viewer, chart, code) { fail error.not_found() }
 
   found = teams.escalate(chart, code)
-  approver = found.approver.map(above => views.positions(edit tx, chart, [above])[0])
+  approver = found.approver.map(above => {
+    PositionView { title, department, reports_to, holder, .. } =
+      views.positions(edit tx, chart, [above])[0]
+    if is_planned and not sees_plans_for(viewer, chart, above) {
+      ApproverView { code: above, holder }
+    } else {
+      ApproverView { code: above, title, department, reports_to: some(reports_to), holder }
+    }
+  })
+
   Approver { on, is_vacant: position.holder is none, skipped: found.skipped, approver }
 }
 
