@@ -85,7 +85,8 @@ the last page's `next`. To retry a write safely, send an `Idempotency-Key` heade
   bundle names it.
 - An approval, a record or a withdrawal only succeeds after such a replay has, and no other route can
   change which bundles are approved. The replay starts from the chart of the day before, has all the
-  bundles that were read under the timeline's lock, and its answer is what's handed on to be saved.
+  bundles that were read under the timeline's lock, and its answer is what's handed on to be saved,
+  along with all of the bundle's changes.
   A check of a draft replays what it reads and the draft, and only says that it fits if that succeeds.
 - A day's chart has exactly the positions of that day's records, among those that were read.
 - Every line of a headcount report adds up. Its `starting` and `ending` are the numbers of filled

@@ -146,18 +146,31 @@ fn check_approvable(bundle: Summary) {
   check_not_past(bundle.effective_on)
 }
 
-spec fn was_published(summary: Summary) -> Bool {
-  any schedule.publish(_, _, bundle, _) returned _ { bundle.effective_on == summary.effective_on }
+// Only the records that `changes` name are saved, so `publish` has to be given all of them.
+spec fn was_published(summary: Summary, changes: [Change]) -> Bool {
+  any schedule.publish(_, _, bundle, _) returned _ {
+    bundle.effective_on == summary.effective_on and bundle.changes == changes
+  }
+}
+
+spec fn was_published_as_stored(id: Int, summary: Summary) -> Bool {
+  any lock_bundle(_, _, locked) returned stored {
+    locked == id and was_published(summary, stored.change_list())
+  }
+}
+
+fn lock_bundle(edit tx: Tx, staff: Personnel, id: Int) -> Stored {
+  error.found(tx.find_for_update<Stored>(access.bundles_to_decide(staff), id))
 }
 
 // The revision that the approver read, so that they can't approve an edit that they haven't seen.
 data Approval is Json { revision: Int }
 
 fn approve(staff: Personnel, edit tx: Tx, id: Int, approval: Approval) -> Summary {
-  claim if succeeds { was_published(result) }
+  claim if succeeds { was_published_as_stored(id, result) }
 
   bundles = access.bundles_to_decide(staff)
-  bundle = error.found(tx.find_for_update<Stored>(bundles, id))
+  bundle = lock_bundle(edit tx, staff, id)
   check_approvable(bundle.summary)
   if bundle.summary.revision != approval.revision {
     fail error.conflict(
@@ -177,10 +190,10 @@ fn approve(staff: Personnel, edit tx: Tx, id: Int, approval: Approval) -> Summar
 
 // Later bundles may rely on this one, so taking it away is checked just as adding it was.
 fn withdraw(staff: Personnel, edit tx: Tx, id: Int) -> Summary {
-  claim if succeeds { was_published(result) }
+  claim if succeeds { was_published_as_stored(id, result) }
 
   bundles = access.bundles_to_decide(staff)
-  bundle = error.found(tx.find_for_update<Stored>(bundles, id))
+  bundle = lock_bundle(edit tx, staff, id)
   if bundle.summary.status != :approved { fail wrong_status(bundle.summary.status) }
 
   withdrawn = row.required(tx.execute_one<Summary>("""
@@ -194,7 +207,7 @@ fn withdraw(staff: Personnel, edit tx: Tx, id: Int) -> Summary {
 
 // A record is a bundle that personnel staff enter and approve in one step. It may be in the past.
 fn record(staff: Personnel, edit tx: Tx, new: Proposal) -> Created<Summary> {
-  claim if succeeds { was_published(result.value) }
+  claim if succeeds { was_published(result.value, new.changes) }
 
   changes = checked_changes(edit tx, new)
   me = staff.account

@@ -59,6 +59,11 @@ Team is Json { writes_null = true }
 
 fn show_team(viewer: Viewer, edit tx: Tx, whose: Whose, when: When) -> Team {
   claim never uses records.chart_on except [team_on]
+  claim if succeeds {
+    any team_on(_, _, leader, day) returned team {
+      result == team and (whose.person else viewer.person) == leader and (when.on else day) == day
+    }
+  }
 
   person = leader_for(edit tx, viewer, whose)
   team_on(edit tx, viewer, person, when.day())
@@ -105,6 +110,19 @@ fn show_approver(viewer: Viewer, edit tx: Tx, code: Code, when: When) -> Approve
           and if result.approver is some(view) and view.has_details() {
             teams.team_of(chart, me).has(view.code)
           }
+    }
+  }
+
+  // The reply is what `escalate` finds for this position, in the chart of the date that was asked
+  // for.
+  claim if succeeds {
+    any records.chart_on(_, day) returned chart {
+      (when.on else day) == day and any teams.escalate(searched, start) returned nearest {
+        identical(searched, chart)
+          and start == code
+          and result.skipped == nearest.skipped
+          and result.approver?.code == nearest.approver
+      }
     }
   }
 
