@@ -12,6 +12,10 @@ SPEC.md is silent on these. Each says what the service does until you decide oth
 - **How much of the future may a manager see?** Only their own team and who approves for its
   positions, with approved changes alone. That includes the codes of the vacant positions that an
   approval skips. Up to today, they can find any position's approver, and so piece the chart together.
+- **Does a manager who has left lose access?** Not until an admin revokes their token.
+- **May a long replay delay other callers?** Yes, those on the same core, for seconds if a record is
+  dated years back in a large company. So load history through a copy of the server that managers
+  don't use. The alternative is to replay before the transaction, and again if the timeline has changed.
 - **Which time zone says what today is?** UTC.
 
 ## Rules that must always hold
@@ -47,8 +51,7 @@ SPEC.md is silent on these. Each says what the service does until you decide oth
 - Headcount starts from the chart on `from`, and counts the changes after that day through `to`. A move
   between departments is a departure and an arrival, and a move within one is neither.
 - A person is never deleted, and their name isn't dated.
-- An account's role is fixed, and its token works until it's revoked or replaced, even if its person
-  has left.
+- An account's role is fixed, and its token works until it's revoked or replaced.
 - Account 1's only token is `ADMIN_TOKEN`, so revoking or replacing it gets 409. Change the setting.
 - A bundle has 1 to 20,000 changes, in at most 8 MiB. A code has up to 64 lower-case letters, digits,
   hyphens and underscores, and a name or a title up to 200 characters. Years run from 2 to 9999.
