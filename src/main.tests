@@ -182,6 +182,21 @@ test "a back-dated record carries through the later ones" {
   })
 }
 
+// A row's `xmin` and `cmin` say which statement wrote it.
+test "a back-dated record is saved by a few statements, however many dates follow it" {
+  with_server(() => {
+    hana = found_company()
+    for n in 10..=20 {
+      expect record(hana, "2027-02-{n}", [retitle("dev", "Grade {n}")]).status() == 201
+    }
+
+    expect record(hana, "2027-02-01", [report("dev", "cfo")]).status() == 201
+    writers =
+      test_db.rows("select distinct xmin::text, cmin::text from position_record where code = 'dev'")
+    expect writers.size == 2
+  })
+}
+
 test "a record that would make a loop on the last of all dates is refused whole" {
   with_server(() => {
     hana = found_company()
