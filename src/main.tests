@@ -182,18 +182,27 @@ test "a back-dated record carries through the later ones" {
   })
 }
 
-// A row's `xmin` and `cmin` say which statement wrote it.
-test "a back-dated record is saved by a few statements, however many dates follow it" {
+// How many statements wrote the records of eng and dev. A row's `xmin` and `cmin` say which one
+// did.
+fn count_writers() -> Int {
+  test_db.rows("""
+    select xmin::text, cmin::text from department_record where code = 'eng'
+    union select xmin::text, cmin::text from position_record where code = 'dev'
+    """).size
+}
+
+test "a bundle is saved or taken back by two statements a table, however many dates follow it" {
+  later_dates = each(1, 11)
   with_server(() => {
     hana = found_company()
-    for n in 10..=20 {
-      expect record(hana, "2027-02-{n}", [retitle("dev", "Grade {n}")]).status() == 201
+    for n in 10..10 + later_dates {
+      changes = [rename("eng", "Unit {n}"), retitle("dev", "Grade {n}")]
+      expect record(hana, "2027-02-{n}", changes).status() == 201
     }
 
-    expect record(hana, "2027-02-01", [report("dev", "cfo")]).status() == 201
-    writers =
-      test_db.rows("select distinct xmin::text, cmin::text from position_record where code = 'dev'")
-    expect writers.size == 2
+    id = record(hana, "2027-02-01", [rename("eng", "Product"), report("dev", "cfo")]).int_at("id")
+    expect count_writers() == 4
+    expect withdraw(hana, id).status() == 200 and count_writers() == 4
   })
 }
 
