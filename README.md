@@ -128,4 +128,6 @@ The database doesn't look for loops or dangling lines, so it wouldn't stop anoth
 
 With 10,000 positions and 100,000 past changes, reading a chart or approving a future change took
 under 0.1 s, and a headcount over all of those years under 0.2 s. A record that was dated before all
-of those changes took under 1 s if it named one position, and about 8 s if it named every one.
+of those changes took under 1 s if it named one position, and under 3 s if it named every one.
+Each later date on which something closes adds a pass over the chart. A replay is stopped after 10 s of
+computing, and then nothing is saved.

@@ -1,6 +1,7 @@
 // The dated records of departments and positions, which follow from the approved bundles. A record
 // holds from `starts_on` until the day before `ends_on`, or forever if that's null.
 import error
+import json
 import sql { Row }
 import time { Date }
 import server/db { Tx }
@@ -11,7 +12,7 @@ import ./fields { Code, Name }
 import ./history { PositionRecord }
 import ./timeline { Turn }
 
-data DepartmentRecord is Row { code: Code, starts_on: Date, name: Name }
+data DepartmentRecord is Row { code: Code, starts_on: Date, ends_on: Date?, name: Name }
 
 pub fn chart_on(edit tx: Tx, day: Date) -> Chart {
   claim if succeeds {
@@ -21,7 +22,7 @@ pub fn chart_on(edit tx: Tx, day: Date) -> Chart {
   }
 
   departments = tx.all<DepartmentRecord>("""
-    select code, starts_on, name from {access.department_records()}
+    select * from {access.department_records()}
     where starts_on <= {day} and (ends_on is null or ends_on > {day})
     """)
   names = Map.of(departments, record => (record.code, record.name))
@@ -47,7 +48,7 @@ pub fn positions_during(edit tx: Tx, from: Date, to: Date) -> List<PositionRecor
 // then.
 pub fn departments_during(edit tx: Tx, from: Date, to: Date) -> List<(Code, Name)> {
   found = tx.all<DepartmentRecord>("""
-    select distinct on (code) code, starts_on, name from {access.department_records()}
+    select distinct on (code) * from {access.department_records()}
     where starts_on <= {to} and (ends_on is null or ends_on > {from})
     order by code, starts_on desc
     """)
@@ -61,44 +62,62 @@ pub fn rewrite(edit tx: Tx, staff: Personnel, from: Date, changes: [Change], tur
   rewrite_positions(edit tx, staff, from, Set.of(changes.filter_map(Change.position)), turns)
 }
 
+// A record ends at its subject's next change, so this goes through the turns from the last. What's
+// then left in `next_change` is when the records of the eve end.
 fn rewrite_departments(edit tx: Tx, staff: Personnel, from: Date, codes: Set<Code>, turns: [Turn]) {
+  var fresh = List<DepartmentRecord>(), next_change = Map<Code, Date>()
+  for turn in reverse turns {
+    for code, outcome in turn.departments {
+      if not codes.has(code) { continue }
+      if outcome is some(name) {
+        fresh.push(DepartmentRecord {
+          code,
+          starts_on: turn.on,
+          ends_on: next_change.get(code),
+          name,
+        })
+      }
+
+      next_change[code] = turn.on
+    }
+  }
+
   records = access.editable_department_records(staff)
   stale = records.where("code = any({codes.keys()})")
+  ends = json.encode(next_change)
   tx.execute("delete from {stale} where starts_on >= {from}")
-  tx.execute("update {stale} set ends_on = null where ends_on >= {from}")
-
-  for turn in turns {
-    changed = turn.departments.keys().filter(code => codes.has(code))
-    if changed.is_empty() { continue }
-
-    tx.execute(
-      "update {records} set ends_on = {turn.on} where ends_on is null and code = any({changed})"
-    )
-    begun = changed.filter_map(code => {
-      DepartmentRecord { code, starts_on: turn.on, name: try turn.departments[code] }
-    })
-
-    _ = tx.insert_all(records, begun)
-  }
+  tx.execute("""
+    update {stale} set ends_on = ((select {ends}::text::jsonb) ->> code)::date
+    where ends_on is null or ends_on >= {from}
+    """)
+  _ = tx.insert_all(records, fresh)
 }
 
 fn rewrite_positions(edit tx: Tx, staff: Personnel, from: Date, codes: Set<Code>, turns: [Turn]) {
+  var fresh = List<PositionRecord>(), next_change = Map<Code, Date>()
+  for turn in reverse turns {
+    for code, outcome in turn.positions {
+      if not codes.has(code) { continue }
+      if outcome is some(position) {
+        fresh.push(PositionRecord {
+          code,
+          starts_on: turn.on,
+          ends_on: next_change.get(code),
+          position,
+        })
+      }
+
+      next_change[code] = turn.on
+    }
+  }
+
   records = access.editable_position_records(staff)
   stale = records.where("code = any({codes.keys()})")
+  ends = json.encode(next_change)
   tx.execute("delete from {stale} where starts_on >= {from}")
-  tx.execute("update {stale} set ends_on = null where ends_on >= {from}")
-
-  for turn in turns {
-    changed = turn.positions.keys().filter(code => codes.has(code))
-    if changed.is_empty() { continue }
-
-    tx.execute(
-      "update {records} set ends_on = {turn.on} where ends_on is null and code = any({changed})"
-    )
-    begun = changed.filter_map(code => {
-      PositionRecord { code, starts_on: turn.on, ends_on: none, position: try turn.positions[code] }
-    })
-
-    _ = tx.insert_all(records, begun)
-  }
+  tx.execute("""
+    update {stale} set ends_on = ((select {ends}::text::jsonb) ->> code)::date
+    where ends_on is null or ends_on >= {from}
+    """)
+  _ = tx.insert_all(records, fresh)
 }
