@@ -100,7 +100,8 @@ the last page's `next`. To retry a write safely, send an `Idempotency-Key` heade
 The proofs stop at SQL. They know that a statement was sent, but not which rows it read or wrote.
 
 **Checked on every call:** each of a day's changes can be seen in that day's chart, or the bundle is
-refused. For an opening, that only asks that the department or the position is there. Records that break a chart's rules fail the read, and are never shown as a chart.
+refused. For an opening, that only asks that the department or the position is there. Records that
+break a chart's rules fail the read, and are never shown as a chart.
 
 **Checked by the database at every commit,** whoever writes:
 - No two records of a department or of a position overlap, and nobody holds two positions on one date.
@@ -118,7 +119,7 @@ The database doesn't look for loops or dangling lines, so it wouldn't stop anoth
   departures. For all of these the server is compared with a plain model, over random records, drafts,
   approvals and withdrawals, on dates a month apart and on days running.
 - That a department or a position opens with the details that its bundle gives it, whatever else is
-  approved for that date.
+  approved for that date. Only a record that corrects the past may amend them.
 - That an approval or a withdrawal is saved whole or not at all, through crashes and lost replies.
 - That approvals and withdrawals which race can't make a loop, and that an edit which races an
   approval isn't approved unseen. Approvals are also raced on two copies of the server.
