@@ -13,7 +13,7 @@ import ./access { Bundles, Drafter, Personnel, Planner }
 import ./change { Change, Changes }
 import ./fields { Day, Name }
 import ./people
-import ./schedule
+import ./schedule { Action, Decision }
 import ./timeline { Conflict, Scheduled }
 
 pub fn add_routes(edit router: http.Router<access.Bearer>) {
@@ -58,6 +58,10 @@ fn Stored.change_list(self) -> [Change] { @changes.value.value }
 
 fn Summary.scheduled(self, changes: [Change]) -> Scheduled {
   Scheduled { id: @id.value, effective_on: @effective_on, changes }
+}
+
+fn Stored.decision(self, action: Action) -> Decision {
+  Decision { action, bundle: @summary.scheduled(@change_list()) }
 }
 
 // ## Reading
@@ -147,15 +151,19 @@ fn check_approvable(bundle: Summary) {
 }
 
 // Only the records that `changes` name are saved, so `publish` has to be given all of them.
-spec fn was_published(summary: Summary, changes: [Change]) -> Bool {
-  any schedule.publish(_, _, bundle, _) returned _ {
-    bundle.effective_on == summary.effective_on and bundle.changes == changes
+spec fn was_published(summary: Summary, changes: [Change], status: Status) -> Bool {
+  any schedule.publish(_, _, decisions) returned _ {
+    decisions is [only]
+      and only.bundle.id == summary.id.value
+      and only.bundle.effective_on == summary.effective_on
+      and only.bundle.changes == changes
+      and (only.action is :withdrawal) == (status is :withdrawn)
   }
 }
 
-spec fn was_published_as_stored(id: Int, summary: Summary) -> Bool {
+spec fn was_published_as_stored(id: Int, status: Status) -> Bool {
   any lock_bundle(_, _, locked) returned stored {
-    locked == id and was_published(summary, stored.change_list())
+    locked == id and was_published(stored.summary, stored.change_list(), status)
   }
 }
 
@@ -167,7 +175,7 @@ fn lock_bundle(edit tx: Tx, staff: Personnel, id: Int) -> Stored {
 data Approval is Json { revision: Int }
 
 fn approve(staff: Personnel, edit tx: Tx, id: Int, approval: Approval) -> Summary {
-  claim if succeeds { was_published_as_stored(id, result) }
+  claim if succeeds { was_published_as_stored(id, :approved) }
 
   bundles = access.bundles_to_decide(staff)
   bundle = lock_bundle(edit tx, staff, id)
@@ -184,13 +192,13 @@ fn approve(staff: Personnel, edit tx: Tx, id: Int, approval: Approval) -> Summar
     set status = 'approved', approved_by = {staff.account}, approved_at = now()
     where id = {id} returning *
     """))
-  schedule.publish(edit tx, staff, approved.scheduled(bundle.change_list()), :approval)
+  schedule.publish(edit tx, staff, [bundle.decision(:approval)])
   approved
 }
 
 // Later bundles may rely on this one, so taking it away is checked just as adding it was.
 fn withdraw(staff: Personnel, edit tx: Tx, id: Int) -> Summary {
-  claim if succeeds { was_published_as_stored(id, result) }
+  claim if succeeds { was_published_as_stored(id, :withdrawn) }
 
   bundles = access.bundles_to_decide(staff)
   bundle = lock_bundle(edit tx, staff, id)
@@ -201,13 +209,13 @@ fn withdraw(staff: Personnel, edit tx: Tx, id: Int) -> Summary {
     set status = 'withdrawn', withdrawn_by = {staff.account}, withdrawn_at = now()
     where id = {id} returning *
     """))
-  schedule.publish(edit tx, staff, withdrawn.scheduled(bundle.change_list()), :withdrawal)
+  schedule.publish(edit tx, staff, [bundle.decision(:withdrawal)])
   withdrawn
 }
 
 // A record is a bundle that personnel staff enter and approve in one step. It may be in the past.
 fn record(staff: Personnel, edit tx: Tx, new: Proposal) -> Created<Summary> {
-  claim if succeeds { was_published(result.value, new.changes) }
+  claim if succeeds { was_published(result.value, new.changes, :approved) }
 
   changes = checked_changes(edit tx, new)
   me = staff.account
@@ -217,12 +225,11 @@ fn record(staff: Personnel, edit tx: Tx, new: Proposal) -> Created<Summary> {
     values ({new.title}, {new.effective_on}, {changes}, 'approved', {me}, {me}, now())
     returning *
     """))
-  decision: schedule.Decision = if new.effective_on < fields.today() {
-    :correction
-  } else {
-    :approval
-  }
-
-  schedule.publish(edit tx, staff, bundle.scheduled(new.changes), decision)
+  action = recording_on(new.effective_on)
+  schedule.publish(edit tx, staff, [Decision { action, bundle: bundle.scheduled(new.changes) }])
   Created(bundle)
+}
+
+fn recording_on(day: Day) -> Action {
+  if day < fields.today() { :correction } else { :approval }
 }

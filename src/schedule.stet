@@ -10,68 +10,103 @@ import ./change { Changes }
 import ./chart { Chart }
 import ./fields { Day }
 import ./records
-import ./timeline { Conflict, Scheduled }
+import ./timeline { Conflict, Scheduled, Turn }
 
 // A correction is a record with a past date.
-pub type Decision = approval | correction | withdrawal
+pub type Action = approval | correction | withdrawal
 
-// Call this in the transaction that has just approved or withdrawn `bundle`. If the approved
-// bundles no longer make sense together it fails with 409, and so nothing is committed.
-pub fn publish(edit tx: Tx, staff: Personnel, bundle: Scheduled, decision: Decision) {
+pub data Decision { action: Action, bundle: Scheduled }
+
+// The timeline that some decisions leave. Before `since`, it's as it was.
+pub type Outcome { pub readonly since: Day, pub readonly turns: List<Turn> }
+
+// Call this in the transaction that saves these decisions, before or after it does. If the bundles
+// that they leave approved make no sense together it fails with 409, and so nothing is committed.
+pub fn publish(edit tx: Tx, staff: Personnel, decisions: [Decision]) {
   // Everything is read under the lock, so that of two approvals at once, the second sees the first.
   claim before records.chart_on(_, _) { access.lock_timeline returned _ }
-  claim before approved_from(_, _, _) { access.lock_timeline returned _ }
+  claim before others_approved(_, _, _, _) { access.lock_timeline returned _ }
 
-  // The replay leaves out nothing that was read, and what's saved is its answer.
-  claim before timeline.replay(start, played) {
-    was_read_on_eve(start, bundle.effective_on)
-      and any approved_from(_, _, since) returned approved {
-        since == bundle.effective_on and played == approved
-      }
-  }
-
+  // What's saved is the outcome of these decisions, for all that they change.
   claim before records.rewrite(_, _, since, named, saved) {
-    since == bundle.effective_on
-      and named == bundle.changes
-      and last timeline.replay returned checked
-      and identical(saved, checked)
+    named == decisions.flat_map(decision => decision.bundle.changes)
+      and any outcome_of(_, _, judged) returned outcome {
+        judged == decisions and since == outcome.since and identical(saved, outcome.turns)
+      }
   }
 
   claim if succeeds { records.rewrite returned _ }
 
-  from = bundle.effective_on
   access.lock_timeline(edit tx, staff)
-  start = records.chart_on(edit tx, fields.day_before(from))
-  approved = approved_from(edit tx, access.bundles_to_decide(staff).read_only(), from)
-  if decision is :approval and timeline.clash_of_openings(bundle, approved) is some(conflict) {
-    fail refusal(conflict)
-  }
-
-  turns = timeline.replay(start, approved) catch conflict { fail refusal(conflict) }
-  records.rewrite(edit tx, staff, from, bundle.changes, turns)
+  bundles = access.bundles_to_decide(staff).read_only()
+  outcome = outcome_of(edit tx, bundles, decisions) catch Conflict(found) { fail refusal(found) }
+  changes = decisions.flat_map(decision => decision.bundle.changes)
+  records.rewrite(edit tx, staff, outcome.since, changes, outcome.turns)
 }
 
 // What would go wrong if this draft were approved now.
 pub fn conflict_with(edit tx: Tx, planner: Planner, draft: Scheduled) -> Conflict? {
   // It replays what an approval would, and only says that the draft fits if that replay succeeds.
-  claim before timeline.replay(start, played) {
-    was_read_on_eve(start, draft.effective_on)
-      and any approved_from(_, _, since) returned approved {
-        since == draft.effective_on and played == approved + [draft]
-      }
+  claim before outcome_of(_, _, judged) {
+    judged == [Decision { action: :approval, bundle: draft }]
   }
 
-  claim if succeeds { (result is none) == (timeline.replay returned _) }
   claim if succeeds {
-    timeline.replay called or timeline.clash_of_openings returned some(_)
+    outcome_of called and (result is none) == (outcome_of returned _)
   }
 
-  start = records.chart_on(edit tx, fields.day_before(draft.effective_on))
-  approved = approved_from(edit tx, access.bundles(planner), draft.effective_on)
-  planned = approved + [draft]
-  if timeline.clash_of_openings(draft, planned) is some(conflict) { return conflict }
-  _ = timeline.replay(start, planned) catch conflict { return conflict }
+  approval = Decision { action: :approval, bundle: draft }
+  _ = outcome_of(edit tx, access.bundles(planner), [approval]) catch Conflict(found) {
+    return found
+  }
+
   none
+}
+
+// Takes one or more decisions together, and saves nothing. It fails with the earliest Conflict.
+pub fn outcome_of(edit tx: Tx, bundles: sql.Rows<Bundles>, decisions: [Decision]) -> Outcome {
+  claim if succeeds {
+    every decision in decisions { result.since <= decision.bundle.effective_on }
+  }
+
+  // The replay leaves out nothing that was read or is added, and the outcome is its answer.
+  claim if succeeds {
+    any timeline.replay(start, played) returned turns {
+      identical(result.turns, turns)
+        and was_read_on_eve(start, result.since)
+        and any others_approved(_, _, from, decided) returned others {
+          from == result.since and decided == decisions and played == others + added_by(decisions)
+        }
+    }
+  }
+
+  // Nothing else is a reason to refuse.
+  claim if fails Conflict(_) {
+    timeline.replay failed or timeline.clash_of_openings returned some(_)
+  }
+
+  since = decisions.map(decision => decision.bundle.effective_on).min()
+    else panic("there's at least one decision")
+  start = records.chart_on(edit tx, fields.day_before(since))
+  planned = others_approved(edit tx, bundles, since, decisions) + added_by(decisions)
+  approvals = decisions.filter(each => each.action is :approval).map(each => each.bundle)
+  if timeline.clash_of_openings(approvals, planned) is some(clash) {
+    // This fails first if an earlier date is bad too.
+    _ = timeline.replay(start, planned.filter(bundle => bundle.effective_on < clash.on))
+    fail clash
+  }
+
+  Outcome { since, turns: timeline.replay(start, planned) }
+}
+
+fn added_by(decisions: [Decision]) -> List<Scheduled> {
+  claim every bundle: Scheduled {
+    result.has(bundle) == any decision in decisions {
+      decision.bundle == bundle and decision.action is :approval | :correction
+    }
+  }
+
+  decisions.filter(decision => decision.action is not :withdrawal).map(decision => decision.bundle)
 }
 
 spec fn was_read_on_eve(start: Chart, day: Day) -> Bool {
@@ -82,10 +117,17 @@ spec fn was_read_on_eve(start: Chart, day: Day) -> Bool {
 
 data Approved is Row { id: Int, effective_on: Day, changes: json.AsText<Changes> }
 
-fn approved_from(edit tx: Tx, bundles: sql.Rows<Bundles>, from: Day) -> List<Scheduled> {
+// The approved bundles from that day on, apart from those that are being decided.
+fn others_approved(
+  edit tx: Tx,
+  bundles: sql.Rows<Bundles>,
+  from: Day,
+  decisions: [Decision],
+) -> List<Scheduled> {
+  decided = decisions.map(decision => decision.bundle.id)
   rows = tx.all<Approved>("""
     select id, effective_on, changes from {bundles}
-    where status = 'approved' and effective_on >= {from}
+    where status = 'approved' and effective_on >= {from} and id <> all({decided})
     """)
   rows.map(row => {
     Scheduled { id: row.id, effective_on: row.effective_on, changes: row.changes.value.value }

@@ -173,20 +173,36 @@ fn turn_of(chart: Chart, on: Date, changes: [Change]) -> Turn {
 
 // ## Conflicts
 
-// Where `added` would override what another of its date's bundles opens, or be overridden by one. A
-// replay lets that pass, because a correction of the past may do it.
-pub fn clash_of_openings(added: Scheduled, bundles: [Scheduled]) -> Conflict? {
-  together = bundles.filter(bundle => bundle.effective_on == added.effective_on)
+// The first place where one of `added` would override what another of its date's bundles opens, or
+// be overridden by one. A replay lets that pass, because a correction of the past may do it.
+pub fn clash_of_openings(added: [Scheduled], bundles: [Scheduled]) -> Conflict? {
+  by_date = added.group_by(bundle => bundle.effective_on)
+  for on in by_date.keys().sorted() {
+    together = bundles.filter(bundle => bundle.effective_on == on).sorted_by(bundle => bundle.id)
+    if clash_on(on, by_date[on], together) is some(conflict) { return conflict }
+  }
+
+  none
+}
+
+fn clash_on(on: Date, added: [Scheduled], together: [Scheduled]) -> Conflict? {
   var ours = Openings(), all = Openings()
-  ours.add(added.changes)
+  for bundle in added { ours.add(bundle.changes) }
   for bundle in together { all.add(bundle.changes) }
 
-  changes = together.flat_map(bundle => bundle.changes)
-  overriding = added.changes.first_where(change => all.are_overridden_by(change))
-    else changes.first_where(change => ours.are_overridden_by(change))
-    else return none
+  overriding = first_override(all, added) else first_override(ours, together) else return none
   problem = Problem.about(overriding.subject(), :contradiction)
-  Conflict { on: added.effective_on, bundles: involved_in(problem, together), problem }
+  Conflict { on, bundles: involved_in(problem, together), problem }
+}
+
+fn first_override(openings: Openings, bundles: [Scheduled]) -> Change? {
+  for bundle in bundles {
+    for change in bundle.changes {
+      if openings.are_overridden_by(change) { return change }
+    }
+  }
+
+  none
 }
 
 fn involved_in(problem: Problem, bundles: [Scheduled]) -> List<Int> {

@@ -49,8 +49,20 @@ test "an opening clashes with an amendment whichever is added, and not with a th
     in_month(4, 3, [retitle("dev", "Analyst")]),
     in_month(5, 4, [retitle("coo", "Head")]),
   ]
-  expect bundles.map(added => clash_of_openings(added, bundles)?.bundles else [])
+  expect bundles.map(added => clash_of_openings([added], bundles)?.bundles else [])
     == [[1, 2], [1, 2], [], []]
+}
+
+test "of several clashes the earliest is found, however the bundles are listed" {
+  bundles = [
+    in_month(6, 1, [samples.open("coo", "hq", "ceo")]),
+    in_month(6, 2, [retitle("coo", "Chief")]),
+    in_month(5, 3, [samples.open("cio", "hq", "ceo")]),
+    in_month(5, 4, [report("cio", "cto")]),
+    in_month(4, 5, [retitle("dev", "Analyst")]),
+  ]
+  expect clash_of_openings(bundles, bundles)?.bundles == [3, 4]
+  expect clash_of_openings(bundles.reversed(), bundles)?.bundles == [3, 4]
 }
 
 test "each turn has just what changed on its day" {
