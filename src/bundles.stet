@@ -31,15 +31,15 @@ pub fn add_routes(edit router: http.Router<access.Bearer>) {
   router.change("POST /bundles/:id/withdraw", withdraw)
 }
 
-type Status = draft | approved | withdrawn
+pub type Status = draft | approved | withdrawn
 Status is Json
 Status is Row
 
-type ChangeList = List<Change> where 1 <= it.size <= 20_000
-data Proposal is Json { title: Name, effective_on: Day, changes: ChangeList }
+pub type ChangeList = List<Change> where 1 <= it.size <= 20_000
+pub data Proposal is Json { title: Name, effective_on: Day, changes: ChangeList }
 
 // A bundle without its changes. The fields that end in `_by` are accounts' ids.
-data Summary is Json, Row {
+pub data Summary is Json, Row {
   id: Id<Bundles>,
   title: Text,
   effective_on: Day,
@@ -52,7 +52,7 @@ data Summary is Json, Row {
   withdrawn_at: Moment?,
 }
 
-data Stored is Row { summary: Summary, changes: json.AsText<Changes> }
+pub data Stored is Row { summary: Summary, changes: json.AsText<Changes> }
 
 fn Stored.change_list(self) -> [Change] { @changes.value.value }
 
@@ -87,7 +87,8 @@ fn show_bundle(planner: Planner, edit tx: Tx, id: Int) -> WholeBundle {
 // A draft needn't fit the timeline yet, since it may be waiting for another to be approved.
 fn draft(planner: Drafter, edit tx: Tx, new: Proposal) -> Created<Summary> {
   check_not_past(new.effective_on)
-  changes = checked_changes(edit tx, new)
+  check_people(edit tx, new)
+  changes = new.stored_changes()
   Created(row.required(tx.execute_one<Summary>("""
     insert into {access.drafts(planner)} (title, effective_on, changes, status, drafted_by)
     values ({new.title}, {new.effective_on}, {changes}, 'draft', {planner.account})
@@ -97,7 +98,8 @@ fn draft(planner: Drafter, edit tx: Tx, new: Proposal) -> Created<Summary> {
 
 fn redraft(planner: Drafter, edit tx: Tx, id: Int, new: Proposal) -> Summary {
   check_not_past(new.effective_on)
-  changes = checked_changes(edit tx, new)
+  check_people(edit tx, new)
+  changes = new.stored_changes()
   tx.execute_one<Summary>("""
     update {access.drafts(planner)}
     set title = {new.title}, effective_on = {new.effective_on}, changes = {changes},
@@ -128,10 +130,11 @@ fn check_not_past(day: Day) {
 }
 
 // People are never deleted, so it's enough to look for them when a bundle is saved.
-fn checked_changes(edit tx: Tx, proposal: Proposal) -> json.AsText<Changes> {
+pub fn check_people(edit tx: Tx, proposal: Proposal) {
   people.check_known(edit tx, proposal.changes.filter_map(Change.person))
-  json.AsText(Changes(proposal.changes))
 }
+
+fn Proposal.stored_changes(self) -> json.AsText<Changes> { json.AsText(Changes(@changes)) }
 
 // ## Deciding
 
@@ -148,6 +151,25 @@ fn check_draft(planner: Planner, edit tx: Tx, id: Int) -> Verdict {
 fn check_approvable(bundle: Summary) {
   if bundle.status != :draft { fail wrong_status(bundle.status) }
   check_not_past(bundle.effective_on)
+}
+
+pub fn Stored.approval(self, revision: Int) -> Decision {
+  check_approvable(@summary)
+  if @summary.revision != revision {
+    fail error.conflict("The draft is at revision {@summary.revision}.", code: "wrong_revision")
+  }
+
+  @decision(:approval)
+}
+
+pub fn Stored.withdrawal(self) -> Decision {
+  if @summary.status != :approved { fail wrong_status(@summary.status) }
+  @decision(:withdrawal)
+}
+
+pub fn recording(take bundle: Scheduled) -> Decision {
+  action: Action = if bundle.effective_on < fields.today() { :correction } else { :approval }
+  Decision { action, bundle }
 }
 
 // Only the records that `changes` name are saved, so `publish` has to be given all of them.
@@ -171,28 +193,22 @@ fn lock_bundle(edit tx: Tx, staff: Personnel, id: Int) -> Stored {
   error.found(tx.find_for_update<Stored>(access.bundles_to_decide(staff), id))
 }
 
+// Every write locks its bundles before the timeline, and in this order, so that none can deadlock.
+pub fn lock_all(edit tx: Tx, staff: Personnel, ids: [Int]) -> List<Stored> {
+  tx.all<Stored>("""
+    select * from {access.bundles_to_decide(staff)} where id = any({ids}) order by id for update
+    """)
+}
+
 // The revision that the approver read, so that they can't approve an edit that they haven't seen.
 data Approval is Json { revision: Int }
 
 fn approve(staff: Personnel, edit tx: Tx, id: Int, approval: Approval) -> Summary {
   claim if succeeds { was_published_as_stored(id, :approved) }
 
-  bundles = access.bundles_to_decide(staff)
-  bundle = lock_bundle(edit tx, staff, id)
-  check_approvable(bundle.summary)
-  if bundle.summary.revision != approval.revision {
-    fail error.conflict(
-      "The draft is at revision {bundle.summary.revision}.",
-      code: "wrong_revision",
-    )
-  }
-
-  approved = row.required(tx.execute_one<Summary>("""
-    update {bundles}
-    set status = 'approved', approved_by = {staff.account}, approved_at = now()
-    where id = {id} returning *
-    """))
-  schedule.publish(edit tx, staff, [bundle.decision(:approval)])
+  decision = lock_bundle(edit tx, staff, id).approval(approval.revision)
+  approved = save_approval(edit tx, staff, id)
+  schedule.publish(edit tx, staff, [decision])
   approved
 }
 
@@ -200,16 +216,9 @@ fn approve(staff: Personnel, edit tx: Tx, id: Int, approval: Approval) -> Summar
 fn withdraw(staff: Personnel, edit tx: Tx, id: Int) -> Summary {
   claim if succeeds { was_published_as_stored(id, :withdrawn) }
 
-  bundles = access.bundles_to_decide(staff)
-  bundle = lock_bundle(edit tx, staff, id)
-  if bundle.summary.status != :approved { fail wrong_status(bundle.summary.status) }
-
-  withdrawn = row.required(tx.execute_one<Summary>("""
-    update {bundles}
-    set status = 'withdrawn', withdrawn_by = {staff.account}, withdrawn_at = now()
-    where id = {id} returning *
-    """))
-  schedule.publish(edit tx, staff, [bundle.decision(:withdrawal)])
+  decision = lock_bundle(edit tx, staff, id).withdrawal()
+  withdrawn = save_withdrawal(edit tx, staff, id)
+  schedule.publish(edit tx, staff, [decision])
   withdrawn
 }
 
@@ -217,19 +226,36 @@ fn withdraw(staff: Personnel, edit tx: Tx, id: Int) -> Summary {
 fn record(staff: Personnel, edit tx: Tx, new: Proposal) -> Created<Summary> {
   claim if succeeds { was_published(result.value, new.changes, :approved) }
 
-  changes = checked_changes(edit tx, new)
-  me = staff.account
-  bundle = row.required(tx.execute_one<Summary>("""
+  check_people(edit tx, new)
+  bundle = save_record(edit tx, staff, new)
+  schedule.publish(edit tx, staff, [recording(bundle.scheduled(new.changes))])
+  Created(bundle)
+}
+
+// ## Saving a decision, which has to be published in the same transaction
+
+pub fn save_approval(edit tx: Tx, staff: Personnel, id: Int) -> Summary {
+  row.required(tx.execute_one<Summary>("""
+    update {access.bundles_to_decide(staff)}
+    set status = 'approved', approved_by = {staff.account}, approved_at = now()
+    where id = {id} returning *
+    """))
+}
+
+pub fn save_withdrawal(edit tx: Tx, staff: Personnel, id: Int) -> Summary {
+  row.required(tx.execute_one<Summary>("""
+    update {access.bundles_to_decide(staff)}
+    set status = 'withdrawn', withdrawn_by = {staff.account}, withdrawn_at = now()
+    where id = {id} returning *
+    """))
+}
+
+pub fn save_record(edit tx: Tx, staff: Personnel, new: Proposal) -> Summary {
+  (changes, me) = (new.stored_changes(), staff.account)
+  row.required(tx.execute_one<Summary>("""
     insert into {access.bundles_to_decide(staff)}
       (title, effective_on, changes, status, drafted_by, approved_by, approved_at)
     values ({new.title}, {new.effective_on}, {changes}, 'approved', {me}, {me}, now())
     returning *
     """))
-  action = recording_on(new.effective_on)
-  schedule.publish(edit tx, staff, [Decision { action, bundle: bundle.scheduled(new.changes) }])
-  Created(bundle)
-}
-
-fn recording_on(day: Day) -> Action {
-  if day < fields.today() { :correction } else { :approval }
 }

@@ -3,7 +3,7 @@ import json
 import server/scenarios { Reply, TestClient, as_user }
 import ./access { Role }
 import ./change { Change }
-import ./samples
+import ./samples { ada, bo, cy, di, fill, open, open_department, vacate }
 
 pub const admin_token: Str = "the admin's token for tests"
 
@@ -37,6 +37,26 @@ pub fn approve(staff: TestClient, id: Int, revision: Int = 1) -> Reply {
 
 pub fn withdraw(staff: TestClient, id: Int) -> Reply { staff.post("/bundles/{id}/withdraw", "") }
 
+// The body of a replan. It approves each draft at its first revision.
+pub fn replan(
+  withdraw: List<Int> = [],
+  approve: List<Int> = [],
+  record: List<(Text, List<Change>)> = [],
+) -> Text {
+  json.object()
+    .put("withdraw", withdraw)
+    .put("approve", approve.map(id => Approval { id, revision: 1 }))
+    .put("record", record.map(((on, changes)) => Record {
+      title: "A plan",
+      effective_on: on,
+      changes,
+    }))
+    .finish()
+}
+
+data Approval is json.Json { id: Int, revision: Int }
+data Record is json.Json { title: Text, effective_on: Text, changes: List<Change> }
+
 // Enters the sample company as of 2027-01-01, and returns the member of personnel staff who did.
 pub fn found_company() -> TestClient {
   hana = account("hana", :personnel)
@@ -45,5 +65,35 @@ pub fn found_company() -> TestClient {
   }
 
   expect record(hana, "2027-01-01", samples.founding()).status() == 201
+  hana
+}
+
+// A smaller company, with three plans that each rely on the one before. They're bundles 2, 3 and 4.
+pub fn plan_promotion() -> TestClient {
+  hana = account("hana", :personnel)
+  for name in ["Ada", "Bo", "Cy", "Di"] {
+    expect hana.post("/people", json.object().put("name", name).finish()).status() == 201
+  }
+
+  bundles: List<(Text, List<Change>)> = [
+    (
+      "2020-01-01",
+      [
+        open_department("hq"),
+        open_department("eng"),
+        open("ceo", "hq", none),
+        open("cfo", "hq", "ceo"),
+        open("cto", "eng", "ceo"),
+        open("dev", "eng", "cto"),
+        fill("ceo", ada),
+        fill("cto", bo),
+        fill("dev", cy),
+      ],
+    ),
+    ("2099-04-01", [open("vp", "hq", "ceo")]),
+    ("2099-06-01", [vacate("dev", cy), fill("vp", cy)]),
+    ("2099-07-01", [fill("dev", di)]),
+  ]
+  expect bundles.map(((on, changes)) => record(hana, on, changes).int_at("id")) == [1, 2, 3, 4]
   hana
 }

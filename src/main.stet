@@ -15,11 +15,17 @@ import ./schedule
 import ./reports
 import ./bundles
 import ./people
+import ./replans
 
 const longest_replay = 10s
 
 // Only these can change which bundles are approved, and each of them claims to publish that.
-claim never uses access.bundles_to_decide except [bundles.approve, bundles.withdraw, bundles.record]
+claim never uses access.bundles_to_decide except [
+  bundles.approve,
+  bundles.withdraw,
+  bundles.record,
+  replans.carry_out,
+]
 
 fn add_routes(edit router: http.Router<access.Bearer>) {
   accounts.add_routes(edit router)
@@ -28,6 +34,7 @@ fn add_routes(edit router: http.Router<access.Bearer>) {
   // These work on a whole chart, and a back-dated record replays all the years since its date.
   router.with(http.Options { cpu: longest_replay, memory: 1 << 30 }, heavy => {
     bundles.add_routes(edit heavy)
+    replans.add_routes(edit heavy)
     reports.add_routes(edit heavy)
   })
 

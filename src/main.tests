@@ -10,7 +10,9 @@ import server/scenarios { Reply, TestClient, anonymous, day, kill, start, wait }
 import server/test_db
 import server/two_worlds
 import ./change { Change }
-import ./clients { account, admin, approve, withdraw, draft, found_company, proposal, record }
+import ./clients {
+  account, admin, approve, withdraw, draft, found_company, plan_promotion, proposal, record, replan,
+}
 import ./samples {
   ada, bo, close_department, cy, di, ed, fill, move, open_department, rename, report, retitle,
   vacate,
@@ -82,6 +84,7 @@ test "no write is carried out after its token has been revoked or replaced" {
       ("DELETE", "/bundles/{id}", `{    }`),
       ("POST", "/bundles/{id}/approve", `{"revision":1}`),
       ("POST", "/bundles/1/withdraw", `{    }`),
+      ("POST", "/replans", replan(approve: [id])),
     ]
     eve = account("eve", :admin).with_slow_body(900ms)
     statuses = tasks.map_index(writes.size + 1, i => {
@@ -130,6 +133,8 @@ fn set_up_roles(name: Str) -> Customer {
   expect planner.put("/bundles/{kept}", secret).status() == 200
   expect planner.get("/bundles/{kept}/check").status() == 200
   expect record(staff, "2027-02-01", [retitle(code, "Head")]).status() == 201
+  correction = replan(record: [("2027-02-02", [retitle(code, "Chief")])])
+  expect staff.post("/replans", correction).status() == 200
   expect manager.get("/positions/{code}/approver").status() == 200
 
   Customer {
@@ -139,6 +144,7 @@ fn set_up_roles(name: Str) -> Customer {
       (planner, "/accounts/*"),
       (planner, "POST /bundles/:id/*"),
       (planner, "POST /records"),
+      (planner, "POST /replans"),
       (manager, "/* except /team/* /positions/:code/approver /healthz"),
     ],
     never_changes: [
@@ -540,6 +546,183 @@ test "whatever fails during a withdrawal, the bundle is taken back whole or not 
 
     expect withdraw(retrying, id).status() == 200
     expect hana.get("/chart").json_at("positions.4.holder") == "null"
+  })
+}
+
+// ## Replans
+
+// All that a replan may write.
+fn timeline_rows() -> Text {
+  json.encode([
+    test_db.rows("select * from bundle order by id"),
+    test_db.rows("select * from department_record order by code, starts_on"),
+    test_db.rows("select * from position_record order by code, starts_on"),
+  ])
+}
+
+// Sends a replan that has to be refused, and so to change nothing.
+fn refused_replan(staff: TestClient, body: Str) -> Reply {
+  before = timeline_rows()
+  reply = staff.post("/replans", body)
+  expect reply.status() >= 400 and timeline_rows() == before
+  reply
+}
+
+fn replan_conflict(staff: TestClient, body: Str) -> Text {
+  reply = refused_replan(staff, body)
+  expect reply.status() == 409
+  "{reply.text_at("code")} on {reply.text_at("conflict.on")} with {reply.json_at("conflict.bundles")}"
+}
+
+fn bad_entry(staff: TestClient, body: Str) -> Text {
+  reply = refused_replan(staff, body)
+  code = json.parse(reply.body).at("code").opt_text() else "-"
+  "{reply.status()} {code} {reply.text_at("entry")}"
+}
+
+fn accepted_replan(staff: TestClient, body: Str) -> Reply {
+  reply = staff.post("/replans", body)
+  expect reply.status() == 200
+  reply
+}
+
+fn statuses_of(staff: TestClient, ids: [Int]) -> List<Text> {
+  ids.map(id => staff.get("/bundles/{id}").text_at("status"))
+}
+
+// Each department's starting headcount, arrivals, departures and ending headcount.
+fn tallies(headcount: Str) -> List<Text> {
+  json.parse(headcount).at("departments").items().map(line => {
+    counts = ["starting", "arrivals", "departures", "ending"].map(name => "{line.at(name).int()}")
+    "{line.at("code").text()} {counts.join(" ")}"
+  })
+}
+
+test "someone with a planned promotion can resign, if it's withdrawn in the same step" {
+  with_server(() => {
+    hana = plan_promotion()
+    leaving: List<(Text, List<Change>)> = [("2026-12-31", [vacate("dev", cy)])]
+    expect replan_conflict(hana, replan(record: leaving)) == "not_the_holder on 2099-06-01 with [3]"
+
+    done = accepted_replan(hana, replan(withdraw: [3], record: leaving))
+    expect done.int_at("withdrawn.0.id") == 3 and done.int_at("recorded.0.id") == 5
+    expect statuses_of(hana, [3, 5]) == ["withdrawn", "approved"]
+    expect not done.body.contains("changes")
+    expect tallies(hana.get("/headcount?from=2026-01-01&to=2099-12-31").body)
+      == ["eng 2 1 1 2", "hq 1 0 0 1"]
+  })
+}
+
+test "a draft replaces a bundle that later ones rely on" {
+  with_server(() => {
+    hana = plan_promotion()
+    id = draft(hana, "2099-04-01", [samples.open("vp", "eng", "cto")])
+    expect approve(hana, id).status() == 409 and withdraw(hana, 2).status() == 409
+
+    expect accepted_replan(hana, replan(withdraw: [2], approve: [id])).int_at("approved.0.id") == id
+    expect statuses_of(hana, [2, 3, 4, id]) == ["withdrawn", "approved", "approved", "approved"]
+    expect tallies(hana.get("/headcount?from=2099-01-01&to=2099-12-31").body)
+      == ["eng 2 1 0 3", "hq 1 0 0 1"]
+  })
+}
+
+test "two drafts that each fit are refused if together they make a loop" {
+  with_server(() => {
+    hana = plan_promotion()
+    ids: List<Int> = [
+      draft(hana, "2099-08-01", [report("cfo", "cto")]),
+      draft(hana, "2099-09-01", [report("cto", "cfo")]),
+    ]
+    expect ids.all(id => hana.get("/bundles/{id}/check").json_at("fits") == "true")
+    expect replan_conflict(hana, replan(approve: ids)) == "reporting_loop on 2099-09-01 with [6]"
+    expect statuses_of(hana, ids) == ["draft", "draft"]
+  })
+}
+
+test "two bundles that rely on each other are withdrawn together" {
+  with_server(() => {
+    hana = plan_promotion()
+    expect record(hana, "2021-01-01", [open_department("ops")]).int_at("id") == 5
+    expect record(hana, "2021-02-01", [samples.open("aide", "ops", "ceo")]).int_at("id") == 6
+    expect record(hana, "2021-02-01", [move("aide", "hq")]).int_at("id") == 7
+    expect [5, 6, 7].map(id => withdraw(hana, id).status()) == [200, 409, 409]
+
+    _ = accepted_replan(hana, `{"withdraw":[6,7]}`)
+    expect not hana.get("/chart?on=2021-02-01").contains("aide")
+    expect test_db.rows("select code from position_record where code = 'aide'").is_empty()
+  })
+}
+
+test "a replan can't override an opening, unless that's in the past or is withdrawn" {
+  with_server(() => {
+    hana = plan_promotion()
+    (opening, amendment) = (samples.open("coo", "hq", "ceo"), retitle("coo", "Chief"))
+    today = replan(record: [("2027-03-01", [opening]), ("2027-03-01", [amendment])])
+    expect replan_conflict(hana, today) == "contradiction on 2027-03-01 with []"
+    _ = accepted_replan(hana, today.replace("2027-03-01", "2027-02-28"))
+
+    id = draft(hana, "2099-04-01", [move("vp", "eng")])
+    expect replan_conflict(hana, replan(approve: [id])) == "contradiction on 2099-04-01 with [2,7]"
+    reopening = samples.open("vp", "eng", "ceo")
+    _ = accepted_replan(hana, replan([2], approve: [id], record: [("2099-04-01", [reopening])]))
+  })
+}
+
+test "a replan's conflict is the earliest, whether or not it's over an opening" {
+  with_server(() => {
+    hana = plan_promotion()
+    body = replan(record: [
+      ("2099-04-01", [retitle("vp", "Chief")]),
+      ("2099-03-31", [report("ceo", "dev")]),
+    ])
+    expect replan_conflict(hana, body) == "reporting_loop on 2099-03-31 with []"
+    expect replan_conflict(hana, body.replace("03-31", "04-02"))
+      == "contradiction on 2099-04-01 with [2]"
+  })
+}
+
+test "a replan has 1 to 100 entries, and names no bundle twice" {
+  with_server(() => {
+    hana = plan_promotion()
+    titles: List<(Text, List<Change>)> = List.filled(100, ("2030-01-01", [retitle("dev", "Clerk")]))
+    for body in [
+      `{}`,
+      replan(),
+      replan(withdraw: [99], record: titles),
+      replan(withdraw: [4, 4]),
+      replan(withdraw: [99], approve: [99]),
+      replan(withdraw: [99], record: [("2030-01-01", [])]),
+    ] {
+      reply = refused_replan(hana, body)
+      expect reply.status() == 400 and not reply.body.contains(`"entry"`)
+    }
+
+    expect accepted_replan(hana, replan(record: titles)).int_at("recorded.99.id") == 104
+  })
+}
+
+test "a replan's first entry that's wrong in itself is refused as its own route would" {
+  with_server(() => {
+    hana = plan_promotion()
+    stale = draft(hana, "2027-03-01", [retitle("dev", "Clerk")])
+    stranger: List<(Text, List<Change>)> = [
+      ("2030-01-01", [report("ceo", "dev")]),
+      ("2030-01-01", [fill("cfo", 99)]),
+    ]
+    expect bad_entry(hana, replan(withdraw: [4, 99])) == "404 - withdraw[1]"
+    expect bad_entry(hana, replan([stale, 99], approve: [98])) == "409 wrong_status withdraw[0]"
+    expect bad_entry(hana, replan(approve: [stale, 99], record: stranger)) == "404 - approve[1]"
+    expect bad_entry(hana, replan(approve: [4])) == "409 wrong_status approve[0]"
+    expect bad_entry(hana, replan([2], record: stranger)) == "400 unknown_person record[1]"
+    unseen = `{"approve":[{"id":5,"revision":2}]}`
+    expect bad_entry(hana, unseen) == "409 wrong_revision approve[0]"
+    expect refused_replan(hana, replan(withdraw: [99])).body
+      == withdraw(hana, 99).body.replace(`}`, `,"entry":"withdraw[0]"}`)
+
+    kill()
+    wait(day)
+    start([])
+    expect bad_entry(hana, unseen) == "409 date_passed approve[0]"
   })
 }
 

@@ -124,7 +124,7 @@ fn others_approved(
   from: Day,
   decisions: [Decision],
 ) -> List<Scheduled> {
-  decided = decisions.map(decision => decision.bundle.id)
+  decided = decisions.filter_map(decision => decision.bundle.id)
   rows = tx.all<Approved>("""
     select id, effective_on, changes from {bundles}
     where status = 'approved' and effective_on >= {from} and id <> all({decided})
@@ -134,7 +134,7 @@ fn others_approved(
   })
 }
 
-// ## Replying with a conflict
+// ## Replying with a refusal's details
 
 data Refusal is json.Json { error: Text, code: Text, conflict: Conflict }
 
@@ -144,7 +144,17 @@ fn refusal(conflict: Conflict) -> error.Error {
   error.with_attachment(error.conflict(code: "{reason}"), "refusal", body.into_bytes())
 }
 
-// The library's usual reply to a failure, apart from a conflict, which has its details too.
+data BadEntry is json.Json { error: Text, code: Text?, entry: Text }
+
+// Says which of a replan's entries was refused. A failure of the server's own is left as it is.
+pub fn blame_entry(take failure: error.Error, entry: Str) -> error.Error {
+  if failure.status >= 500 { return failure }
+  code: Text? = if failure.client_code().is_empty() { none } else { failure.client_code() }
+  body = json.encode(BadEntry { error: failure.public_message(), code, entry })
+  error.with_attachment(failure, "refusal", body.into_bytes())
+}
+
+// The library's usual reply to a failure, apart from those two, which have their details too.
 pub fn error_reply(request: http.Request, failure: error.Error) -> http.Response {
   if failure.attachments() is [("refusal", body)] {
     return http.json(failure.status, body.utf8_lossy())

@@ -11,7 +11,11 @@ import ./openings { Openings }
 import ./problem { Problem }
 import ./sketch { Position }
 
-pub data Scheduled { id: Int, effective_on: Day, changes: List<Change> }
+// A replan is judged before it's saved, so the bundles that it would make have no `id` yet.
+pub data Scheduled { id: Int?, effective_on: Day, changes: List<Change> }
+
+// The order within a date, which only decides which of several problems is reported.
+fn Scheduled.rank(self) -> Int { @id else Int.max_value() }
 
 // What became of each department and position that changed on one day. None means that it closed.
 pub type Turn {
@@ -127,7 +131,7 @@ pub fn replay(take start: Chart, bundles: [Scheduled]) -> List<Turn> {
     invariant identical(chart, last_chart(first, turns))
     invariant every turn in turns { is_asked_for(turn, bundles) and has_all(turn, bundles) }
 
-    together = by_date[on].sorted_by(bundle => bundle.id)
+    together = by_date[on].sorted_by(Scheduled.rank)
     changes = together.flat_map(bundle => bundle.changes)
     proof gathers_the_day(bundles, on, together, changes)
     chart = chart.after(changes) catch problem {
@@ -178,7 +182,7 @@ fn turn_of(chart: Chart, on: Date, changes: [Change]) -> Turn {
 pub fn clash_of_openings(added: [Scheduled], bundles: [Scheduled]) -> Conflict? {
   by_date = added.group_by(bundle => bundle.effective_on)
   for on in by_date.keys().sorted() {
-    together = bundles.filter(bundle => bundle.effective_on == on).sorted_by(bundle => bundle.id)
+    together = bundles.filter(bundle => bundle.effective_on == on).sorted_by(Scheduled.rank)
     if clash_on(on, by_date[on], together) is some(conflict) { return conflict }
   }
 
@@ -209,6 +213,6 @@ fn involved_in(problem: Problem, bundles: [Scheduled]) -> List<Int> {
   named = problem.subjects()
   bundles
     .filter(bundle => bundle.changes.any(change => named.has(change.subject())))
-    .map(bundle => bundle.id)
+    .filter_map(bundle => bundle.id)
     .sorted()
 }

@@ -1,0 +1,90 @@
+// A replan decides several bundles in one step. It's judged only by the timeline that it leaves.
+import error
+import json { Json }
+import server/db { Tx }
+import server/http
+import server/verbs { Verbs }
+import ./access { Personnel }
+import ./bundles { Proposal, Stored, Summary }
+import ./schedule { Decision }
+import ./timeline { Scheduled }
+
+pub fn add_routes(edit router: http.Router<access.Bearer>) {
+  router.with(http.Options { max_body: 8 << 20 }, large => {
+    large.change("POST /replans", carry_out)
+  })
+}
+
+// ## What's asked for
+
+const max_entries = 100
+
+data Approval { id: Int, revision: Int }
+
+data Replan is Json {
+  withdraw: List<Int> = [],
+  approve: List<Approval> = [],
+  record: List<Proposal> = [],
+}
+
+fn Replan.bundle_ids(self) -> List<Int> { @withdraw + @approve.map(approval => approval.id) }
+
+fn Replan.check_shape(self) {
+  ids = @bundle_ids()
+  entries = ids.size + @record.size
+  error.check(1 <= entries <= max_entries, "A replan has 1 to {max_entries} entries.")
+  error.check(Set.of(ids).size == ids.size, "A replan can't name a bundle twice.")
+}
+
+// `found` has those of the replan's bundles that exist. It fails at the first entry that's wrong in
+// itself.
+fn decisions_of(edit tx: Tx, replan: Replan, found: [Stored]) -> List<Decision> {
+  withdrawals = decide_each("withdraw", replan.withdraw, id => with_id(found, id).withdrawal())
+  approvals = decide_each("approve", replan.approve, approval => {
+    with_id(found, approval.id).approval(approval.revision)
+  })
+
+  records = decide_each("record", replan.record, new => {
+    bundles.check_people(edit tx, new)
+    bundles.recording(Scheduled { id: none, effective_on: new.effective_on, changes: new.changes })
+  })
+
+  withdrawals + approvals + records
+}
+
+fn with_id(found: [Stored], id: Int) -> read Stored {
+  found.first_where(bundle => bundle.summary.id.value == id) else fail error.not_found()
+}
+
+fn decide_each<T, R: Owned>(
+  list: Str,
+  entries: [T],
+  decide: fn(T) -> R fails error.Error,
+) -> List<R> {
+  var decided = List<R>()
+  for at, entry in entries {
+    decided.push(decide(entry) catch e { fail schedule.blame_entry(e, "{list}[{at}]") })
+  }
+
+  decided
+}
+
+// ## Carrying it out
+
+data Replanned is Json {
+  withdrawn: List<Summary>,
+  approved: List<Summary>,
+  recorded: List<Summary>,
+}
+
+fn carry_out(staff: Personnel, edit tx: Tx, replan: Replan) -> Replanned {
+  replan.check_shape()
+  found = bundles.lock_all(edit tx, staff, replan.bundle_ids())
+  decisions = decisions_of(edit tx, replan, found)
+  schedule.publish(edit tx, staff, decisions)
+  Replanned {
+    withdrawn: replan.withdraw.map(id => bundles.save_withdrawal(edit tx, staff, id)),
+    approved: replan.approve.map(approval => bundles.save_approval(edit tx, staff, approval.id)),
+    recorded: replan.record.map(new => bundles.save_record(edit tx, staff, new)),
+  }
+}
