@@ -38,7 +38,8 @@ Status is Row
 pub type ChangeList = List<Change> where 1 <= it.size <= 20_000
 pub data Proposal is Json { title: Name, effective_on: Day, changes: ChangeList }
 
-// A bundle without its changes. The fields that end in `_by` are accounts' ids.
+// A bundle without its changes. A move links two bundles by `replaces` and `replaced_by`. The other
+// fields that end in `_by` are accounts' ids.
 pub data Summary is Json, Row {
   id: Id<Bundles>,
   title: Text,
@@ -50,6 +51,8 @@ pub data Summary is Json, Row {
   approved_at: Moment?,
   withdrawn_by: Int?,
   withdrawn_at: Moment?,
+  replaces: Int?,
+  replaced_by: Int?,
 }
 
 pub data Stored is Row { summary: Summary, changes: json.AsText<Changes> }
@@ -167,6 +170,20 @@ pub fn Stored.withdrawal(self) -> Decision {
   @decision(:withdrawal)
 }
 
+// The bundle's withdrawal, and a record of the same changes on another date.
+pub fn Stored.move_to(self, day: Day) -> List<Decision> {
+  withdrawal = @withdrawal()
+  error.check(day != @summary.effective_on, "That's already its date.", code: "same_date")
+  replacement = Scheduled {
+    id: none,
+    effective_on: day,
+    changes: withdrawal.bundle.changes,
+    replaces: withdrawal.bundle.id,
+  }
+
+  [withdrawal, recording(replacement)]
+}
+
 pub fn recording(take bundle: Scheduled) -> Decision {
   action: Action = if bundle.effective_on < fields.today() { :correction } else { :approval }
   Decision { action, bundle }
@@ -242,10 +259,16 @@ pub fn save_approval(edit tx: Tx, staff: Personnel, id: Int) -> Summary {
     """))
 }
 
-pub fn save_withdrawal(edit tx: Tx, staff: Personnel, id: Int) -> Summary {
+pub fn save_withdrawal(
+  edit tx: Tx,
+  staff: Personnel,
+  id: Int,
+  replaced_by: Int? = none,
+) -> Summary {
   row.required(tx.execute_one<Summary>("""
     update {access.bundles_to_decide(staff)}
-    set status = 'withdrawn', withdrawn_by = {staff.account}, withdrawn_at = now()
+    set status = 'withdrawn', withdrawn_by = {staff.account}, withdrawn_at = now(),
+      replaced_by = {replaced_by}
     where id = {id} returning *
     """))
 }
@@ -258,4 +281,18 @@ pub fn save_record(edit tx: Tx, staff: Personnel, new: Proposal) -> Summary {
     values ({new.title}, {new.effective_on}, {changes}, 'approved', {me}, {me}, now())
     returning *
     """))
+}
+
+// Returns the new bundle.
+pub fn save_move(edit tx: Tx, staff: Personnel, id: Int, day: Day) -> Summary {
+  (bundles, me) = (access.bundles_to_decide(staff), staff.account)
+  replacement = row.required(tx.execute_one<Summary>("""
+    insert into {bundles}
+      (title, effective_on, changes, status, drafted_by, approved_by, approved_at, replaces)
+    select title, {day}::date, changes, 'approved', {me}, {me}, now(), id
+    from {bundles.read_only()} where id = {id}
+    returning *
+    """))
+  _ = save_withdrawal(edit tx, staff, id, replaced_by: replacement.id.value)
+  replacement
 }

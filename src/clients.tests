@@ -40,11 +40,13 @@ pub fn withdraw(staff: TestClient, id: Int) -> Reply { staff.post("/bundles/{id}
 // The body of a replan. It approves each draft at its first revision.
 pub fn replan(
   withdraw: List<Int> = [],
+  move: List<(Int, Text)> = [],
   approve: List<Int> = [],
   record: List<(Text, List<Change>)> = [],
 ) -> Text {
   json.object()
     .put("withdraw", withdraw)
+    .put("move", move.map(((id, on)) => Move { id, effective_on: on }))
     .put("approve", approve.map(id => Approval { id, revision: 1 }))
     .put("record", record.map(((on, changes)) => Record {
       title: "A plan",
@@ -54,6 +56,7 @@ pub fn replan(
     .finish()
 }
 
+data Move is json.Json { id: Int, effective_on: Text }
 data Approval is json.Json { id: Int, revision: Int }
 data Record is json.Json { title: Text, effective_on: Text, changes: List<Change> }
 

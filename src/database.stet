@@ -195,5 +195,19 @@ pub Migrations is db.Schema {
           add constraint first_admin_has_no_stored_token check (id <> 1 or token_hash is null)
         """,
     ),
+    // A bundle that has been moved is withdrawn, and it and its one replacement name each other.
+    db.step(
+      "add_bundle_replacement",
+      """
+        alter table bundle
+          add replaces bigint,
+          add replaced_by bigint check (replaced_by is null or status = 'withdrawn'),
+          add unique (replaces, id),
+          add unique (replaced_by, id);
+        alter table bundle
+          add foreign key (replaced_by, id) references bundle (id, replaces),
+          add foreign key (replaces, id) references bundle (id, replaced_by) initially deferred
+        """,
+    ),
   ]
 }

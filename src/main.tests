@@ -598,6 +598,87 @@ fn tallies(headcount: Str) -> List<Text> {
   })
 }
 
+// Who holds a position on that day.
+fn holder_on(staff: TestClient, on: Str, code: Str) -> Text {
+  chart = json.parse(staff.get("/chart?on={on}").body)
+  for position in chart.at("positions").items() {
+    if position.at("code").text() == code {
+      return position.at("holder").at("name").opt_text() else "vacant"
+    }
+  }
+
+  "not open"
+}
+
+const slip: List<(Int, Text)> = [(2, "2099-08-01"), (3, "2099-09-01"), (4, "2099-09-01")]
+
+test "a plan slips only along with those that rely on it" {
+  with_server(() => {
+    hana = plan_promotion()
+    expect replan_conflict(hana, replan(move: slip[..1]))
+      == "position_not_open on 2099-06-01 with [3]"
+    expect replan_conflict(hana, replan(move: slip[..2]))
+      == "position_filled on 2099-07-01 with [4]"
+
+    retrying = hana.with_header("idempotency-key", "k")
+    done = accepted_replan(retrying, replan(move: slip))
+    expect ["withdrawn", "moved", "approved", "recorded"].map(list => done.int_at("{list}.size"))
+      == [0, 3, 0, 0]
+    for at, (id, on) in slip {
+      expect done.int_at("moved.{at}.replaces") == id
+      expect done.text_at("moved.{at}.status") == "approved"
+      expect done.text_at("moved.{at}.effective_on") == on
+      expect hana.get("/bundles/{id}").int_at("replaced_by") == done.int_at("moved.{at}.id")
+    }
+
+    expect statuses_of(hana, [2, 3, 4]) == ["withdrawn", "withdrawn", "withdrawn"]
+    expect ["vp", "dev"].map(code => holder_on(hana, "2099-07-31", code)) == ["not open", "Cy"]
+    expect ["vp", "dev"].map(code => holder_on(hana, "2099-09-01", code)) == ["Cy", "Di"]
+    expect bad_entry(hana, replan(move: slip)) == "409 wrong_status move[0]"
+    expect accepted_replan(retrying, replan(move: slip)).body == done.body
+  })
+}
+
+test "a moved bundle is recorded by its mover, is linked to the old one, and can be moved again" {
+  with_server(() => {
+    hana = plan_promotion()
+    _ = accepted_replan(admin(), replan(move: [(4, "2099-08-01")]))
+    (was, now) = (hana.get("/bundles/4"), hana.get("/bundles/5"))
+    expect ["title", "changes"].all(field => now.json_at(field) == was.json_at(field))
+    expect ["drafted_by", "approved_by", "withdrawn_by"].map(by => was.int_at(by)) == [2, 2, 1]
+    expect ["drafted_by", "approved_by", "revision"].map(field => now.int_at(field)) == [1, 1, 1]
+    expect not was.body.contains("replaces") and not now.body.contains("replaced_by")
+
+    _ = accepted_replan(hana, replan(move: [(5, "2099-07-01")]))
+    listed = json.parse(hana.get("/bundles?from=2099-06-01").body)
+    links = listed.at("items").items().map(item => {
+      (item.at("id").int(), item.at("replaces").opt_int(), item.at("replaced_by").opt_int())
+    })
+
+    expect links == [(3, none, none), (4, none, 5), (6, 5, none), (5, 4, 6)]
+    expect withdraw(hana, 6).int_at("replaces") == 5
+    expect holder_on(hana, "2099-12-31", "dev") == "vacant"
+  })
+}
+
+test "a bundle moves earlier, even into the past and out again, but only where it fits" {
+  with_server(() => {
+    hana = plan_promotion()
+    expect replan_conflict(hana, replan(move: [(3, "2099-03-01")]))
+      == "position_not_open on 2099-03-01 with [3]"
+    expect record(hana, "2099-05-01", [retitle("vp", "Chief")]).int_at("id") == 5
+    expect replan_conflict(hana, replan(move: [(5, "2099-04-01")]))
+      == "contradiction on 2099-04-01 with [2,5]"
+    expect replan_conflict(hana, replan(move: [(2, "2099-05-01")]))
+      == "contradiction on 2099-05-01 with [2,5]"
+
+    _ = accepted_replan(hana, replan(move: [(2, "2026-12-01")]))
+    expect holder_on(hana, "2027-03-01", "vp") == "vacant"
+    _ = accepted_replan(hana, replan(move: [(6, "2027-03-02")]))
+    expect holder_on(hana, "2027-03-01", "vp") == "not open"
+  })
+}
+
 test "someone with a planned promotion can resign, if it's withdrawn in the same step" {
   with_server(() => {
     hana = plan_promotion()
@@ -690,6 +771,7 @@ test "a replan has 1 to 100 entries, and names no bundle twice" {
       replan(),
       replan(withdraw: [99], record: titles),
       replan(withdraw: [4, 4]),
+      replan(withdraw: [4], move: [(4, "2099-09-01")]),
       replan(withdraw: [99], approve: [99]),
       replan(withdraw: [99], record: [("2030-01-01", [])]),
     ] {
@@ -714,6 +796,10 @@ test "a replan's first entry that's wrong in itself is refused as its own route 
     expect bad_entry(hana, replan(approve: [stale, 99], record: stranger)) == "404 - approve[1]"
     expect bad_entry(hana, replan(approve: [4])) == "409 wrong_status approve[0]"
     expect bad_entry(hana, replan([2], record: stranger)) == "400 unknown_person record[1]"
+    expect bad_entry(hana, replan([99], move: [(98, "2099-07-01")])) == "404 - withdraw[0]"
+    expect bad_entry(hana, replan(move: [(99, "2099-07-01")], approve: [4])) == "404 - move[0]"
+    expect bad_entry(hana, replan(move: [(4, "2099-07-01")])) == "400 same_date move[0]"
+    expect bad_entry(hana, replan(move: [(stale, "2027-03-01")])) == "409 wrong_status move[0]"
     unseen = `{"approve":[{"id":5,"revision":2}]}`
     expect bad_entry(hana, unseen) == "409 wrong_revision approve[0]"
     expect refused_replan(hana, replan(withdraw: [99])).body
@@ -729,12 +815,17 @@ test "a replan's first entry that's wrong in itself is refused as its own route 
 // ## What the database refuses
 
 // Whether these statements can be committed together, by a route with a bug or by another program.
-fn can_commit(statements: [Sql]) -> Bool {
+fn can_commit(statements: [Sql], by_foreign_key: Bool = false) -> Bool {
   with db.Pool = db.new_pool(), db.Db = test_db.of_scene() {
     db.transaction(tx => {
       for statement in statements { tx.execute(db.unchecked(statement)) }
     }) catch e {
-      expect e.cause is :constraint(_) | :rejected  // a trigger of ours, or a rule of db_rules
+      if by_foreign_key {
+        expect e.cause is :foreign_key(_)
+      } else {
+        expect e.cause is :constraint(_) | :rejected  // a trigger of ours, or a rule of db_rules
+      }
+
       return false
     }
   }
@@ -787,6 +878,40 @@ test "the database refuses to alter or delete a bundle that has been approved" {
     expect withdraw(hana, 1).status() == 200
     expect not can_commit(["update bundle set status = 'approved'"])
     expect not can_commit(["delete from bundle"])
+  })
+}
+
+test "the database refuses a moved bundle that's in effect twice, or has no replacement" {
+  with_server(() => {
+    _ = plan_promotion()
+    replacement: Sql = """
+      insert into bundle (id, title, effective_on, changes, status, drafted_by, replaces)
+      select max(id) + 1, 'A plan', '2099-08-01', '[]', 'approved', 1, 4 from bundle
+      """
+    withdrawal: Sql = "update bundle set status = 'withdrawn', replaced_by = 5 where id = 4"
+    expect not can_commit([replacement], by_foreign_key: true)
+    expect not can_commit([withdrawal], by_foreign_key: true)
+    expect not can_commit([replacement, "update bundle set replaced_by = 5 where id = 4"])
+    expect can_commit([replacement, withdrawal])
+    expect not can_commit([replacement], by_foreign_key: true)
+  })
+}
+
+test "a bundle that was approved before there were replans can be moved" {
+  older = database.Migrations.steps[..15]
+  stored: List<Sql> = [
+    """
+      insert into bundle (title, effective_on, changes, status, drafted_by)
+      values ('Founding', '2026-01-01',
+        '[\{"type":"open_department","department":"hq","name":"HQ"}]', 'approved', 1)
+      """,
+    "insert into department_record values ('hq', '2026-01-01', null, 'HQ')",
+  ]
+  test_db.run(main, older, inserts: stored, () => {
+    expect not admin().get("/bundles/1").body.contains("replace")
+    _ = accepted_replan(admin(), replan(move: [(1, "2026-01-02")]))
+    expect admin().get("/chart?on=2026-01-01").int_at("departments.size") == 0
+    expect admin().get("/chart?on=2026-01-02").int_at("departments.size") == 1
   })
 }
 

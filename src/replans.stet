@@ -6,6 +6,7 @@ import server/http
 import server/verbs { Verbs }
 import ./access { Personnel }
 import ./bundles { Proposal, Stored, Summary }
+import ./fields { Day }
 import ./schedule { Decision }
 import ./timeline { Scheduled }
 
@@ -19,15 +20,19 @@ pub fn add_routes(edit router: http.Router<access.Bearer>) {
 
 const max_entries = 100
 
+data Move { id: Int, effective_on: Day }
 data Approval { id: Int, revision: Int }
 
 data Replan is Json {
   withdraw: List<Int> = [],
+  move: List<Move> = [],
   approve: List<Approval> = [],
   record: List<Proposal> = [],
 }
 
-fn Replan.bundle_ids(self) -> List<Int> { @withdraw + @approve.map(approval => approval.id) }
+fn Replan.bundle_ids(self) -> List<Int> {
+  @withdraw + @move.map(move => move.id) + @approve.map(approval => approval.id)
+}
 
 fn Replan.check_shape(self) {
   ids = @bundle_ids()
@@ -40,6 +45,8 @@ fn Replan.check_shape(self) {
 // itself.
 fn decisions_of(edit tx: Tx, replan: Replan, found: [Stored]) -> List<Decision> {
   withdrawals = decide_each("withdraw", replan.withdraw, id => with_id(found, id).withdrawal())
+  moves =
+    decide_each("move", replan.move, move => with_id(found, move.id).move_to(move.effective_on))
   approvals = decide_each("approve", replan.approve, approval => {
     with_id(found, approval.id).approval(approval.revision)
   })
@@ -49,7 +56,7 @@ fn decisions_of(edit tx: Tx, replan: Replan, found: [Stored]) -> List<Decision> 
     bundles.recording(Scheduled { id: none, effective_on: new.effective_on, changes: new.changes })
   })
 
-  withdrawals + approvals + records
+  withdrawals + moves.flat_map(both => both) + approvals + records
 }
 
 fn with_id(found: [Stored], id: Int) -> read Stored {
@@ -73,6 +80,7 @@ fn decide_each<T, R: Owned>(
 
 data Replanned is Json {
   withdrawn: List<Summary>,
+  moved: List<Summary>,
   approved: List<Summary>,
   recorded: List<Summary>,
 }
@@ -84,6 +92,7 @@ fn carry_out(staff: Personnel, edit tx: Tx, replan: Replan) -> Replanned {
   schedule.publish(edit tx, staff, decisions)
   Replanned {
     withdrawn: replan.withdraw.map(id => bundles.save_withdrawal(edit tx, staff, id)),
+    moved: replan.move.map(move => bundles.save_move(edit tx, staff, move.id, move.effective_on)),
     approved: replan.approve.map(approval => bundles.save_approval(edit tx, staff, approval.id)),
     recorded: replan.record.map(new => bundles.save_record(edit tx, staff, new)),
   }

@@ -12,7 +12,7 @@ import ./problem { Problem }
 import ./sketch { Position }
 
 // A replan is judged before it's saved, so the bundles that it would make have no `id` yet.
-pub data Scheduled { id: Int?, effective_on: Day, changes: List<Change> }
+pub data Scheduled { id: Int?, effective_on: Day, changes: List<Change>, replaces: Int? = none }
 
 // The order within a date, which only decides which of several problems is reported.
 fn Scheduled.rank(self) -> Int { @id else Int.max_value() }
@@ -26,7 +26,7 @@ pub type Turn {
 }
 
 // The first day that wouldn't make sense. `bundles` are those of that day that change something
-// which the problem names.
+// which the problem names. One that has no id goes by that of the bundle it replaces, if any.
 pub data Conflict is Json { on: Date, problem: Problem, bundles: List<Int> }
 
 // ## What the turns say about any date
@@ -213,6 +213,6 @@ fn involved_in(problem: Problem, bundles: [Scheduled]) -> List<Int> {
   named = problem.subjects()
   bundles
     .filter(bundle => bundle.changes.any(change => named.has(change.subject())))
-    .filter_map(bundle => bundle.id)
+    .filter_map(bundle => bundle.id else bundle.replaces)
     .sorted()
 }
