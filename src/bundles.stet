@@ -85,6 +85,10 @@ fn show_bundle(planner: Planner, edit tx: Tx, id: Int) -> WholeBundle {
   WholeBundle { summary: format.Flat(bundle.summary), changes: bundle.change_list() }
 }
 
+pub fn find_all(edit tx: Tx, planner: Planner, ids: [Int]) -> List<Stored> {
+  tx.all<Stored>("select * from {access.bundles(planner)} where id = any({ids})")
+}
+
 // ## Drafting
 
 // A draft needn't fit the timeline yet, since it may be waiting for another to be approved.

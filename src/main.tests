@@ -134,6 +134,7 @@ fn set_up_roles(name: Str) -> Customer {
   expect planner.get("/bundles/{kept}/check").status() == 200
   expect record(staff, "2027-02-01", [retitle(code, "Head")]).status() == 201
   correction = replan(record: [("2027-02-02", [retitle(code, "Chief")])])
+  expect planner.post("/replans/check", correction).status() == 200
   expect staff.post("/replans", correction).status() == 200
   expect manager.get("/positions/{code}/approver").status() == 200
 
@@ -560,11 +561,19 @@ fn timeline_rows() -> Text {
   ])
 }
 
-// Sends a replan that has to be refused, and so to change nothing.
+// Sends a replan that has to be refused, and so to change nothing. A check has to foretell that.
 fn refused_replan(staff: TestClient, body: Str) -> Reply {
   before = timeline_rows()
+  verdict = staff.post("/replans/check", body)
   reply = staff.post("/replans", body)
   expect reply.status() >= 400 and timeline_rows() == before
+  if reply.body.contains(`"conflict":`) {
+    expect verdict.status() == 200
+    expect verdict.body == `{"fits":false,"conflict":` + reply.json_at("conflict") + `}`
+  } else {
+    expect verdict.status() == reply.status() and verdict.body == reply.body
+  }
+
   reply
 }
 
@@ -581,6 +590,8 @@ fn bad_entry(staff: TestClient, body: Str) -> Text {
 }
 
 fn accepted_replan(staff: TestClient, body: Str) -> Reply {
+  before = timeline_rows()
+  expect staff.post("/replans/check", body).body == `{"fits":true}` and timeline_rows() == before
   reply = staff.post("/replans", body)
   expect reply.status() == 200
   reply
@@ -635,7 +646,7 @@ test "a plan slips only along with those that rely on it" {
     expect ["vp", "dev"].map(code => holder_on(hana, "2099-07-31", code)) == ["not open", "Cy"]
     expect ["vp", "dev"].map(code => holder_on(hana, "2099-09-01", code)) == ["Cy", "Di"]
     expect bad_entry(hana, replan(move: slip)) == "409 wrong_status move[0]"
-    expect accepted_replan(retrying, replan(move: slip)).body == done.body
+    expect retrying.post("/replans", replan(move: slip)).body == done.body
   })
 }
 
@@ -809,6 +820,16 @@ test "a replan's first entry that's wrong in itself is refused as its own route 
     wait(day)
     start([])
     expect bad_entry(hana, unseen) == "409 date_passed approve[0]"
+  })
+}
+
+test "a planner may only check a replan, and a manager not even that" {
+  with_server(() => {
+    (_, paul, manager) = (plan_promotion(), account("paul", :planner), account("bo", :manager, bo))
+    (body, before) = (replan(move: slip), timeline_rows())
+    expect [paul, manager].map(caller => caller.post("/replans", body).status()) == [403, 403]
+    expect [paul, manager].map(caller => caller.post("/replans/check", body).status()) == [200, 403]
+    expect timeline_rows() == before
   })
 }
 

@@ -4,15 +4,16 @@ import json { Json }
 import server/db { Tx }
 import server/http
 import server/verbs { Verbs }
-import ./access { Personnel }
+import ./access { Personnel, Planner }
 import ./bundles { Proposal, Stored, Summary }
 import ./fields { Day }
 import ./schedule { Decision }
-import ./timeline { Scheduled }
+import ./timeline { Conflict, Scheduled }
 
 pub fn add_routes(edit router: http.Router<access.Bearer>) {
   router.with(http.Options { max_body: 8 << 20 }, large => {
     large.change("POST /replans", carry_out)
+    large.query("POST /replans/check", check_replan)
   })
 }
 
@@ -96,4 +97,19 @@ fn carry_out(staff: Personnel, edit tx: Tx, replan: Replan) -> Replanned {
     approved: replan.approve.map(approval => bundles.save_approval(edit tx, staff, approval.id)),
     recorded: replan.record.map(new => bundles.save_record(edit tx, staff, new)),
   }
+}
+
+// ## Trying it
+
+data Verdict is Json { fits: Bool, conflict: Conflict? = none }
+
+fn check_replan(planner: Planner, edit tx: Tx, replan: Replan) -> Verdict {
+  replan.check_shape()
+  found = bundles.find_all(edit tx, planner, replan.bundle_ids())
+  decisions = decisions_of(edit tx, replan, found)
+  _ = schedule.outcome_of(edit tx, access.bundles(planner), decisions) catch Conflict(conflict) {
+    return Verdict { fits: false, conflict }
+  }
+
+  Verdict { fits: true }
 }
