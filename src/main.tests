@@ -728,6 +728,8 @@ test "two drafts that each fit are refused if together they make a loop" {
     expect ids.all(id => hana.get("/bundles/{id}/check").json_at("fits") == "true")
     expect replan_conflict(hana, replan(approve: ids)) == "reporting_loop on 2099-09-01 with [6]"
     expect statuses_of(hana, ids) == ["draft", "draft"]
+    expect hana.post("/replans/check?from=2099-01-01&to=2099-07-31", replan(approve: ids)).body
+      == hana.post("/replans/check", replan(approve: ids)).body
   })
 }
 
@@ -820,6 +822,64 @@ test "a replan's first entry that's wrong in itself is refused as its own route 
     wait(day)
     start([])
     expect bad_entry(hana, unseen) == "409 date_passed approve[0]"
+  })
+}
+
+test "a check shows the headcount and the chart that a replan would leave" {
+  with_server(() => {
+    (_, paul) = (plan_promotion(), account("paul", :planner))
+    period = "from=2099-01-01&to=2099-07-31"
+    verdict = paul.post("/replans/check?{period}", replan(move: slip))
+    expect verdict.json_at("fits") == "true"
+    expect tallies(verdict.json_at("headcount")) == ["eng 2 0 0 2", "hq 1 0 0 1"]
+    expect tallies(paul.get("/headcount?{period}").body) == ["eng 2 1 1 2", "hq 1 1 0 2"]
+
+    expect verdict.json_at("differences.departments") == "[]"
+    expect verdict.int_at("differences.positions.size") == 2
+    paths = [
+      "0.code", "0.before.holder.name", "0.after.holder.name", "1.code", "1.before.holder.name",
+    ]
+    expect paths.map(path => verdict.text_at("differences.positions.{path}"))
+      == ["dev", "Di", "Cy", "vp", "Cy"]
+    expect verdict.json_at("differences.positions.1.after") == "null"
+  })
+}
+
+test "a check sees what would last into its period, once an earlier closure is withdrawn" {
+  with_server(() => {
+    hana = found_company()
+    opening = [open_department("lab"), samples.open("aide", "lab", none), fill("aide", ed)]
+    closing = [vacate("aide", ed), samples.close("aide"), close_department("lab")]
+    expect record(hana, "2027-01-02", opening).status() == 201
+    expect record(hana, "2028-01-01", closing).int_at("id") == 3
+
+    body = replan([3], record: [
+      ("2029-06-01", [rename("lab", "Research")]),
+      ("2030-01-02", [rename("lab", "Too late")]),
+    ])
+    period = "from=2029-01-01&to=2030-01-01"
+    verdict = hana.post("/replans/check?{period}", body)
+    expect verdict.json_at("headcount.departments.2")
+      == `{"code":"lab","name":"Research","starting":1,"arrivals":0,"departures":0,"ending":1}`
+    expect verdict.json_at("differences.departments")
+      == `[{"code":"lab","before":null,"after":{"code":"lab","name":"Research"}}]`
+
+    _ = accepted_replan(hana, body)
+    expect hana.get("/headcount?{period}").body == verdict.json_at("headcount")
+  })
+}
+
+test "a check's period has both of its dates, in order" {
+  with_server(() => {
+    hana = plan_promotion()
+    for period in [
+      "to=2099-07-31", "from=2099-01-01", "from=&to=", "from=2099-01-02&to=2099-01-01",
+    ] {
+      // These would fit, conflict and get 404.
+      for id in [4, 2, 99] {
+        expect hana.post("/replans/check?{period}", replan([id])).status() == 400
+      }
+    }
   })
 }
 

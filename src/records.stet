@@ -8,7 +8,7 @@ import server/db { Tx }
 import ./access { Personnel }
 import ./change { Change }
 import ./chart { Chart }
-import ./fields { Code, Name }
+import ./fields { Code, Day, Name }
 import ./history { PositionRecord }
 import ./timeline { Turn }
 
@@ -25,12 +25,17 @@ pub fn chart_on(edit tx: Tx, day: Date) -> Chart {
     select * from {access.department_records()}
     where starts_on <= {day} and (ends_on is null or ends_on > {day})
     """)
+  positions = positions_during(edit tx, day, day)
+  chart_of(departments, positions, day)
+}
+
+// `departments` are just those of that day.
+fn chart_of(departments: [DepartmentRecord], positions: [PositionRecord], day: Date) -> Chart {
   names = Map.of(departments, record => (record.code, record.name))
   if names.size < departments.size {
     fail error.other("the records for {day} are damaged: a department has two")
   }
 
-  positions = positions_during(edit tx, day, day)
   history.chart_of(names, positions, day) catch problem {
     fail error.other("the records for {day} are damaged: {problem.reason}")
   }
@@ -55,20 +60,17 @@ pub fn departments_during(edit tx: Tx, from: Date, to: Date) -> List<(Code, Name
   found.map(record => (record.code, record.name)).sorted()
 }
 
-// Saves the turns from the day `from` on, once `changes` have been approved or withdrawn. A change
-// alters nothing but its subject, so the records of all else are already right.
-pub fn rewrite(edit tx: Tx, staff: Personnel, from: Date, changes: [Change], turns: [Turn]) {
-  rewrite_departments(edit tx, staff, from, Set.of(changes.filter_map(Change.department)), turns)
-  rewrite_positions(edit tx, staff, from, Set.of(changes.filter_map(Change.position)), turns)
-}
+// ## The records that a replay gives
 
-// A record ends at its subject's next change, so this goes through the turns from the last. What's
-// then left in `next_change` is when the records of the eve end.
-fn rewrite_departments(edit tx: Tx, staff: Personnel, from: Date, codes: Set<Code>, turns: [Turn]) {
+// The records that start at some turns. `first_change` says when each of the eve's records ends.
+data Fresh<R> { records: List<R>, first_change: Map<Code, Date> }
+
+// A record ends at its subject's next change, so this goes through the turns from the last.
+fn fresh_departments(turns: [Turn], is_wanted: fn(Code) -> Bool) -> Fresh<DepartmentRecord> {
   var fresh = List<DepartmentRecord>(), next_change = Map<Code, Date>()
   for turn in reverse turns {
     for code, outcome in turn.departments {
-      if not codes.has(code) { continue }
+      if not is_wanted(code) { continue }
       if outcome is some(name) {
         fresh.push(DepartmentRecord {
           code,
@@ -82,22 +84,14 @@ fn rewrite_departments(edit tx: Tx, staff: Personnel, from: Date, codes: Set<Cod
     }
   }
 
-  records = access.editable_department_records(staff)
-  stale = records.where("code = any({codes.keys()})")
-  ends = json.encode(next_change)
-  tx.execute("delete from {stale} where starts_on >= {from}")
-  tx.execute("""
-    update {stale} set ends_on = ((select {ends}::text::jsonb) ->> code)::date
-    where ends_on is null or ends_on >= {from}
-    """)
-  _ = tx.insert_all(records, fresh)
+  Fresh { records: fresh, first_change: next_change }
 }
 
-fn rewrite_positions(edit tx: Tx, staff: Personnel, from: Date, codes: Set<Code>, turns: [Turn]) {
+fn fresh_positions(turns: [Turn], is_wanted: fn(Code) -> Bool) -> Fresh<PositionRecord> {
   var fresh = List<PositionRecord>(), next_change = Map<Code, Date>()
   for turn in reverse turns {
     for code, outcome in turn.positions {
-      if not codes.has(code) { continue }
+      if not is_wanted(code) { continue }
       if outcome is some(position) {
         fresh.push(PositionRecord {
           code,
@@ -111,13 +105,83 @@ fn rewrite_positions(edit tx: Tx, staff: Personnel, from: Date, codes: Set<Code>
     }
   }
 
-  records = access.editable_position_records(staff)
+  Fresh { records: fresh, first_change: next_change }
+}
+
+// ## Saving them
+
+// Saves the turns from the day `from` on, once `changes` have been approved or withdrawn. A change
+// alters nothing but its subject, so the records of all else are already right.
+pub fn rewrite(edit tx: Tx, staff: Personnel, from: Date, changes: [Change], turns: [Turn]) {
+  rewrite_departments(edit tx, staff, from, Set.of(changes.filter_map(Change.department)), turns)
+  rewrite_positions(edit tx, staff, from, Set.of(changes.filter_map(Change.position)), turns)
+}
+
+fn rewrite_departments(edit tx: Tx, staff: Personnel, from: Date, codes: Set<Code>, turns: [Turn]) {
+  fresh = fresh_departments(turns, code => codes.has(code))
+  records = access.editable_department_records(staff)
   stale = records.where("code = any({codes.keys()})")
-  ends = json.encode(next_change)
+  ends = json.encode(fresh.first_change)
   tx.execute("delete from {stale} where starts_on >= {from}")
   tx.execute("""
     update {stale} set ends_on = ((select {ends}::text::jsonb) ->> code)::date
     where ends_on is null or ends_on >= {from}
     """)
-  _ = tx.insert_all(records, fresh)
+  _ = tx.insert_all(records, fresh.records)
+}
+
+fn rewrite_positions(edit tx: Tx, staff: Personnel, from: Date, codes: Set<Code>, turns: [Turn]) {
+  fresh = fresh_positions(turns, code => codes.has(code))
+  records = access.editable_position_records(staff)
+  stale = records.where("code = any({codes.keys()})")
+  ends = json.encode(fresh.first_change)
+  tx.execute("delete from {stale} where starts_on >= {from}")
+  tx.execute("""
+    update {stale} set ends_on = ((select {ends}::text::jsonb) ->> code)::date
+    where ends_on is null or ends_on >= {from}
+    """)
+  _ = tx.insert_all(records, fresh.records)
+}
+
+// ## Reading them as if they had been saved
+
+// What `departments_during` and `positions_during` would give for a period, and `chart_on` for its
+// last day. `positions` may have records from outside the period too.
+pub data Forecast { departments: List<(Code, Name)>, positions: List<PositionRecord>, chart: Chart }
+
+// `turns` take the place of all that's recorded from the day `since` on.
+pub fn forecast(edit tx: Tx, since: Day, turns: [Turn], from: Date, to: Date) -> Forecast {
+  // A record of the eve may now last into the period, even if the one that's stored ends before it.
+  eve = fields.day_before(since)
+  (first, last) = (min(from, eve), min(to, eve))
+
+  new_departments = fresh_departments(turns, _ => true)
+  var departments = tx.all<DepartmentRecord>("""
+    select * from {access.department_records()}
+    where starts_on <= {last} and (ends_on is null or ends_on > {first})
+    """)
+  for edit record in departments {
+    if record.overlaps(eve, eve) {
+      record.ends_on = new_departments.first_change.get(record.code)
+    }
+  }
+
+  departments.append(new_departments.records)
+  departments.retain(record => record.overlaps(from, to))
+  departments.sort_by(record => record.starts_on)
+  last_names = Map.of(departments, record => (record.code, record.name))
+
+  new_positions = fresh_positions(turns, _ => true)
+  var positions = positions_during(edit tx, first, last)
+  for edit record in positions {
+    if record.covers(eve) { record.ends_on = new_positions.first_change.get(record.code) }
+  }
+
+  positions.append(new_positions.records)
+  chart = chart_of(departments.filter(record => record.overlaps(to, to)), positions, to)
+  Forecast { departments: last_names.map((code, name) => (code, name)).sorted(), positions, chart }
+}
+
+fn DepartmentRecord.overlaps(self, from: Date, to: Date) -> Bool {
+  @starts_on <= to and not (@ends_on is some(end) and end <= from)
 }

@@ -7,6 +7,9 @@ import server/verbs { Verbs }
 import ./access { Personnel, Planner }
 import ./bundles { Proposal, Stored, Summary }
 import ./fields { Day }
+import ./headcount
+import ./records
+import ./reports { ChartComparison, Headcount, Period }
 import ./schedule { Decision }
 import ./timeline { Conflict, Scheduled }
 
@@ -52,12 +55,12 @@ fn decisions_of(edit tx: Tx, replan: Replan, found: [Stored]) -> List<Decision> 
     with_id(found, approval.id).approval(approval.revision)
   })
 
-  records = decide_each("record", replan.record, new => {
+  recordings = decide_each("record", replan.record, new => {
     bundles.check_people(edit tx, new)
     bundles.recording(Scheduled { id: none, effective_on: new.effective_on, changes: new.changes })
   })
 
-  withdrawals + moves.flat_map(both => both) + approvals + records
+  withdrawals + moves.flat_map(both => both) + approvals + recordings
 }
 
 fn with_id(found: [Stored], id: Int) -> read Stored {
@@ -101,15 +104,45 @@ fn carry_out(staff: Personnel, edit tx: Tx, replan: Replan) -> Replanned {
 
 // ## Trying it
 
-data Verdict is Json { fits: Bool, conflict: Conflict? = none }
+data Preview { from: Day? = none, to: Day? = none }
+Preview is http.Query { null_is_none = false }
 
-fn check_replan(planner: Planner, edit tx: Tx, replan: Replan) -> Verdict {
+fn Preview.period(self) -> (Day, Day)? {
+  match (@from, @to) {
+    (none, none) => none
+    (some(from), some(to)) => Period { from, to }.in_order()
+    else => fail error.bad_request("Give both `from` and `to`, or neither.")
+  }
+}
+
+data Verdict is Json {
+  fits: Bool,
+  conflict: Conflict? = none,
+  headcount: Headcount? = none,
+  differences: ChartComparison? = none,
+}
+
+fn check_replan(planner: Planner, edit tx: Tx, preview: Preview, replan: Replan) -> Verdict {
   replan.check_shape()
+  period = preview.period()
   found = bundles.find_all(edit tx, planner, replan.bundle_ids())
   decisions = decisions_of(edit tx, replan, found)
-  _ = schedule.outcome_of(edit tx, access.bundles(planner), decisions) catch Conflict(conflict) {
+  outcome = schedule.outcome_of(
+    edit tx,
+    access.bundles(planner),
+    decisions,
+  ) catch Conflict(conflict) {
     return Verdict { fits: false, conflict }
   }
 
-  Verdict { fits: true }
+  (from, to) = period else return Verdict { fits: true }
+  before = records.chart_on(edit tx, to)
+  after = records.forecast(edit tx, outcome.since, outcome.turns, from, to)
+  Verdict {
+    fits: true,
+    headcount: Headcount {
+      departments: headcount.report(after.departments, after.positions, from, to),
+    },
+    differences: reports.compare(edit tx, before, after.chart),
+  }
 }

@@ -156,14 +156,14 @@ fn sees_plans_for(viewer: Viewer, chart: Chart, code: Code) -> Bool {
 
 // ## Two dates
 
-data Period is http.Query { from: Day, to: Day }
+pub data Period is http.Query { from: Day, to: Day }
 
-fn Period.in_order(self) -> (Day, Day) {
+pub fn Period.in_order(self) -> (Day, Day) {
   error.check(@from <= @to, "`from` can't be after `to`.", code: "backward_period")
   (@from, @to)
 }
 
-data ChartComparison is Json {
+pub data ChartComparison is Json {
   departments: List<Difference<DepartmentView>>,
   positions: List<Difference<PositionView>>,
 }
@@ -172,6 +172,10 @@ fn compare_charts(_: Planner, edit tx: Tx, period: Period) -> ChartComparison {
   (from, to) = period.in_order()
   first = records.chart_on(edit tx, from)
   second = records.chart_on(edit tx, to)
+  compare(edit tx, first, second)
+}
+
+pub fn compare(edit tx: Tx, first: Chart, second: Chart) -> ChartComparison {
   before = by_code(views.positions(edit tx, first, first.positions().keys()))
   after = by_code(views.positions(edit tx, second, second.positions().keys()))
   ChartComparison {
@@ -201,7 +205,7 @@ fn by_code(positions: [PositionView]) -> Map<Code, PositionView> {
   Map.of(positions, view => (view.code, view))
 }
 
-data Headcount is Json { departments: List<headcount.Line> }
+pub data Headcount is Json { departments: List<headcount.Line> }
 
 fn show_headcount(_: Planner, edit tx: Tx, period: Period) -> Headcount {
   claim if succeeds {
