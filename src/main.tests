@@ -893,6 +893,102 @@ test "a planner may only check a replan, and a manager not even that" {
   })
 }
 
+// ## Replans, with failures and at once
+
+test "whatever fails during a replan, it takes effect whole or not at all, and only once" {
+  set_time_limit(5m)
+  with_server(() => {
+    hana = plan_promotion()
+    id = draft(hana, "2099-05-01", [rename("eng", "Product")])
+    body = replan([4], slip[..2], [id], [("2026-12-31", [fill("cfo", di)])])
+    (before, retrying) = (timeline_rows(), hana.with_header("idempotency-key", "k"))
+    first = simulate(() => retrying.post("/replans", body))
+    between = timeline_rows()
+
+    expect retrying.post("/replans", body).status() == 200
+    expect between == timeline_rows() or (between == before and first.end is not :status(200))
+    expect hana.get("/bundles?status=approved").int_at("items.size") == 5
+    expect ["vp", "dev", "cfo"].map(code => holder_on(hana, "2099-07-31", code))
+      == ["not open", "Cy", "Di"]
+    expect holder_on(hana, "2099-09-01", "vp") == "Cy"
+    expect hana.get("/chart?on=2099-05-01").contains("Product")
+  })
+}
+
+test "a bundle that's moved while it's also moved or withdrawn is neither doubled nor lost" {
+  set_time_limit(5m)
+  is_rival_a_move = each(true, false)
+  with_server(() => {
+    hana = found_company()
+
+    // This would fit on any number of dates, so only its lock can stop a second move.
+    id = record(hana, "2027-04-01", [retitle("dev", "Analyst")]).int_at("id")
+    statuses = race(
+      () => hana.post("/replans", replan(move: [(id, "2027-05-01")])),
+      () => {
+        if not is_rival_a_move { return withdraw(hana, id) }
+        hana.post("/replans", replan(move: [(id, "2027-06-01")]))
+      },
+    )
+
+    expect statuses.sorted() == [200, 409]
+    is_moved = statuses[0] == 200 or is_rival_a_move
+    expect hana.get("/bundles?status=approved").int_at("items.size") == if is_moved { 2 } else { 1 }
+    expect ["04", "05", "06"].map(
+      month => hana.get("/chart?on=2027-{month}-01").contains("Analyst")
+    ) == [false, statuses[0] == 200, is_moved]
+  })
+}
+
+test "of a replan and an approval at once that together make a loop, just one succeeds" {
+  set_time_limit(5m)
+  with_server(() => {
+    hana = found_company()
+    lift = record(hana, "2027-04-01", [report("dev", "ceo")]).int_at("id")
+    invert = draft(hana, "2027-06-01", [report("cto", "dev")])
+    delay = replan(move: [(lift, "2027-06-02")])
+    statuses = race(() => hana.post("/replans", delay), () => approve(hana, invert))
+    expect statuses.sorted() == [200, 409]
+    expect statuses_of(hana, [lift, invert])
+      == if statuses[0] == 200 { ["withdrawn", "draft"] } else { ["approved", "approved"] }
+    expect hana.get("/chart?on=2027-06-01").status() == 200
+  })
+}
+
+test "a replan never approves an edit that's made at the same time" {
+  set_time_limit(5m)
+  with_server(() => {
+    hana = found_company()
+    id = draft(hana, "2027-04-01", [fill("lead", ed)])
+    edited = proposal("2027-04-01", [retitle("lead", "Chief")])
+    statuses = race(
+      () => hana.post("/replans", replan(approve: [id])),
+      () => hana.put("/bundles/{id}", edited),
+    )
+    expect statuses.sorted() == [200, 409]
+    expect (holder_on(hana, "2027-04-01", "lead") == "Ed") == (statuses[0] == 200)
+  })
+}
+
+test "a reader sees all of a replan or none of it" {
+  set_time_limit(5m)
+  with_server(() => {
+    hana = found_company()
+    id = record(hana, "2027-04-01", [rename("eng", "Product"), fill("lead", ed)]).int_at("id")
+    body = replan(move: [(id, "2027-05-01")], record: [("2027-05-01", [retitle("dev", "Analyst")])])
+
+    // This reads both tables twice, so a replan has several gaps to fall in.
+    path = "/chart/compare?from=2027-04-01&to=2027-05-01"
+    before = hana.get(path).body
+    replies = simulate(only: [:slow], () => {
+      tasks.map_index(2, i => if i == 0 { hana.post("/replans", body) } else { hana.get(path) })
+    })
+
+    expect replies[0].status() == 200
+    expect replies[1].body == before or replies[1].body == hana.get(path).body
+  })
+}
+
 // ## What the database refuses
 
 // Whether these statements can be committed together, by a route with a bug or by another program.
@@ -1219,5 +1315,24 @@ test "the server agrees with the model on what fits, on each chart and on each h
 
     // Agreeing would show little if nearly everything had been refused.
     expect trial.approved.size > 25 and trial.drafts_approved > 2
+  })
+}
+
+test "the server agrees with the model on replans, and a check foretells each" {
+  set_time_limit(5m)
+  (seed, dates) = (each(1, 2, 3, 4), each(calendars))
+  with_server(() => {
+    var trial = Trial(dates, seed)
+    for _ in 0..5 {
+      for _ in 0..25 {
+        for _ in 0..4 { trial.act() }
+        trial.replan()
+      }
+
+      trial.compare_reports()
+    }
+
+    expect trial.replanned.size == 4 and trial.replanned.all((_, entries) => entries > 0)
+    expect trial.replanned["moved"] > 15
   })
 }

@@ -15,6 +15,7 @@ pub type Trial {
   pub readonly approved: List<Plan>,
   drafts: List<Plan> = [],
   pub readonly drafts_approved: Int = 0,
+  pub readonly replanned: Map<Text, Int> = Map(),  // How many entries of each list took effect.
 }
 
 pub fn Trial.new(take dates: List<Text>, seed: Int) -> Trial {
@@ -38,14 +39,14 @@ pub fn Trial.act(edit self) {
 
 // The first date on which these plans make no sense together.
 fn Trial.first_conflict(self, plans: [Plan]) -> Text? {
-  added = plans.first_where(plan => not @approved.has(plan))
+  added = plans.filter(plan => not @approved.has(plan))
   for day, date in @dates {
     if model.company_on(plans, day) is none { return date }
-    if date >= today
-        and added is some(new)
-        and new.day == day
-        and plans.any(other => model.overrides(new, other) or model.overrides(other, new)) {
-      return date
+    if date < today { continue }
+    for new in added.filter(plan => plan.day == day) {
+      if plans.any(other => model.overrides(new, other) or model.overrides(other, new)) {
+        return date
+      }
     }
   }
 
@@ -97,6 +98,89 @@ fn Trial.decide(edit self) {
   }
 }
 
+// ## Replanning
+
+// Checks a replan and then sends it. The check has to foretell it, and both to agree with the
+// model.
+pub fn Trial.replan(edit self) {
+  var staying = @approved
+  withdrawn = @pick(edit staying)
+  moved = @pick(edit staying).map(plan => {
+    Plan { ..plan, day: (plan.day + 1 + @rng.below(@dates.size - 1)) % @dates.size }
+  })
+
+  drafts = copy @drafts.first_items(@rng.below(5) / 2)
+  var records = List<Plan>()
+  while @rng.below(4) == 0 or (withdrawn + moved + drafts + records).is_empty() {
+    changes = model.any_changes(edit @rng)
+    records.push(Plan { id: 0, day: @rng.below(@dates.size), changes })
+  }
+
+  body = clients.replan(
+    withdrawn.map(plan => plan.id),
+    moved.map(plan => (plan.id, @dates[plan.day])),
+    drafts.map(plan => plan.id),
+    records.map(plan => (@dates[plan.day], plan.changes)),
+  )
+  to = @rng.below(@dates.size)
+  period = "from={@dates[@rng.below(to + 1)]}&to={@dates[to]}"
+  verdict = @staff.post("/replans/check?{period}", body)
+  reply = @staff.post("/replans", body)
+  @drafts.remove_range(0, drafts.size)
+
+  plans = staying + moved + drafts + records
+  if not @compare_decision(plans, reply, 200) {
+    expect verdict.body == `{"fits":false,"conflict":` + reply.json_at("conflict") + `}`
+    return
+  }
+
+  expect verdict.json_at("headcount") == @staff.get("/headcount?{period}").body
+  expect differences_in(verdict) == differences(@approved, plans, to)
+  @approved = staying
+  for (list, added) in [("moved", moved), ("approved", drafts), ("recorded", records)] {
+    for at, plan in added {
+      @approved.push(Plan { ..plan, id: reply.int_at("{list}.{at}.id") })
+    }
+  }
+
+  for list in ["withdrawn", "moved", "approved", "recorded"] {
+    @replanned.get_or_insert(list, 0) += reply.int_at("{list}.size")
+  }
+}
+
+// Takes up to two plans out of the list, but not the company's founding.
+fn Trial.pick(edit self, edit plans: List<Plan>) -> List<Plan> {
+  List.filled_by(
+    min(@rng.below(3), plans.size - 1),
+    _ => plans.remove(1 + @rng.below(plans.size - 1)),
+  )
+}
+
+// What's only in that day's chart before, and what's only in it after.
+fn differences(was: [Plan], now: [Plan], day: Int) -> List<Company> {
+  (some(before), some(after)) =
+    (model.company_on(was, day), model.company_on(now, day)) else panic("both timelines fit")
+  [without(before, after), without(after, before)]
+}
+
+fn without(take company: Company, other: Company) -> Company {
+  company.departments.retain((code, name) => other.departments.get(code) != name)
+  company.posts.retain((code, post) => other.posts.get(code) != post)
+  company
+}
+
+fn differences_in(verdict: Reply) -> List<Company> {
+  listed = json.parse(verdict.json_at("differences"))
+  ["before", "after"].map(side => {
+    departments = listed.at("departments").items().map(item => item.at(side))
+    positions = listed.at("positions").items().map(item => item.at(side))
+    company_of(
+      departments.filter(item => item.at("code").opt_text() is not none),
+      positions.filter(item => item.at("code").opt_text() is not none),
+    )
+  })
+}
+
 // ## Reading it back
 
 pub fn Trial.compare_reports(self) {
@@ -109,12 +193,16 @@ pub fn Trial.compare_reports(self) {
 
 fn Trial.served_company(self, day: Int) -> Company {
   chart = json.parse(@staff.get("/chart?on={@dates[day]}").body)
+  company_of(chart.at("departments").items().list(), chart.at("positions").items().list())
+}
+
+fn company_of(departments: [json.Node], positions: [json.Node]) -> Company {
   var company = Company {}
-  for item in chart.at("departments").items() {
+  for item in departments {
     company.departments[item.at("code").text()] = item.at("name").text()
   }
 
-  for item in chart.at("positions").items() {
+  for item in positions {
     company.posts[item.at("code").text()] = Post {
       title: item.at("title").text(),
       department: item.at("department").text(),
