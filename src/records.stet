@@ -10,7 +10,7 @@ import ./change { Change }
 import ./chart { Chart }
 import ./fields { Code, Day, Name }
 import ./history { PositionRecord }
-import ./timeline { Turn }
+import ./timeline { Scheduled, Turn }
 
 data DepartmentRecord is Row { code: Code, starts_on: Date, ends_on: Date?, name: Name }
 
@@ -110,11 +110,17 @@ fn fresh_positions(turns: [Turn], is_wanted: fn(Code) -> Bool) -> Fresh<Position
 
 // ## Saving them
 
-// Saves the turns from the day `from` on, once `changes` have been approved or withdrawn. A change
+// Saves the turns from the day `from` on, once `bundles` have been approved or withdrawn. A change
 // alters nothing but its subject, so the records of all else are already right.
-pub fn rewrite(edit tx: Tx, staff: Personnel, from: Date, changes: [Change], turns: [Turn]) {
-  rewrite_departments(edit tx, staff, from, Set.of(changes.filter_map(Change.department)), turns)
-  rewrite_positions(edit tx, staff, from, Set.of(changes.filter_map(Change.position)), turns)
+pub fn rewrite(edit tx: Tx, staff: Personnel, from: Date, bundles: [Scheduled], turns: [Turn]) {
+  var departments = Set<Code>(), positions = Set<Code>()
+  for bundle in bundles {
+    departments.extend(bundle.changes.filter_map(Change.department))
+    positions.extend(bundle.changes.filter_map(Change.position))
+  }
+
+  rewrite_departments(edit tx, staff, from, departments, turns)
+  rewrite_positions(edit tx, staff, from, positions, turns)
 }
 
 fn rewrite_departments(edit tx: Tx, staff: Personnel, from: Date, codes: Set<Code>, turns: [Turn]) {

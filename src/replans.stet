@@ -10,11 +10,12 @@ import ./fields { Day }
 import ./headcount
 import ./records
 import ./reports { ChartComparison, Headcount, Period }
-import ./schedule { Decision }
+import ./schedule { Decision, blame_entry }
 import ./timeline { Conflict, Scheduled }
 
 pub fn add_routes(edit router: http.Router<access.Bearer>) {
-  router.with(http.Options { max_body: 8 << 20 }, large => {
+  // Moving 100 of the largest bundles rewrites two million records.
+  router.with(http.Options { max_body: 8 << 20, memory: 2 << 30, time_limit: 2m }, large => {
     large.change("POST /replans", carry_out)
     large.query("POST /replans/check", check_replan)
   })
@@ -48,36 +49,36 @@ fn Replan.check_shape(self) {
 // `found` has those of the replan's bundles that exist. It fails at the first entry that's wrong in
 // itself.
 fn decisions_of(edit tx: Tx, replan: Replan, found: [Stored]) -> List<Decision> {
-  withdrawals = decide_each("withdraw", replan.withdraw, id => with_id(found, id).withdrawal())
-  moves =
-    decide_each("move", replan.move, move => with_id(found, move.id).move_to(move.effective_on))
-  approvals = decide_each("approve", replan.approve, approval => {
-    with_id(found, approval.id).approval(approval.revision)
-  })
+  var decisions = List<Decision>()
+  for at, id in replan.withdraw {
+    decisions.push(with_id(found, id).withdrawal()) catch e {
+      fail blame_entry(e, "withdraw[{at}]")
+    }
+  }
 
-  recordings = decide_each("record", replan.record, new => {
-    bundles.check_people(edit tx, new)
-    bundles.recording(Scheduled { id: none, effective_on: new.effective_on, changes: new.changes })
-  })
+  for at, move in replan.move {
+    decisions.append(with_id(found, move.id).move_to(move.effective_on)) catch e {
+      fail blame_entry(e, "move[{at}]")
+    }
+  }
 
-  withdrawals + moves.flat_map(both => both) + approvals + recordings
+  for at, approval in replan.approve {
+    decisions.push(with_id(found, approval.id).approval(approval.revision)) catch e {
+      fail blame_entry(e, "approve[{at}]")
+    }
+  }
+
+  for at, new in replan.record {
+    bundles.check_people(edit tx, new) catch e { fail blame_entry(e, "record[{at}]") }
+    bundle = Scheduled { id: none, effective_on: new.effective_on, changes: new.changes }
+    decisions.push(bundles.recording(bundle))
+  }
+
+  decisions
 }
 
 fn with_id(found: [Stored], id: Int) -> read Stored {
   found.first_where(bundle => bundle.summary.id.value == id) else fail error.not_found()
-}
-
-fn decide_each<T, R: Owned>(
-  list: Str,
-  entries: [T],
-  decide: fn(T) -> R fails error.Error,
-) -> List<R> {
-  var decided = List<R>()
-  for at, entry in entries {
-    decided.push(decide(entry) catch e { fail schedule.blame_entry(e, "{list}[{at}]") })
-  }
-
-  decided
 }
 
 // ## Carrying it out

@@ -29,7 +29,7 @@ pub fn publish(edit tx: Tx, staff: Personnel, decisions: [Decision]) {
 
   // What's saved is the outcome of these decisions, for all that they change.
   claim before records.rewrite(_, _, since, named, saved) {
-    named == decisions.flat_map(decision => decision.bundle.changes)
+    named == decisions.map(decision => decision.bundle)
       and any outcome_of(_, _, judged) returned outcome {
         judged == decisions and since == outcome.since and identical(saved, outcome.turns)
       }
@@ -40,8 +40,8 @@ pub fn publish(edit tx: Tx, staff: Personnel, decisions: [Decision]) {
   access.lock_timeline(edit tx, staff)
   bundles = access.bundles_to_decide(staff).read_only()
   outcome = outcome_of(edit tx, bundles, decisions) catch Conflict(found) { fail refusal(found) }
-  changes = decisions.flat_map(decision => decision.bundle.changes)
-  records.rewrite(edit tx, staff, outcome.since, changes, outcome.turns)
+  decided = decisions.map(decision => decision.bundle)
+  records.rewrite(edit tx, staff, outcome.since, decided, outcome.turns)
 }
 
 // What would go wrong if this draft were approved now.
@@ -75,7 +75,9 @@ pub fn outcome_of(edit tx: Tx, bundles: sql.Rows<Bundles>, decisions: [Decision]
       identical(result.turns, turns)
         and was_read_on_eve(start, result.since)
         and any others_approved(_, _, from, decided) returned others {
-          from == result.since and decided == decisions and played == others + added_by(decisions)
+          from == result.since
+            and decided == decisions
+            and played == others.map(Approved.scheduled) + added_by(decisions)
         }
     }
   }
@@ -88,7 +90,8 @@ pub fn outcome_of(edit tx: Tx, bundles: sql.Rows<Bundles>, decisions: [Decision]
   since = decisions.map(decision => decision.bundle.effective_on).min()
     else panic("there's at least one decision")
   start = records.chart_on(edit tx, fields.day_before(since))
-  planned = others_approved(edit tx, bundles, since, decisions) + added_by(decisions)
+  others = others_approved(edit tx, bundles, since, decisions)
+  planned = others.map(Approved.scheduled) + added_by(decisions)
   approvals = decisions.filter(each => each.action is :approval).map(each => each.bundle)
   if timeline.clash_of_openings(approvals, planned) is some(clash) {
     // This fails first if an earlier date is bad too.
@@ -117,21 +120,22 @@ spec fn was_read_on_eve(start: Chart, day: Day) -> Bool {
 
 data Approved is Row { id: Int, effective_on: Day, changes: json.AsText<Changes> }
 
+fn Approved.scheduled(self) -> Scheduled {
+  Scheduled { id: @id, effective_on: @effective_on, changes: @changes.value.value }
+}
+
 // The approved bundles from that day on, apart from those that are being decided.
 fn others_approved(
   edit tx: Tx,
   bundles: sql.Rows<Bundles>,
   from: Day,
   decisions: [Decision],
-) -> List<Scheduled> {
+) -> List<Approved> {
   decided = decisions.filter_map(decision => decision.bundle.id)
-  rows = tx.all<Approved>("""
+  tx.all<Approved>("""
     select id, effective_on, changes from {bundles}
     where status = 'approved' and effective_on >= {from} and id <> all({decided})
     """)
-  rows.map(row => {
-    Scheduled { id: row.id, effective_on: row.effective_on, changes: row.changes.value.value }
-  })
 }
 
 // ## Replying with a refusal's details

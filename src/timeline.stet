@@ -11,8 +11,9 @@ import ./openings { Openings }
 import ./problem { Problem }
 import ./sketch { Position }
 
-// A replan is judged before it's saved, so the bundles that it would make have no `id` yet.
-pub data Scheduled { id: Int?, effective_on: Day, changes: List<Change>, replaces: Int? = none }
+// A replan is judged before it's saved, so the bundles that it would make have no `id` yet. The
+// changes are borrowed, since one replan may move millions of them.
+pub data Scheduled { id: Int?, effective_on: Day, changes: [Change], replaces: Int? = none }
 
 // The order within a date, which only decides which of several problems is reported.
 fn Scheduled.rank(self) -> Int { @id else Int.max_value() }

@@ -1,6 +1,6 @@
 import ./samples { close, ed, fill, founding, report, retitle }
 
-fn in_month(month: time.Month, id: Int, take changes: List<Change>) -> Scheduled {
+fn in_month(month: time.Month, id: Int, changes: [Change]) -> Scheduled {
   Scheduled { id, effective_on: Date { year: 2027, month, day: 1 }, changes }
 }
 

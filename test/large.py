@@ -1,6 +1,6 @@
 #!/usr/bin/env python3
 """Runs two copies of the built server on one database, with a large company and the largest
-bundles, and races approvals between them."""
+bundles and replans, and races approvals and moves between them."""
 import datetime
 import json
 import os
@@ -122,6 +122,41 @@ def race_halves_of_a_loop(pool):
         assert sorted(status for status, _ in replies) == [200, 409]
 
 
+def check_and_replan(body):
+    period = f"from={day(-40)}&to=9999-12-31"
+    verdict = expect(200, "POST", f"/replans/check?{period}", body)
+    done = expect(200, "POST", "/replans", body)
+    assert verdict["headcount"] == expect(200, "GET", f"/headcount?{period}")
+    return done, len(verdict["differences"]["positions"])
+
+
+def carry_out_the_largest_replans(_):
+    titles = [change("retitle_position", n % POSITIONS, title="Aide") for n in range(122_000)]
+    largest = {"record": [bundle(50 + n % 2, titles[n::100]) for n in range(100)]}
+    assert (8 << 20) - 100_000 < len(json.dumps(largest)) <= 8 << 20
+    done, differences = check_and_replan(largest)
+    assert differences == POSITIONS
+    moves = [{"id": old["id"], "effective_on": day(-5)} for old in done["recorded"]]
+    done, differences = check_and_replan({"move": moves})
+    assert differences == POSITIONS
+    done, differences = check_and_replan({"withdraw": [new["id"] for new in done["moved"]]})
+    assert (len(done["withdrawn"]), differences) == (100, 0)
+
+
+def race_moves_in_opposite_orders(pool):
+    ids = [expect(201, "POST", "/records",
+                  bundle(150, [change("retitle_position", n, title="Mover")]))["id"] for n in range(3)]
+    for offset in range(151, 155):
+        moves = [{"id": id, "effective_on": day(offset)} for id in ids]
+        (won, reply), (lost, _) = sorted(pool.map(
+            lambda listed, port: call("POST", "/replans", {"move": listed}, port),
+            [moves, moves[::-1]], PORTS))
+        assert (won, lost) == (200, 409)
+        ids = [new["id"] for new in json.loads(reply)["moved"]]
+        approved = expect(200, "GET", f"/bundles?status=approved&from={day(150)}")["items"]
+        assert [each["id"] for each in approved] == ids
+
+
 def revoke_a_token_that_keeps_writing(pool):
     account = expect(201, "POST", "/accounts", {"name": "Eve", "role": "personnel"})
     path = f"/accounts/{account['id']}/token"
@@ -153,6 +188,7 @@ try:
     with ThreadPoolExecutor(16) as pool:
         for stage in [build_one_long_chain, approve_the_largest_bundle, refuse_the_longest_loop,
                       read_every_report, read_many_at_once, race_halves_of_a_loop,
+                      carry_out_the_largest_replans, race_moves_in_opposite_orders,
                       revoke_a_token_that_keeps_writing]:
             began = time.monotonic()
             stage(pool)
