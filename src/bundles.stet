@@ -57,7 +57,7 @@ pub data Summary is Json, Row {
 
 pub data Stored is Row { summary: Summary, changes: json.AsText<Changes> }
 
-fn Stored.change_list(self) -> [Change] { @changes.value.value }
+pub fn Stored.change_list(self) -> [Change] { @changes.value.value }
 
 fn Summary.scheduled(self, changes: [Change]) -> Scheduled {
   Scheduled { id: @id.value, effective_on: @effective_on, changes }
@@ -175,7 +175,7 @@ pub fn Stored.withdrawal(self) -> Decision {
 }
 
 // The bundle's withdrawal, and a record of the same changes on another date.
-pub fn Stored.move_to(self, day: Day) -> List<Decision> {
+pub fn Stored.move_to(self, day: Day) -> (Decision, Decision) {
   withdrawal = @withdrawal()
   error.check(day != @summary.effective_on, "That's already its date.", code: "same_date")
   replacement = Scheduled {
@@ -185,7 +185,7 @@ pub fn Stored.move_to(self, day: Day) -> List<Decision> {
     replaces: withdrawal.bundle.id,
   }
 
-  [withdrawal, recording(replacement)]
+  (withdrawal, recording(replacement))
 }
 
 pub fn recording(take bundle: Scheduled) -> Decision {
@@ -226,6 +226,7 @@ data Approval is Json { revision: Int }
 
 fn approve(staff: Personnel, edit tx: Tx, id: Int, approval: Approval) -> Summary {
   claim if succeeds { was_published_as_stored(id, :approved) }
+  claim before save_approval(_, _, saved) { saved == id }
 
   decision = lock_bundle(edit tx, staff, id).approval(approval.revision)
   approved = save_approval(edit tx, staff, id)
@@ -236,6 +237,7 @@ fn approve(staff: Personnel, edit tx: Tx, id: Int, approval: Approval) -> Summar
 // Later bundles may rely on this one, so taking it away is checked just as adding it was.
 fn withdraw(staff: Personnel, edit tx: Tx, id: Int) -> Summary {
   claim if succeeds { was_published_as_stored(id, :withdrawn) }
+  claim before save_withdrawal(_, _, saved, _) { saved == id }
 
   decision = lock_bundle(edit tx, staff, id).withdrawal()
   withdrawn = save_withdrawal(edit tx, staff, id)

@@ -6,11 +6,12 @@ import server/http
 import server/verbs { Verbs }
 import ./access { Personnel, Planner }
 import ./bundles { Proposal, Stored, Summary }
+import ./change { Change }
 import ./fields { Day }
 import ./headcount
 import ./records
 import ./reports { ChartComparison, Headcount, Period }
-import ./schedule { Decision, blame_entry }
+import ./schedule { Action, Decision, blame_entry }
 import ./timeline { Conflict, Scheduled }
 
 pub fn add_routes(edit router: http.Router<access.Bearer>) {
@@ -46,29 +47,117 @@ fn Replan.check_shape(self) {
   error.check(Set.of(ids).size == ids.size, "A replan can't name a bundle twice.")
 }
 
+// ## The decisions that it's made of
+
+// The decision is about the whole of that bundle, on its own date.
+spec fn decides(decision: Decision, action: Action, id: Int, found: [Stored]) -> Bool {
+  decision.action == action and decision.bundle.id == id and any stored in found {
+    stored.summary.id.value == id
+      and decision.bundle.effective_on == stored.summary.effective_on
+      and decision.bundle.changes == stored.change_list()
+  }
+}
+
+spec fn makes_bundle(decision: Decision, on: Day, changes: [Change]) -> Bool {
+  decision.action is not :withdrawal
+    and decision.bundle.id is none
+    and decision.bundle.effective_on == on
+    and decision.bundle.changes == changes
+}
+
+// Just what's taken away is put back, on the new date.
+spec fn moves(taken: Decision, put_back: Decision, move: Move, found: [Stored]) -> Bool {
+  decides(taken, :withdrawal, move.id, found)
+    and makes_bundle(put_back, move.effective_on, taken.bundle.changes)
+}
+
 // `found` has those of the replan's bundles that exist. It fails at the first entry that's wrong in
 // itself.
 fn decisions_of(edit tx: Tx, replan: Replan, found: [Stored]) -> List<Decision> {
-  var decisions = List<Decision>()
-  for at, id in replan.withdraw {
-    decisions.push(with_id(found, id).withdrawal()) catch e {
-      fail blame_entry(e, "withdraw[{at}]")
-    }
+  // Each entry has its decision, or a move its two, and there are no others.
+  claim if succeeds {
+    first_taken = replan.withdraw.size
+    first_put_back = first_taken + replan.move.size
+    first_approval = first_put_back + replan.move.size
+    first_record = first_approval + replan.approve.size
+    result.size == first_record + replan.record.size
+      and (every i, id in replan.withdraw { decides(result[i], :withdrawal, id, found) })
+      and (every i, move in replan.move {
+        moves(result[first_taken + i], result[first_put_back + i], move, found)
+      })
+      and (every i, draft in replan.approve {
+        decides(result[first_approval + i], :approval, draft.id, found)
+      })
+      and every i, new in replan.record {
+        makes_bundle(result[first_record + i], new.effective_on, new.changes)
+      }
   }
 
-  for at, move in replan.move {
-    decisions.append(with_id(found, move.id).move_to(move.effective_on)) catch e {
+  withdrawn = withdrawals(replan.withdraw, found)
+  moved = halves_of_moves(replan.move, found)
+  approved = approvals(replan.approve, found)
+  recorded = recordings(edit tx, replan.record)
+  withdrawn + moved.map(halves => halves.0) + moved.map(halves => halves.1) + approved + recorded
+}
+
+fn withdrawals(ids: [Int], found: [Stored]) -> List<Decision> {
+  claim if succeeds {
+    result.size == ids.size and every i, id in ids { decides(result[i], :withdrawal, id, found) }
+  }
+
+  var decisions = List<Decision>()
+  for at, id in ids {
+    decision = with_id(found, id).withdrawal() catch e { fail blame_entry(e, "withdraw[{at}]") }
+    decisions.push(decision)
+  }
+
+  decisions
+}
+
+fn halves_of_moves(asked: [Move], found: [Stored]) -> List<(Decision, Decision)> {
+  claim if succeeds {
+    result.size == asked.size
+      and every i, move in asked { moves(result[i].0, result[i].1, move, found) }
+  }
+
+  var decisions = List<(Decision, Decision)>()
+  for at, move in asked {
+    halves = with_id(found, move.id).move_to(move.effective_on) catch e {
       fail blame_entry(e, "move[{at}]")
     }
+
+    decisions.push(halves)
   }
 
-  for at, approval in replan.approve {
-    decisions.push(with_id(found, approval.id).approval(approval.revision)) catch e {
+  decisions
+}
+
+fn approvals(drafts: [Approval], found: [Stored]) -> List<Decision> {
+  claim if succeeds {
+    result.size == drafts.size
+      and every i, draft in drafts { decides(result[i], :approval, draft.id, found) }
+  }
+
+  var decisions = List<Decision>()
+  for at, draft in drafts {
+    decision = with_id(found, draft.id).approval(draft.revision) catch e {
       fail blame_entry(e, "approve[{at}]")
     }
+
+    decisions.push(decision)
   }
 
-  for at, new in replan.record {
+  decisions
+}
+
+fn recordings(edit tx: Tx, proposals: [Proposal]) -> List<Decision> {
+  claim if succeeds {
+    result.size == proposals.size
+      and every i, new in proposals { makes_bundle(result[i], new.effective_on, new.changes) }
+  }
+
+  var decisions = List<Decision>()
+  for at, new in proposals {
     bundles.check_people(edit tx, new) catch e { fail blame_entry(e, "record[{at}]") }
     bundle = Scheduled { id: none, effective_on: new.effective_on, changes: new.changes }
     decisions.push(bundles.recording(bundle))
@@ -81,6 +170,12 @@ fn with_id(found: [Stored], id: Int) -> read Stored {
   found.first_where(bundle => bundle.summary.id.value == id) else fail error.not_found()
 }
 
+spec fn were_decided(decisions: [Decision], replan: Replan, found: [Stored]) -> Bool {
+  any decisions_of(_, asked, given) returned all {
+    identical(asked, replan) and identical(given, found) and all == decisions
+  }
+}
+
 // ## Carrying it out
 
 data Replanned is Json {
@@ -91,6 +186,12 @@ data Replanned is Json {
 }
 
 fn carry_out(staff: Personnel, edit tx: Tx, replan: Replan) -> Replanned {
+  // The whole replan is published in one step, from the bundles as they are under their locks.
+  claim if succeeds { schedule.publish returned _ }
+  claim before schedule.publish(_, _, published) {
+    any bundles.lock_all(_, _, _) returned found { were_decided(published, replan, found) }
+  }
+
   replan.check_shape()
   found = bundles.lock_all(edit tx, staff, replan.bundle_ids())
   decisions = decisions_of(edit tx, replan, found)
@@ -124,6 +225,26 @@ data Verdict is Json {
 }
 
 fn check_replan(planner: Planner, edit tx: Tx, preview: Preview, replan: Replan) -> Verdict {
+  // It judges what `carry_out` would, and only says that the replan fits if that succeeds.
+  claim before schedule.outcome_of(_, _, judged) {
+    any bundles.find_all(_, _, _) returned found { were_decided(judged, replan, found) }
+  }
+
+  claim if succeeds {
+    schedule.outcome_of called
+      and result.fits == (schedule.outcome_of returned _)
+      and result.fits == (result.conflict is none)
+  }
+
+  // Its headcount adds up, for the period that was asked for.
+  claim if succeeds and result.headcount is some(counts) {
+    any records.forecast(_, _, _, from, to) returned forecast {
+      preview.from == from
+        and preview.to == to
+        and every line in counts.departments { line.is_right(forecast.positions, from, to) }
+    }
+  }
+
   replan.check_shape()
   period = preview.period()
   found = bundles.find_all(edit tx, planner, replan.bundle_ids())
