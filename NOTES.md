@@ -47,8 +47,11 @@ None.
   a moved bundle's copy doesn't bring the old one back, and both keep their links.
 - A replan with a malformed entry, or a check with a bad period, gets 400 with no `entry`, before any
   bundle is looked at.
+- Like any write, a replan that isn't done in 30 s is stopped, and nothing is saved. With longer, it
+  could put off the revoking of its token.
 - Only the first conflict is reported. Its `bundles` are those of that date which change something
-  that the problem names. A refused record isn't saved, so its own id there leads nowhere.
+  that the problem names. A refused record isn't saved, so its own id there leads nowhere. For a
+  replan, a moved bundle goes by its old id, and the replan's records are left out.
 - Headcount starts from the chart on `from`, and counts the changes after that day through `to`. A move
   between departments is a departure and an arrival, and a move within one is neither.
 - A person is never deleted, and their name isn't dated.

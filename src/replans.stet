@@ -15,8 +15,9 @@ import ./schedule { Action, Decision, blame_entry }
 import ./timeline { Conflict, Scheduled }
 
 pub fn add_routes(edit router: http.Router<access.Bearer>) {
-  // Moving 100 of the largest bundles rewrites two million records.
-  router.with(http.Options { max_body: 8 << 20, memory: 2 << 30, time_limit: 2m }, large => {
+  // Moving 100 of the largest bundles rewrites two million records. It gets no more time than other
+  // writes, since a revocation has to be able to outwait it.
+  router.with(http.Options { max_body: 8 << 20, memory: 2 << 30 }, large => {
     large.change("POST /replans", carry_out)
     large.query("POST /replans/check", check_replan)
   })
