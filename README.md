@@ -38,7 +38,7 @@ That last bundle is fine in April, but not once June's takes effect:
 
     {"revision":1,"fits":false,"conflict":{"on":"2099-06-01","problem":{"reason":"reporting_loop","positions":["cto","cfo"]},"bundles":[2]}}
 
-An approval, a record or a withdrawal that doesn't fit gets 409 with such a `conflict`.
+An approval, a record, a withdrawal or a replan that doesn't fit gets 409 with such a `conflict`.
 src/problem.stet lists the reasons.
 
 ## Routes
@@ -54,9 +54,11 @@ The roles are manager, planner, personnel and admin, and each may do all that th
 | | `GET /people`, `GET /bundles?status=&from=`, `GET /bundles/:id` | |
 | | `POST /bundles`, `PUT /bundles/:id`, `DELETE /bundles/:id` | Drafts: `{title, effective_on, changes}` |
 | | `GET /bundles/:id/check` | Whether a draft fits the timeline as it is now |
+| | `POST /replans/check?from=&to=` | Whether a replan fits, and what it would change |
 | personnel | `POST /bundles/:id/approve` | Approves the `{revision}` that the approver read |
 | | `POST /bundles/:id/withdraw` | Takes back an approved bundle |
 | | `POST /records` | Enters and approves a bundle in one step, on any date |
+| | `POST /replans` | Withdraws, moves, approves and records several bundles in one step |
 | | `POST /people`, `PUT /people/:id` | `{name}` |
 | admin | `GET /accounts`, `POST /accounts` | `{name, role, person}`. A manager needs a `person` |
 | | `POST /accounts/:id/token`, `DELETE /accounts/:id/token` | Replaces or revokes its bearer token |
@@ -76,6 +78,27 @@ the last page's `next`. To retry a write safely, send an `Idempotency-Key` heade
 | `fill_position`, `vacate_position` | `position`, `person` |
 | `close_position` | `position` |
 
+## Replans
+A replan is judged only by the timeline that it leaves. This one ends June's plan, so that April's fits:
+
+    api '/replans/check?from=2099-01-01&to=2099-12-31' '{"withdraw": [2], "approve": [{"id": 3, "revision": 1}]}'
+    api /replans '{"withdraw": [2], "approve": [{"id": 3, "revision": 1}]}'
+
+| List | Each entry | The reply's list |
+|-|-|-|
+| `withdraw` | An approved bundle's id | `withdrawn` |
+| `move` | `{id, effective_on}`, for an approved bundle | `moved`, which has the new bundles |
+| `approve` | `{id, revision}`, for a draft | `approved` |
+| `record` | `{title, effective_on, changes}` | `recorded` |
+
+It has 1 to 100 entries in at most 8 MiB, and names no bundle twice. A move withdraws the bundle and
+records a copy on the new date. The copy's `replaces` and the old one's `replaced_by` are each other's ids.
+The first entry that's wrong in itself is refused as its own route would refuse it, with an `entry`
+such as `"move[0]"`. A move is refused as a withdrawal is, or with `same_date`.
+
+A check saves nothing, and answers with `fits` and any `conflict`. If it's given a period and the replan
+fits, it adds the `headcount` that there would be, and the `differences` that it would make to the chart on `to`.
+
 ## What's proved, checked and tested
 **Proved,** for every input:
 - No chart that the service works out or shows has a reporting loop, a position in a closed
@@ -83,14 +106,16 @@ the last page's `next`. To retry a write safely, send an `Idempotency-Key` heade
 - If a replay of some bundles succeeds, those rules hold on every date, whether or not a bundle has
   that date. No bundle is left out, and a department or a position only changes on a date when a
   bundle names it.
-- An approval, a record or a withdrawal only succeeds after such a replay has, and no other route can
-  change which bundles are approved. The replay starts from the chart of the day before, has all the
-  bundles that were read under the timeline's lock, and its answer is what's handed on to be saved,
-  along with all of the bundle's changes.
-  A check of a draft replays what it reads and the draft, and only says that it fits if that succeeds.
+- An approval, a record, a withdrawal or a replan only succeeds after such a replay has, and no other
+  route can change which bundles are approved. The replay starts from a chart from before every date
+  that's affected. It has all the bundles that were read under the timeline's lock and all that are being
+  added, and its answer is what's handed on to be saved, along with every change that's added or taken back.
+  A check of a draft or a replan makes the same replay, and only says that it fits if that succeeds.
+- A replan and its check hand every entry to that replay, and nothing else. A move is handed on as the
+  bundle's withdrawal, and the same changes once on the new date.
 - A day's chart has exactly the positions of that day's records, among those that were read.
-- Every line of a headcount report adds up. Its `starting` and `ending` are the numbers of filled
-  positions in the charts that the same records give for those dates.
+- Every line of a headcount report adds up, in a check too. Its `starting` and `ending` are the numbers
+  of filled positions in the charts that the same records give for those dates.
 - A team has the person's position and all below it, once each, and no others. Reporting lines
   elsewhere make no difference to who is in it. The approver is the nearest filled position above.
 - The team routes only fetch a manager their own team, with each position as that day's chart has it.
@@ -107,6 +132,7 @@ break a chart's rules fail the read, and are never shown as a chart.
 - No two records of a department or of a position overlap, and nobody holds two positions on one date.
 - An approved bundle keeps its date and its changes, and can only be withdrawn. A withdrawn one stays
   as it is, and neither can be deleted.
+- A bundle that has been replaced is withdrawn, and it and its one replacement name each other.
 
 An upgrade checks the stored records too, and the server won't start if any overlap. It also
 revokes any token that account 1 has besides `ADMIN_TOKEN`.
@@ -117,12 +143,15 @@ The database doesn't look for loops or dangling lines, so it wouldn't stop anoth
   and that a change leaves the rest of its position alone. That bundles which fit are accepted, that a
   check foretells its approval, and that a headcount has the right departments, arrivals and
   departures. For all of these the server is compared with a plain model, over random records, drafts,
-  approvals and withdrawals, on dates a month apart and on days running.
+  approvals, withdrawals and replans, on dates a month apart and on days running.
+- That a replan saves the bundles that it was judged by, and reports the earliest conflict. That its check
+  foretells the refusal, or the chart and the headcount. These are compared with the model too.
 - That a department or a position opens with the details that its bundle gives it, whatever else is
-  approved for that date. Only a record that corrects the past may amend them.
-- That an approval or a withdrawal is saved whole or not at all, through crashes and lost replies.
-- That approvals and withdrawals which race can't make a loop, and that an edit which races an
-  approval isn't approved unseen. Approvals are also raced on two copies of the server.
+  approved for that date. Only a record or a move that corrects the past may amend them.
+- That an approval, a withdrawal or a replan is saved whole or not at all, through crashes and lost
+  replies, and that no reader sees part of a replan.
+- That any of those which race can't make a loop, or double or lose a moved bundle, and that an edit which
+  races an approval isn't approved unseen. Approvals and moves are also raced on two copies of the server.
 - That no write is saved after its token is revoked or replaced, and that a busy token can be revoked.
 - That a manager's replies are the same with and without a draft and another team's plans.
 - Who the caller is, what each role may do, and what a comparison of two dates lists.
@@ -132,3 +161,6 @@ under 0.1 s, and a headcount over all of those years under 0.2 s. A record that 
 of those changes took under 1 s if it named one position, and under 3 s if it named every one.
 Each later date on which something closes adds a pass over the chart. A replay is stopped after 10 s of
 computing, and then nothing is saved.
+
+With 20,000 positions, a replan of 8 MiB took a few seconds at most. The largest move, of 100 bundles with
+20,000 changes each on 100 dates, took 28 s of the 30 that a write may take. Its check took 4 s and 1.2 GB.
