@@ -1,7 +1,12 @@
 # Notes
 
 ## Open questions for the owner
-None.
+- Should a manager see what's planned for a position once it's no longer in their team? The ticket for
+  histories gives them its whole future, but rule 6 forbids that, so those days are left out. That
+  includes who will follow them in their own position.
+- Should a manager see a position's past from before it was in their team? They do, since they want to
+  know who held it before, and rule 6 already lets them piece the past together. But a history tells them
+  more than approvers do: the title, department and holder of a position that approved for nobody.
 
 ## Rules that must always hold
 1. Nobody ever reports to themselves, directly or through others, on any date.
@@ -15,13 +20,17 @@ None.
 6. Only personnel staff change the chart. A manager sees no drafts, and no team but their own, apart
    from what approvers tell them. Up to today, they can find any position's approver, and so piece the
    chart together. For a later date, they learn who approves for their own team's positions, and the
-   codes of the vacant positions that an approval skips.
+   codes of the vacant positions that an approval skips. A position that's in their team today shows
+   them its past, but only those later days on which it's in their team.
 7. A department or a position has at most one record for any date.
 8. If nothing changes in between, checking a draft gives the answer that approving it would, and
    checking a replan foretells its refusal, or the chart and the headcount that it leaves.
 9. Once a token has been revoked or replaced, nothing more is saved with it. Its holder can't put that
    off by sending more requests.
 10. A moved bundle is never in effect twice, or lost.
+11. Each spell of a position's history agrees with the chart on every day that it covers, and no two
+    overlap.
+12. Drafts and withdrawn bundles leave no trace in a history.
 
 ## Other rules
 - Personnel staff approve bundles. Planners only draft and check.
@@ -54,6 +63,8 @@ None.
   replan, a moved bundle goes by its old id, and the replan's records are left out.
 - Headcount starts from the chart on `from`, and counts the changes after that day through `to`. A move
   between departments is a departure and an arrival, and a move within one is neither.
+- In a manager's history, a spell ends on the position's last day in their team, just as if it closed.
+  If it comes back, so do its spells.
 - A person is never deleted, and their name isn't dated.
 - An account's role is fixed, and its token works until it's revoked or replaced. So a manager who has
   left keeps their access until an admin revokes it.
