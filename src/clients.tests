@@ -2,8 +2,8 @@
 import json
 import server/scenarios { Reply, TestClient, as_user }
 import ./access { Role }
-import ./change { Change }
-import ./samples { ada, bo, cy, di, fill, open, open_department, vacate }
+import ./change { Change, NewPosition }
+import ./samples { ada, bo, cy, di, fill, open, open_department, retitle, vacate }
 
 pub const admin_token: Str = "the admin's token for tests"
 
@@ -71,14 +71,20 @@ pub fn found_company() -> TestClient {
   hana
 }
 
-// A smaller company, with three plans that each rely on the one before. They're bundles 2, 3 and 4.
-pub fn plan_promotion() -> TestClient {
+// Enters four people and these bundles, which get the ids 1 to 4.
+fn enter_four(bundles: [(Text, List<Change>)]) -> TestClient {
   hana = account("hana", :personnel)
   for name in ["Ada", "Bo", "Cy", "Di"] {
     expect hana.post("/people", json.object().put("name", name).finish()).status() == 201
   }
 
-  bundles: List<(Text, List<Change>)> = [
+  expect bundles.map(((on, changes)) => record(hana, on, changes).int_at("id")) == [1, 2, 3, 4]
+  hana
+}
+
+// A smaller company, with three plans that each rely on the one before. They're bundles 2, 3 and 4.
+pub fn plan_promotion() -> TestClient {
+  enter_four([
     (
       "2020-01-01",
       [
@@ -96,7 +102,35 @@ pub fn plan_promotion() -> TestClient {
     ("2099-04-01", [open("vp", "hq", "ceo")]),
     ("2099-06-01", [vacate("dev", cy), fill("vp", cy)]),
     ("2099-07-01", [fill("dev", di)]),
-  ]
-  expect bundles.map(((on, changes)) => record(hana, on, changes).int_at("id")) == [1, 2, 3, 4]
-  hana
+  ])
+}
+
+// The same company, where dev has been retitled, and will pass from Cy to Di after a month's gap.
+pub fn plan_succession() -> TestClient {
+  developer = NewPosition {
+    position: "dev",
+    title: "Developer",
+    department: "eng",
+    reports_to: "cto",
+  }
+
+  enter_four([
+    (
+      "2020-01-01",
+      [
+        open_department("hq"),
+        open_department("eng"),
+        open("ceo", "hq", none),
+        open("cfo", "hq", "ceo"),
+        open("cto", "eng", "ceo"),
+        :open_position(developer),
+        fill("ceo", ada),
+        fill("cto", bo),
+        fill("dev", cy),
+      ],
+    ),
+    ("2024-03-01", [retitle("dev", "Senior developer")]),
+    ("2099-06-01", [vacate("dev", cy)]),
+    ("2099-07-01", [fill("dev", di)]),
+  ])
 }

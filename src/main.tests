@@ -11,7 +11,8 @@ import server/test_db
 import server/two_worlds
 import ./change { Change }
 import ./clients {
-  account, admin, approve, withdraw, draft, found_company, plan_promotion, proposal, record, replan,
+  account, admin, approve, withdraw, draft, found_company, plan_promotion, plan_succession,
+  proposal, record, replan,
 }
 import ./samples {
   ada, bo, close_department, cy, di, ed, fill, move, open_department, rename, report, retitle,
@@ -1253,6 +1254,118 @@ test "headcount counts moves between departments and brief stays, but not moves 
     expect counts.json_at("departments.2")
       == `{"code":"lab","name":"LAB","starting":0,"arrivals":1,"departures":1,"ending":0}`
     expect hana.get("/headcount?from=2027-07-01&to=2027-01-01").status() == 400
+  })
+}
+
+// ## Histories
+
+fn spells_seen(caller: TestClient, code: Str) -> List<Text> {
+  reply = caller.get("/positions/{code}/history")
+  expect reply.status() == 200 and reply.text_at("code") == code
+  json.parse(reply.body).at("spells").items().map(spell => {
+    parts = ["from", "through", "title", "department", "reports_to"].map(name => {
+      spell.at(name).opt_text() else "-"
+    })
+
+    "{parts.join(" ")} {spell.at("holder").at("name").opt_text() else "vacant"}"
+  })
+}
+
+const dev_spells: List<Text> = [
+  "2020-01-01 2024-02-29 Developer eng cto Cy",
+  "2024-03-01 2099-05-31 Senior developer eng cto Cy",
+  "2099-06-01 2099-06-30 Senior developer eng cto vacant",
+  "2099-07-01 - Senior developer eng cto Di",
+]
+
+test "a history has a position's past and its approved future" {
+  with_server(() => {
+    (_, paul) = (plan_succession(), account("paul", :planner))
+    expect spells_seen(paul, "dev") == dev_spells
+    expect paul.get("/positions/dev/history").json_at("spells.2.holder") == "null"
+    expect paul.get("/positions/ceo/history").body
+      == `{"code":"ceo","spells":[{"from":"2020-01-01","through":null,"title":"CEO","department":"hq","reports_to":null,"holder":{"id":1,"name":"Ada"}}]}`
+
+    expect ["nope", "DEV"].all(code => paul.get("/positions/{code}/history").status() == 404)
+    expect anonymous().get("/positions/dev/history").status() == 401
+  })
+}
+
+test "no spell starts with a restatement, or with a department's or a holder's new name" {
+  with_server(() => {
+    (hana, paul) = (plan_succession(), account("paul", :planner))
+    changes = [
+      retitle("dev", "Senior developer"),
+      retitle("cto", "Head of engineering"),
+      rename("eng", "Product"),
+    ]
+    expect record(hana, "2025-01-01", changes).status() == 201
+    expect spells_seen(paul, "dev") == dev_spells
+
+    expect hana.put("/people/{cy}", `{"name":"Cyd"}`).status() == 200
+    expect spells_seen(paul, "dev") == dev_spells.map(spell => spell.replace("Cy", "Cyd"))
+  })
+}
+
+test "a draft is only in a history once it's approved, and until it's withdrawn" {
+  with_server(() => {
+    (hana, paul) = (plan_succession(), account("paul", :planner))
+    id = draft(paul, "2099-08-01", [retitle("dev", "Lead")])
+    expect spells_seen(paul, "dev") == dev_spells
+
+    expect approve(hana, id).status() == 200
+    expect spells_seen(paul, "dev")
+      == dev_spells[..3]
+        + ["2099-07-01 2099-07-31 Senior developer eng cto Di", "2099-08-01 - Lead eng cto Di"]
+
+    expect withdraw(hana, id).status() == 200
+    expect spells_seen(paul, "dev") == dev_spells
+  })
+}
+
+test "a history has no trace of what a replan withdrew or moved" {
+  with_server(() => {
+    (hana, paul) = (plan_succession(), account("paul", :planner))
+    _ = accepted_replan(hana, replan(withdraw: [2], move: [(4, "2099-06-01")]))
+    expect spells_seen(paul, "dev")
+      == ["2020-01-01 2099-05-31 Developer eng cto Cy", "2099-06-01 - Developer eng cto Di"]
+  })
+}
+
+test "a code that's used again has one history, without the days when it was closed" {
+  with_server(() => {
+    (hana, paul) = (plan_succession(), account("paul", :planner))
+    expect record(hana, "2022-01-01", [samples.close("cfo")]).status() == 201
+    expect record(hana, "2023-01-01", [samples.open("cfo", "hq", "ceo")]).status() == 201
+    expect spells_seen(paul, "cfo")
+      == ["2020-01-01 2021-12-31 CFO hq ceo vacant", "2023-01-01 - CFO hq ceo vacant"]
+  })
+}
+
+test "a position that's only planned has a history until its plans are withdrawn" {
+  with_server(() => {
+    (hana, paul) = (plan_succession(), account("paul", :planner))
+    opening = record(hana, "2099-04-01", [samples.open("vp", "hq", "ceo")]).int_at("id")
+    closing = record(hana, "2099-04-02", [samples.close("vp")]).int_at("id")
+    expect spells_seen(paul, "vp") == ["2099-04-01 2099-04-01 VP hq ceo vacant"]
+
+    expect [closing, opening].all(id => withdraw(hana, id).status() == 200)
+    expect paul.get("/positions/vp/history").status() == 404
+  })
+}
+
+test "a history reaches the first and the last of all dates" {
+  with_server(() => {
+    hana = plan_succession()
+    opening = [open_department("lab"), samples.open("aide", "lab", none)]
+    expect record(hana, "0002-01-01", opening).status() == 201
+    expect record(hana, "0002-01-02", [retitle("aide", "Clerk")]).status() == 201
+    expect record(hana, "9999-12-31", [move("aide", "hq")]).status() == 201
+    expect spells_seen(hana, "aide") == [
+      "0002-01-01 0002-01-01 AIDE lab - vacant",
+      "0002-01-02 9999-12-30 Clerk lab - vacant",
+      "9999-12-31 - Clerk hq - vacant",
+    ]
   })
 }
 

@@ -49,6 +49,12 @@ pub fn positions_during(edit tx: Tx, from: Date, to: Date) -> List<PositionRecor
     """)
 }
 
+// All the records of one code. This scans the table, since an index by code would slow every write,
+// and the largest replan has no time to spare.
+pub fn of_position(edit tx: Tx, code: Code) -> List<PositionRecord> {
+  tx.all<PositionRecord>("select * from {access.position_records()} where code = {code}")
+}
+
 // Each department that's open on any day of the period, in order, with the last name that it has
 // then.
 pub fn departments_during(edit tx: Tx, from: Date, to: Date) -> List<(Code, Name)> {

@@ -13,7 +13,7 @@ import ./headcount
 import ./people
 import ./records
 import ./teams
-import ./views { DepartmentView, PersonView, PositionView }
+import ./views { DepartmentView, PersonView, PositionView, SpellView }
 
 pub fn add_routes(edit router: http.Router<access.Bearer>) {
   router.query("GET /chart", show_chart)
@@ -21,6 +21,7 @@ pub fn add_routes(edit router: http.Router<access.Bearer>) {
   router.query("GET /team", show_team)
   router.query("GET /team/compare", compare_teams)
   router.query("GET /positions/:code/approver", show_approver)
+  router.query("GET /positions/:code/history", show_history)
   router.query("GET /headcount", show_headcount)
 }
 
@@ -220,4 +221,14 @@ fn show_headcount(_: Planner, edit tx: Tx, period: Period) -> Headcount {
   departments = records.departments_during(edit tx, from, to)
   positions = records.positions_during(edit tx, from, to)
   Headcount { departments: headcount.report(departments, positions, from, to) }
+}
+
+// ## Every date
+
+data History is Json { code: Code, spells: List<SpellView> }
+
+fn show_history(_: Planner, edit tx: Tx, code: Code) -> History {
+  saved = records.of_position(edit tx, code)
+  if saved.is_empty() { fail error.not_found() }
+  History { code, spells: views.spells_of(edit tx, saved) }
 }

@@ -1,10 +1,13 @@
-// How parts of a chart are shown to callers. Every list is in order of its codes.
+// How parts of a chart are shown to callers. Departments and positions are in order of their codes.
 import json { Json }
+import time { Date }
 import server/db { Tx }
 import ./chart { Chart }
 import ./fields { Code, PersonId }
+import ./history { PositionRecord }
 import ./sketch { Position }
 import ./people
+import ./spells
 
 pub data PersonView is Json { id: PersonId, name: Text }
 pub data DepartmentView is Json { code: Code, name: Text }
@@ -45,5 +48,32 @@ pub fn positions(edit tx: Tx, chart: Chart, codes: [Code]) -> List<PositionView>
     Position { title, department, reports_to, holder } = chart.positions()[code]
     person = holder.map(id => PersonView { id, name: names[id] })
     PositionView { code, title, department, reports_to, holder: person }
+  })
+}
+
+pub data SpellView {
+  from: Date,
+  through: Date?,
+  title: Text,
+  department: Code,
+  reports_to: Code?,
+  holder: PersonView?,
+}
+
+pub SpellView is Json { writes_null = true }
+
+// `records` are those of one position.
+pub fn spells_of(edit tx: Tx, records: [PositionRecord]) -> List<SpellView> {
+  names = people.names(edit tx, records.filter_map(record => record.position.holder))
+  spells.joined(records).map(spell => {
+    Position { title, department, reports_to, holder } = spell.position
+    SpellView {
+      from: spell.starts_on,
+      through: spells.last_day(spell),
+      title,
+      department,
+      reports_to,
+      holder: holder.map(id => PersonView { id, name: names[id] }),
+    }
   })
 }
