@@ -138,6 +138,7 @@ fn set_up_roles(name: Str) -> Customer {
   expect planner.post("/replans/check", correction).status() == 200
   expect staff.post("/replans", correction).status() == 200
   expect manager.get("/positions/{code}/approver").status() == 200
+  expect manager.get("/positions/{code}/history").status() == 200
 
   Customer {
     people: [account("{name}-admin", :admin, person), staff, planner, manager],
@@ -147,7 +148,7 @@ fn set_up_roles(name: Str) -> Customer {
       (planner, "POST /bundles/:id/*"),
       (planner, "POST /records"),
       (planner, "POST /replans"),
-      (manager, "/* except /team/* /positions/:code/approver /healthz"),
+      (manager, "/* except /team/* /positions/:code/approver /positions/:code/history /healthz"),
     ],
     never_changes: [
       ([planner, manager], "select * from bundle where status <> 'draft'"),
@@ -1366,6 +1367,81 @@ test "a history reaches the first and the last of all dates" {
       "0002-01-02 9999-12-30 Clerk lab - vacant",
       "9999-12-31 - Clerk hq - vacant",
     ]
+  })
+}
+
+test "a manager gets the history of a position that's in their team today, and of no other" {
+  with_server(() => {
+    hana = plan_succession()
+    manager = account("bo", :manager, bo)
+    expect spells_seen(manager, "dev") == dev_spells
+    expect spells_seen(manager, "cto") == ["2020-01-01 - CTO eng ceo Bo"]
+
+    // cfo was in Bo's team until yesterday, and is again from tomorrow, when aide opens in it.
+    steps: List<(Text, List<Change>)> = [
+      ("2026-01-01", [report("cfo", "cto")]),
+      ("2027-03-01", [report("cfo", "ceo")]),
+      ("2027-03-02", [report("cfo", "cto"), samples.open("aide", "eng", "cto")]),
+    ]
+    unknown = hana.get("/positions/nope/history")
+    expect unknown.status() == 404 and manager.get("/positions/cfo/history").status() == 404
+    for (on, changes) in steps { expect record(hana, on, changes).status() == 201 }
+    for code in ["cfo", "aide", "ceo", "nope"] {
+      refused = manager.get("/positions/{code}/history")
+      expect refused.status() == 404 and refused.body == unknown.body
+    }
+
+    // Di has no position yet.
+    expect account("di", :manager, di).get("/positions/dev/history").status() == 404
+  })
+}
+
+test "a manager sees who held a position before it was theirs, or in their team" {
+  with_server(() => {
+    hana = plan_succession()
+    takeover = [vacate("cto", bo), fill("cto", di), report("cfo", "cto")]
+    expect withdraw(hana, 4).status() == 200
+    expect record(hana, "2027-03-01", takeover).status() == 201
+
+    manager = account("di", :manager, di)
+    expect spells_seen(manager, "cto")
+      == ["2020-01-01 2027-02-28 CTO eng ceo Bo", "2027-03-01 - CTO eng ceo Di"]
+    expect spells_seen(manager, "cfo")
+      == ["2020-01-01 2027-02-28 CFO hq ceo vacant", "2027-03-01 - CFO hq cto vacant"]
+    expect account("bo", :manager, bo).get("/positions/cto/history").status() == 404
+  })
+}
+
+test "a manager's history leaves out the later days on which the position isn't in their team" {
+  // dev moves to another team, or Bo is away, which changes none of dev's own records.
+  (leaving, returning) =
+    each((report("dev", "cfo"), report("dev", "cto")), (vacate("cto", bo), fill("cto", bo)))
+  with_server(() => {
+    hana = plan_succession()
+    manager = account("bo", :manager, bo)
+    expect record(hana, "2027-03-02", [leaving]).status() == 201
+    before = dev_spells[..1] + ["2024-03-01 2027-03-01 Senior developer eng cto Cy"]
+    expect spells_seen(manager, "dev") == before
+
+    expect record(hana, "2099-06-15", [returning]).status() == 201
+    expect spells_seen(manager, "dev")
+      == before + ["2099-06-15 2099-06-30 Senior developer eng cto vacant", dev_spells[3]]
+
+    // Both stay in Ada's team throughout.
+    top = account("ada", :manager, ada)
+    expect ["dev", "cto"].all(code => spells_seen(top, code) == spells_seen(hana, code))
+  })
+}
+
+test "a manager isn't shown another team's use of a code that has closed in theirs" {
+  with_server(() => {
+    hana = plan_succession()
+    expect record(hana, "2099-08-01", [vacate("dev", di), samples.close("dev")]).status() == 201
+    expect record(hana, "2099-08-02", [samples.open("dev", "hq", "cfo")]).status() == 201
+
+    ours = dev_spells[..3] + ["2099-07-01 2099-07-31 Senior developer eng cto Di"]
+    expect spells_seen(account("bo", :manager, bo), "dev") == ours
+    expect spells_seen(hana, "dev") == ours + ["2099-08-02 - DEV hq cfo vacant"]
   })
 }
 

@@ -10,6 +10,7 @@ import ./change { Change }
 import ./chart { Chart }
 import ./fields { Code, Day, Name }
 import ./history { PositionRecord }
+import ./membership { Link }
 import ./timeline { Scheduled, Turn }
 
 data DepartmentRecord is Row { code: Code, starts_on: Date, ends_on: Date?, name: Name }
@@ -53,6 +54,14 @@ pub fn positions_during(edit tx: Tx, from: Date, to: Date) -> List<PositionRecor
 // and the largest replan has no time to spare.
 pub fn of_position(edit tx: Tx, code: Code) -> List<PositionRecord> {
   tx.all<PositionRecord>("select * from {access.position_records()} where code = {code}")
+}
+
+// Every position's links that hold on that day or later.
+pub fn links_from(edit tx: Tx, day: Date) -> List<Link> {
+  tx.all<Link>("""
+    select code, starts_on, ends_on, reports_to, holder from {access.position_records()}
+    where ends_on is null or ends_on > {day}
+    """)
 }
 
 // Each department that's open on any day of the period, in order, with the last name that it has

@@ -10,6 +10,8 @@ import ./chart { Chart }
 import ./comparison { Difference, differences }
 import ./fields { Code, Day, PersonId }
 import ./headcount
+import ./history { PositionRecord }
+import ./membership
 import ./people
 import ./records
 import ./teams
@@ -227,8 +229,20 @@ fn show_headcount(_: Planner, edit tx: Tx, period: Period) -> Headcount {
 
 data History is Json { code: Code, spells: List<SpellView> }
 
-fn show_history(_: Planner, edit tx: Tx, code: Code) -> History {
+fn show_history(viewer: Viewer, edit tx: Tx, code: Code) -> History {
+  shown = records_for(edit tx, viewer, code)
+  if shown.is_empty() { fail error.not_found() }
+  History { code, spells: views.spells_of(edit tx, shown) }
+}
+
+// A manager gets none unless the position is in their team today. They're cut before they're joined
+// into spells, so that not even a spell's end tells of another team's plans.
+fn records_for(edit tx: Tx, viewer: Viewer, code: Code) -> List<PositionRecord> {
   saved = records.of_position(edit tx, code)
-  if saved.is_empty() { fail error.not_found() }
-  History { code, spells: views.spells_of(edit tx, saved) }
+  if viewer.sees_everyone { return saved }
+
+  me = viewer.person else return []
+  today = fields.today()
+  parts = membership.visible_parts(saved, records.links_from(edit tx, today), me, today)
+  if parts.any(part => part.covers(today)) { parts } else { [] }
 }

@@ -1,0 +1,36 @@
+import ./sketch { Position }
+import ./spells
+
+fn in_april(day: Int) -> Date { Date.of(2027, 4, day) else panic("April has 30 days") }
+
+fn link(code: Code, reports_to: Code?, holder: Int?, from: Int = 1, until: Int? = none) -> Link {
+  Link { code, starts_on: in_april(from), ends_on: until.map(in_april), reports_to, holder }
+}
+
+// The clerk is always under the lead. This is when person 1 sees that, if today is the 10th.
+fn runs_seen(above: List<Link>) -> List<(Int, Int?)> {
+  position = Position { title: "Clerk", department: "hq", reports_to: "lead", holder: none }
+  clerk = PositionRecord { code: "clerk", starts_on: in_april(1), ends_on: none, position }
+  parts = visible_parts([clerk], above + [link("clerk", "lead", none)], 1, in_april(10))
+  spells.joined(parts).map(run => (Int(run.starts_on.day), run.ends_on.map(end => Int(end.day))))
+}
+
+test "a position is seen while any above it is the manager's, whatever order the links are in" {
+  expect runs_seen([link("lead", none, 1, from: 10)]) == [(1, none)]
+  expect runs_seen([link("lead", none, 2)]) == []
+  expect runs_seen([link("lead", none, 2, from: 11), link("lead", none, 1, until: 11)]) == [(1, 11)]
+
+  promoted_after_a_day_off = [
+    link("head", none, 1, from: 16),
+    link("lead", "head", none, from: 15),
+    link("head", none, 2, until: 16),
+    link("lead", "head", 1, until: 15),
+  ]
+  expect runs_seen(promoted_after_a_day_off) == [(1, 15), (16, none)]
+}
+
+test "a reporting line that loops or leads nowhere fails the read" {
+  expect runs_seen([link("lead", "clerk", none)]) fails error.Error { status: 500, .. }
+  expect runs_seen([link("lead", "head", none)]) fails error.Error { status: 500, .. }
+  expect runs_seen([link("lead", none, 1, until: 15)]) fails error.Error { status: 500, .. }
+}
