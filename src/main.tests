@@ -1445,6 +1445,28 @@ test "a manager isn't shown another team's use of a code that has closed in thei
   })
 }
 
+test "a manager's history has all of a replan or none of it" {
+  set_time_limit(5m)
+  with_server(() => {
+    hana = plan_succession()
+    manager = account("bo", :manager, bo)
+    secret = [vacate("cto", bo), retitle("dev", "A secret title")]
+    id = record(hana, "2099-08-01", secret).int_at("id")
+
+    // Bo would see that title if dev's old records were read with the new reporting lines.
+    path = "/positions/dev/history"
+    before = manager.get(path).body
+    replies = simulate(only: [:slow], () => {
+      tasks.map_index(2, i => {
+        if i == 0 { hana.post("/replans", replan([id])) } else { manager.get(path) }
+      })
+    })
+
+    expect replies[0].status() == 200 and not replies[1].contains("secret")
+    expect replies[1].body == before or replies[1].body == manager.get(path).body
+  })
+}
+
 // ## What a manager can't tell
 
 // `two_worlds` plays this with the secret and without it. It compares the manager's replies here,
@@ -1454,8 +1476,12 @@ test "a manager can't tell that there's a draft, or what's approved for other te
   two_worlds.run(with_server, worlds => {
     hana = found_company()
     manager = account("bo", :manager, bo)
+
+    // Bo may know that dev leaves his team, but not what becomes of it.
+    expect record(hana, "2027-03-03", [report("dev", "ceo")]).status() == 201
     _ = worlds.secretly(owner: hana, outsiders: [manager], () => {
       _ = draft(hana, "2027-03-02", [vacate("cto", bo), report("dev", "cfo")])
+      expect record(hana, "2027-03-03", [retitle("dev", "Aide"), vacate("dev", cy)]).status() == 201
       record(hana, "2027-03-02", [
         rename("hq", "Head office"),
         samples.open("coo", "hq", "ceo"),
@@ -1469,7 +1495,7 @@ test "a manager can't tell that there's a draft, or what's approved for other te
       ])
     })
 
-    _ = approve(manager, 2)  // That's the draft's id.
+    _ = approve(manager, 3)  // That's the draft's id.
 
     // Both are for tomorrow, the first day that's hidden.
     for whose in ["", "&person={di}"] {
@@ -1479,6 +1505,7 @@ test "a manager can't tell that there's a draft, or what's approved for other te
 
     for code in ["ceo", "cfo", "chair", "coo", "cto", "dev", "lead"] {
       _ = manager.get("/positions/{code}/approver?on=2027-03-02")
+      _ = manager.get("/positions/{code}/history")
     }
   })
 }
@@ -1492,7 +1519,7 @@ const calendars: List<List<Text>> = [
   ["2027-01-01", "2027-02-28", "2027-03-01", "2027-03-02", "2027-03-03", "2027-03-04"],
 ]
 
-test "the server agrees with the model on what fits, on each chart and on each headcount" {
+test "the server agrees with the model on what fits, on each chart, headcount and history" {
   set_time_limit(5m)
   (seed, dates) = (each(1, 2, 3, 4), each(calendars))
   with_server(() => {
@@ -1503,7 +1530,7 @@ test "the server agrees with the model on what fits, on each chart and on each h
     }
 
     // Agreeing would show little if nearly everything had been refused.
-    expect trial.approved.size > 25 and trial.drafts_approved > 2
+    expect trial.approved.size > 25 and trial.drafts_approved > 2 and trial.histories_cut > 0
   })
 }
 

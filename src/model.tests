@@ -143,8 +143,28 @@ pub fn Company.people_in(self, department: Str) -> Set<Int> {
   }))
 }
 
+pub fn Company.is_in_team(self, code: Str, manager: Int) -> Bool {
+  post = @posts.get(code) else return false
+  post.holder == manager or (post.boss is some(boss) and @is_in_team(boss, manager))
+}
+
+// `until` is the first day after it.
+pub data Spell { from: Int, until: Int, post: Post }
+
+// `days` has the position as it is on each day, or none where it isn't to be shown.
+pub fn spells(days: [Post?]) -> List<Spell> {
+  var found = List<Spell>()
+  for day, shown in days {
+    post = shown else continue
+    if day == 0 or days[day - 1] != post { found.push(Spell { from: day, until: day, post }) }
+    found[found.size - 1].until += 1
+  }
+
+  found
+}
+
 // There are so few codes and people that changes often clash.
-const positions: List<Code> = ["ceo", "cfo", "cto", "lead", "dev", "coo"]
+pub const positions: List<Code> = ["ceo", "cfo", "cto", "lead", "dev", "coo"]
 const departments: List<Code> = ["hq", "eng", "lab"]
 
 pub fn any_changes(edit rng: random.Rng) -> List<Change> {

@@ -1,6 +1,7 @@
 // Sends the server random requests, and compares each reply with what the model says.
 import json
 import random
+import time { Date }
 import server/scenarios { Reply, TestClient }
 import ./clients
 import ./model { Company, Plan, Post }
@@ -10,17 +11,21 @@ const today: Str = "2027-03-01"  // By the test's clock.
 
 pub type Trial {
   staff: TestClient,
+  managers: List<(Int, TestClient)>,  // One for each person.
   dates: List<Text>,  // The date of each of the model's days. The company is founded on the first.
   rng: random.Rng,
   pub readonly approved: List<Plan>,
   drafts: List<Plan> = [],
   pub readonly drafts_approved: Int = 0,
   pub readonly replanned: Map<Text, Int> = Map(),  // How many entries of each list took effect.
+  pub readonly histories_cut: Int = 0,             // How many a manager got only a part of.
 }
 
 pub fn Trial.new(take dates: List<Text>, seed: Int) -> Trial {
   founding = Plan { id: 1, day: 0, changes: samples.founding() }
-  Trial { staff: clients.found_company(), dates, rng: random.new(seed), approved: [founding] }
+  staff = clients.found_company()
+  managers = [1, 2, 3, 4, 5].map(id => (id, clients.account("manager-{id}", :manager, id)))
+  Trial { staff, managers, dates, rng: random.new(seed), approved: [founding] }
 }
 
 // ## Changing the timeline
@@ -183,12 +188,14 @@ fn differences_in(verdict: Reply) -> List<Company> {
 
 // ## Reading it back
 
-pub fn Trial.compare_reports(self) {
+pub fn Trial.compare_reports(edit self) {
   days = List.filled_by(@dates.size, day => @served_company(day))
   for to, company in days {
     expect model.company_on(@approved, to) == company
     for from in 0..=to { @compare_headcount(days, from, to) }
   }
+
+  for code in model.positions { @compare_histories(days, code) }
 }
 
 fn Trial.served_company(self, day: Int) -> Company {
@@ -202,16 +209,18 @@ fn company_of(departments: [json.Node], positions: [json.Node]) -> Company {
     company.departments[item.at("code").text()] = item.at("name").text()
   }
 
-  for item in positions {
-    company.posts[item.at("code").text()] = Post {
-      title: item.at("title").text(),
-      department: item.at("department").text(),
-      boss: item.at("reports_to").opt_text(),
-      holder: item.at("holder").at("id").opt_int(),
-    }
-  }
+  for item in positions { company.posts[item.at("code").text()] = post_of(item) }
 
   company
+}
+
+fn post_of(item: json.Node) -> Post {
+  Post {
+    title: item.at("title").text(),
+    department: item.at("department").text(),
+    boss: item.at("reports_to").opt_text(),
+    holder: item.at("holder").at("id").opt_int(),
+  }
 }
 
 fn Trial.compare_headcount(self, days: [Company], from: Int, to: Int) {
@@ -232,4 +241,37 @@ fn Trial.compare_headcount(self, days: [Company], from: Int, to: Int) {
   }
 
   expect listed == Set.of(days[from..to + 1].flat_map(company => company.departments.keys()))
+}
+
+fn Trial.compare_histories(edit self, days: [Company], code: Str) {
+  whole = List.filled_by<Post?>(days.size, day => days[day].posts.get(code))
+  @compare_history(@staff, code, model.spells(whole))
+
+  now = @dates.count(date => date < today)
+  for (person, manager) in copy @managers {
+    may_ask = days[now].is_in_team(code, person)
+    seen = List.filled_by<Post?>(days.size, day => {
+      if may_ask and (day < now or days[day].is_in_team(code, person)) { whole[day] } else { none }
+    })
+
+    @compare_history(manager, code, model.spells(seen))
+    if may_ask and seen != whole { @histories_cut += 1 }
+  }
+}
+
+fn Trial.compare_history(self, caller: TestClient, code: Str, expected: [model.Spell]) {
+  reply = caller.get("/positions/{code}/history")
+  expect reply.status() == if expected.is_empty() { 404 } else { 200 }
+  if expected.is_empty() { return }
+
+  served = json.parse(reply.body).at("spells").items().map(item => {
+    (item.at("from").text(), item.at("through").opt_text(), post_of(item))
+  })
+
+  expect served
+    == expected.map(spell => (@dates[spell.from], @dates.get(spell.until).map(eve_of), spell.post))
+}
+
+fn eve_of(date: Text) -> Text {
+  "{Date.parse(date)?.plus_days(-1) else panic("it's a date")}"
 }
