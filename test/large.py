@@ -32,8 +32,8 @@ def call(method, path, body=None, port=PORTS[0], token=TOKEN):
         return refusal.code, refusal.read()
 
 
-def expect(status, method, path, body=None):
-    got, text = call(method, path, body)
+def expect(status, method, path, body=None, token=TOKEN):
+    got, text = call(method, path, body, token=token)
     assert got == status, (method, path, got, text[:300])
     return json.loads(text)
 
@@ -109,6 +109,20 @@ def read_every_report(_):
 
 def read_many_at_once(pool):
     list(pool.map(lambda n: expect(200, "GET", f"/team?person={n + 1}"), range(32)))
+
+
+def read_the_deepest_history(_):
+    account = expect(201, "POST", "/accounts", {"name": "Top", "role": "manager", "person": 1})
+    token = expect(201, "POST", f"/accounts/{account['id']}/token")["token"]
+    expect(201, "POST", "/records", bundle(45, [change("set_reporting_line", 1)]))
+    expect(201, "POST", "/records", bundle(47, [report(1, 0)]))
+
+    def runs_seen(token):
+        spells = expect(200, "GET", f"/positions/p{POSITIONS - 1}/history", token=token)["spells"]
+        return [(spell["from"], spell["through"]) for spell in spells]
+
+    assert runs_seen(TOKEN) == [(day(-20), day(4)), (day(5), None)]
+    assert runs_seen(token) == [(day(-20), day(4)), (day(5), day(44)), (day(47), None)]
 
 
 def race_halves_of_a_loop(pool):
@@ -187,9 +201,9 @@ try:
         wait_for(port)
     with ThreadPoolExecutor(16) as pool:
         for stage in [build_one_long_chain, approve_the_largest_bundle, refuse_the_longest_loop,
-                      read_every_report, read_many_at_once, race_halves_of_a_loop,
-                      carry_out_the_largest_replans, race_moves_in_opposite_orders,
-                      revoke_a_token_that_keeps_writing]:
+                      read_every_report, read_many_at_once, read_the_deepest_history,
+                      race_halves_of_a_loop, carry_out_the_largest_replans,
+                      race_moves_in_opposite_orders, revoke_a_token_that_keeps_writing]:
             began = time.monotonic()
             stage(pool)
             print(f"{stage.__name__}: {time.monotonic() - began:.1f} s", flush=True)
