@@ -56,11 +56,17 @@ pub fn of_position(edit tx: Tx, code: Code) -> List<PositionRecord> {
   tx.all<PositionRecord>("select * from {access.position_records()} where code = {code}")
 }
 
-// Every position's links that hold on that day or later.
+// Every position's links that hold on that day or later. A run of records that only differ in their
+// titles or departments gives one link, since a replan may leave millions of those.
 pub fn links_from(edit tx: Tx, day: Date) -> List<Link> {
   tx.all<Link>("""
-    select code, starts_on, ends_on, reports_to, holder from {access.position_records()}
-    where ends_on is null or ends_on > {day}
+    select code, lower(run) as starts_on, upper(run) as ends_on, reports_to, holder
+    from (
+      select code collate "C", reports_to, holder,
+        unnest(range_agg(daterange(starts_on, ends_on))) as run
+      from {access.position_records()}
+      where ends_on is null or ends_on > {day}
+      group by 1, 2, 3) as runs
     """)
 }
 
