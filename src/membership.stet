@@ -3,8 +3,11 @@
 import error
 import sql { Row }
 import time { Date }
+import ./chart { Chart }
 import ./fields { Code, PersonId }
 import ./history { PositionRecord }
+import ./spells { count_on, say }
+import ./teams
 
 // The part of a position's record that decides whose team it's in.
 pub data Link is Row {
@@ -19,6 +22,55 @@ fn Link.covers(self, day: Date) -> Bool {
   @starts_on <= day and not (@ends_on is some(end) and end <= day)
 }
 
+spec fn agree(links: [Link], chart: Chart, day: Date) -> Bool {
+  every link in links {
+    if link.covers(day) {
+      chart.positions().get(link.code) is some(position)
+        and position.reports_to == link.reports_to
+        and position.holder == link.holder
+    }
+  }
+}
+
+// `is_in_team` is what the manager's team would show that day, in any chart that has these links.
+spec fn is_settled(
+  links: [Link],
+  code: Code,
+  manager: PersonId,
+  day: Date,
+  is_in_team: Bool,
+) -> Bool {
+  every chart: Chart {
+    every team: List<Code> {
+      if agree(links, chart, day) and teams.is_team_of(chart, manager, team) {
+        team.has(code) == is_in_team
+      }
+    }
+  }
+}
+
+spec fn may_be_seen(part: PositionRecord, links: [Link], manager: PersonId, today: Date) -> Bool {
+  every day: Date {
+    if today <= day and part.covers(day) { is_settled(links, part.code, manager, day, true) }
+  }
+}
+
+spec fn is_hidden(
+  record: PositionRecord,
+  day: Date,
+  links: [Link],
+  manager: PersonId,
+  today: Date,
+) -> Bool {
+  is_settled(links, record.code, manager, max(day, today), false)
+}
+
+spec fn is_part_of(part: PositionRecord, whole: PositionRecord) -> Bool {
+  part.code == whole.code and part.position == whole.position and every day: Date {
+    if part.covers(day) { whole.covers(day) }
+  }
+}
+
 // Cuts out of `records` each day after today on which their position isn't in the manager's team.
 // `links` has to have all that hold today or later.
 pub fn visible_parts(
@@ -27,9 +79,51 @@ pub fn visible_parts(
   manager: PersonId,
   today: Date,
 ) -> List<PositionRecord> {
+  // A manager never sees a plan for a position on a day when it isn't in their team.
+  claim if succeeds {
+    every part in result { may_be_seen(part, links, manager, today) }
+  }
+
+  // A day is only left out if the position is outside the team then, or today for a day in the
+  // past.
+  claim if succeeds {
+    every record in records {
+      every day: Date {
+        if record.covers(day) {
+          say(result, day, record.position) or is_hidden(record, day, links, manager, today)
+        }
+      }
+    }
+  }
+
+  // The parts say nothing that the records don't, and don't overlap unless those do.
+  claim if succeeds {
+    every part in result {
+      any record in records { is_part_of(part, record) }
+    }
+  }
+
+  claim if succeeds {
+    every day: Date { count_on(result, day) <= count_on(records, day) }
+  }
+
   by_code = links.group_by(link => link.code)
   var parts = List<PositionRecord>()
-  for record in records {
+  for at, record in records {
+    invariant every part in parts { may_be_seen(part, links, manager, today) }
+    invariant every part in parts {
+      any whole in records { is_part_of(part, whole) }
+    }
+
+    invariant every day: Date { count_on(parts, day) <= count_on(records[..at], day) }
+    invariant every done in records[..at] {
+      every day: Date {
+        if done.covers(day) {
+          say(parts, day, done.position) or is_hidden(done, day, links, manager, today)
+        }
+      }
+    }
+
     if record.ends_on is some(end) and end <= today {
       parts.push(record)
       continue
@@ -37,7 +131,32 @@ pub fn visible_parts(
 
     var starts_on = record.starts_on
     loop {
-      found = standing(by_code, record.code, manager, max(starts_on, today))
+      invariant record.covers(starts_on) and record.covers(max(starts_on, today))
+      invariant every part in parts { may_be_seen(part, links, manager, today) }
+      invariant every part in parts {
+        any whole in records { is_part_of(part, whole) }
+      }
+
+      invariant every day: Date {
+        count_on(parts, day)
+          <= count_on(records[..at], day) + if record.starts_on <= day < starts_on { 1 } else { 0 }
+      }
+
+      invariant every done in records[..at] {
+        every day: Date {
+          if done.covers(day) {
+            say(parts, day, done.position) or is_hidden(done, day, links, manager, today)
+          }
+        }
+      }
+
+      invariant every day: Date {
+        if record.starts_on <= day < starts_on {
+          say(parts, day, record.position) or is_hidden(record, day, links, manager, today)
+        }
+      }
+
+      found = standing(by_code, record.code, manager, max(starts_on, today), proof_only(links))
       ends_on = earlier(found.ends_on, record.ends_on)
       if found.is_in_team { parts.push(PositionRecord { ..record, starts_on, ends_on }) }
       if ends_on == record.ends_on { break }
@@ -51,9 +170,42 @@ pub fn visible_parts(
 // The answer stays the same at least until the day before `ends_on`, or forever if that's none.
 data Standing { is_in_team: Bool, ends_on: Date? }
 
-fn standing(by_code: Map<Code, List<Link>>, code: Code, manager: PersonId, day: Date) -> Standing {
+fn standing(
+  by_code: Map<Code, List<Link>>,
+  code: Code,
+  manager: PersonId,
+  day: Date,
+  links: ProofOnly<[Link]>,
+) -> Standing {
+  proved require every key, group in by_code {
+    every link in group { link.code == key and links.has(link) }
+  }
+
+  claim if succeeds { is_before(day, result.ends_on) }
+  claim if succeeds {
+    every later: Date {
+      if day <= later and is_before(later, result.ends_on) {
+        is_settled(links, code, manager, later, result.is_in_team)
+      }
+    }
+  }
+
   var next = code, ends_on: Date? = none
   for _ in 0..by_code.size {
+    invariant is_before(day, ends_on)
+    invariant every later: Date {
+      every chart: Chart {
+        every team: List<Code> {
+          if day <= later
+              and is_before(later, ends_on)
+              and agree(links, chart, later)
+              and teams.is_team_of(chart, manager, team) {
+            team.has(code) == team.has(next)
+          }
+        }
+      }
+    }
+
     link = (by_code.get(next) else break).first_where(each => each.covers(day)) else break
     ends_on = earlier(ends_on, link.ends_on)
     if link.holder == manager { return Standing { is_in_team: true, ends_on } }
@@ -62,6 +214,8 @@ fn standing(by_code: Map<Code, List<Link>>, code: Code, manager: PersonId, day: 
 
   fail error.other("the records for {day} are damaged: a reporting line loops or leads nowhere")
 }
+
+spec fn is_before(day: Date, end: Date?) -> Bool { not (end is some(date) and date <= day) }
 
 // None is later than any date.
 fn earlier(first: Date?, second: Date?) -> Date? {

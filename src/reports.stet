@@ -230,6 +230,14 @@ fn show_headcount(_: Planner, edit tx: Tx, period: Period) -> Headcount {
 data History is Json { code: Code, spells: List<SpellView> }
 
 fn show_history(viewer: Viewer, edit tx: Tx, code: Code) -> History {
+  claim if succeeds {
+    any records_for(_, asker, asked) returned shown {
+      asker == viewer and asked == code and any views.spells_of(_, given) returned spells {
+        given == shown and result.spells == spells and not shown.is_empty()
+      }
+    }
+  }
+
   shown = records_for(edit tx, viewer, code)
   if shown.is_empty() { fail error.not_found() }
   History { code, spells: views.spells_of(edit tx, shown) }
@@ -238,6 +246,21 @@ fn show_history(viewer: Viewer, edit tx: Tx, code: Code) -> History {
 // A manager gets none unless the position is in their team today. They're cut before they're joined
 // into spells, so that not even a spell's end tells of another team's plans.
 fn records_for(edit tx: Tx, viewer: Viewer, code: Code) -> List<PositionRecord> {
+  claim if succeeds and viewer.sees_everyone {
+    any records.of_position(_, asked) returned saved { asked == code and result == saved }
+  }
+
+  claim if succeeds and not viewer.sees_everyone and not result.is_empty() {
+    any membership.visible_parts(given, links, manager, today) returned parts {
+      result == parts
+        and viewer.person == manager
+        and (any part in parts { part.covers(today) })
+        and (any fields.today() returned now { now == today })
+        and (any records.of_position(_, asked) returned saved { asked == code and given == saved })
+        and any records.links_from(_, day) returned stored { day == today and links == stored }
+    }
+  }
+
   saved = records.of_position(edit tx, code)
   if viewer.sees_everyone { return saved }
 

@@ -1,12 +1,52 @@
 // One position's history, as the runs of days over which it stays the same.
 import time { Date }
 import ./history { PositionRecord }
+import ./sketch { Position }
+
+pub spec fn count_on(records: [PositionRecord], day: Date) -> Int {
+  records.count(record => record.covers(day))
+}
+
+// Whether a record of that day has the position as this.
+pub spec fn say(records: [PositionRecord], day: Date, position: Position) -> Bool {
+  any record in records { record.covers(day) and record.position == position }
+}
+
+// The oldest is first, and none just carries on from the one before.
+spec fn are_whole_runs(spells: [PositionRecord]) -> Bool {
+  every i in 1..spells.size {
+    spells[i - 1].starts_on <= spells[i].starts_on
+      and (spells[i - 1].ends_on != spells[i].starts_on
+        or spells[i - 1].position != spells[i].position)
+  }
+}
 
 // Puts a position's records in order, and joins each to the one before if it only restates it.
 pub fn joined(records: [PositionRecord]) -> List<PositionRecord> {
+  claim are_whole_runs(result)
+  claim every day: Date {
+    every position: Position { say(result, day, position) == say(records, day, position) }
+  }
+
+  // So no two overlap, unless two records do.
+  claim every day: Date { count_on(result, day) == count_on(records, day) }
+
   in_order = records.sorted_by(record => record.starts_on)
   var spells = List<PositionRecord>()
-  for record in in_order {
+  for at, record in in_order {
+    invariant are_whole_runs(spells)
+    invariant if spells.last() is some(last) {
+      every later in in_order[at..] { last.starts_on <= later.starts_on }
+    }
+
+    invariant every day: Date {
+      every position: Position {
+        say(spells, day, position) == say(in_order[..at], day, position)
+      }
+    }
+
+    invariant every day: Date { count_on(spells, day) == count_on(in_order[..at], day) }
+
     if spells.last() is some(last)
         and last.ends_on == record.starts_on
         and last.position == record.position {
@@ -21,6 +61,12 @@ pub fn joined(records: [PositionRecord]) -> List<PositionRecord> {
 
 // It's none if the spell has no end.
 pub fn last_day(spell: PositionRecord) -> Date? {
+  claim every day: Date {
+    spell.covers(day) == (spell.starts_on <= day and not (result is some(last) and last < day))
+  }
+
   end = try spell.ends_on
-  end.plus_days(-1) else panic("a record ends after it starts")
+  eve = end.plus_days(-1) else panic("a record ends after it starts")
+  prove every day: Date { (day <= eve) == (day < end) } by { time.epoch_day_is_monotonic(day, end) }
+  eve
 }

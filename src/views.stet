@@ -62,8 +62,26 @@ pub data SpellView {
 
 pub SpellView is Json { writes_null = true }
 
+spec fn SpellView.shows(self, spell: PositionRecord) -> Bool {
+  @title == spell.position.title
+    and @department == spell.position.department
+    and @reports_to == spell.position.reports_to
+    and @holder?.id == spell.position.holder
+    and every day: Date {
+      spell.covers(day) == (@from <= day and not (@through is some(last) and last < day))
+    }
+}
+
 // `records` are those of one position.
 pub fn spells_of(edit tx: Tx, records: [PositionRecord]) -> List<SpellView> {
+  claim if succeeds {
+    any spells.joined(given) returned runs {
+      given == records
+        and result.size == runs.size
+        and every i in 0..runs.size { result[i].shows(runs[i]) }
+    }
+  }
+
   names = people.names(edit tx, records.filter_map(record => record.position.holder))
   spells.joined(records).map(spell => {
     Position { title, department, reports_to, holder } = spell.position
