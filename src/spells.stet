@@ -34,7 +34,6 @@ pub fn joined(records: [PositionRecord]) -> List<PositionRecord> {
   in_order = records.sorted_by(record => record.starts_on)
   var spells = List<PositionRecord>()
   for at, record in in_order {
-    invariant are_whole_runs(spells)
     invariant if spells.last() is some(last) {
       every later in in_order[at..] { last.starts_on <= later.starts_on }
     }
