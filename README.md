@@ -49,6 +49,7 @@ The roles are manager, planner, personnel and admin, and each may do all that th
 | manager | `GET /team?on=` | The caller's position and all below it. Planners may add `person=` |
 | | `GET /team/compare?from=&to=` | What differs in that team, with `before` and `after` |
 | | `GET /positions/:code/approver?on=` | The nearest filled position above this one |
+| | `GET /positions/:code/history` | The position's spells, past and planned |
 | planner | `GET /chart?on=`, `GET /chart/compare?from=&to=` | The whole company, or what differs in it |
 | | `GET /headcount?from=&to=` | Each department's `starting`, `arrivals`, `departures` and `ending` |
 | | `GET /people`, `GET /bundles?status=&from=`, `GET /bundles/:id` | |
@@ -99,6 +100,17 @@ such as `"move[0]"`. A move is refused as a withdrawal is, or with `same_date`.
 A check saves nothing, and answers with `fits` and any `conflict`. If it's given a period and the replan
 fits, it adds the `headcount` that there would be, and the `differences` that it would make to the chart on `to`.
 
+## Histories
+A history lists a position's `spells`, oldest first. Each is a run of days over which its title, department,
+superior and holder stay the same. `through` is its last day, or null if it has no end.
+
+    api /positions/ceo/history
+
+    {"code":"ceo","spells":[{"from":"2020-01-01","through":null,"title":"CEO","department":"hq","reports_to":null,"holder":{"id":1,"name":"Ada"}}]}
+
+Planners may ask about any code that's open on some date, and a manager about a position that's in their team
+today. Any other code gets 404. A manager gets all of its past, but only the later days on which it's in their team.
+
 ## What's proved, checked and tested
 **Proved,** for every input:
 - No chart that the service works out or shows has a reporting loop, a position in a closed
@@ -121,6 +133,10 @@ fits, it adds the `headcount` that there would be, and the `differences` that it
 - The team routes only fetch a manager their own team, with each position as that day's chart has it.
   For a future date, a manager only gets the approver of a position in that team. If the approver is
   outside it, they only get that position's `code` and `holder`.
+- On every day, a planner's history says just what the position's records do, among those that were read. The
+  spells are oldest first, none just carries on from the one before, and no two overlap unless two records do.
+- A manager's history is made in the same way from parts of those records. By the reporting lines that were
+  read, the position is in their team today and on every later day that's shown, and no such day is left out.
 
 The proofs stop at SQL. They know that a statement was sent, but not which rows it read or wrote.
 
@@ -146,6 +162,9 @@ The database doesn't look for loops or dangling lines, so it wouldn't stop anoth
   approvals, withdrawals and replans, on dates a month apart and on days running.
 - That a replan saves the bundles that it was judged by, and reports the earliest conflict. That its check
   foretells the refusal, or the chart and the headcount. These are compared with the model too.
+- That a history is made from the right records and reporting lines, and so agrees with each day's chart and
+  has no trace of a draft or a withdrawn bundle. That a manager gets one for each position in their team, with
+  all of its past. These are compared with the model too.
 - That a department or a position opens with the details that its bundle gives it, whatever else is
   approved for that date. Only a record or a move that corrects the past may amend them.
 - That an approval, a withdrawal or a replan is saved whole or not at all, through crashes and lost
@@ -164,3 +183,7 @@ computing, and then nothing is saved.
 
 With 20,000 positions, a replan of 8 MiB took a few seconds at most. The largest move, of 100 bundles with
 20,000 changes each on 100 dates, took 28 s of the 30 that a write may take. Its check took 4 s and 1.2 GB.
+
+With 20,000 positions, a history took under 0.1 s. A planner's scans the records, and took under 0.2 s with
+2 million. A manager's also reads the whole company's planned reporting lines. After 100 future bundles of 20,000
+new titles it took 3 to 4 s, and with as many new reporting lines, up to 7 s and 0.8 GB of the 1 GiB that it may use.
