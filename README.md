@@ -112,57 +112,64 @@ Planners may ask about any code that's open on some date, and a manager about a 
 today. Any other code gets 404. A manager gets all of its past, but only the later days on which it's in their team.
 
 ## What's proved, checked and tested
-**Proved,** for every input:
-- No chart that the service works out or shows has a reporting loop, a position in a closed
-  department or under a closed position, or a person in two positions. Any loop that it finds is real.
-- If a replay of some bundles succeeds, those rules hold on every date, whether or not a bundle has
-  that date. No bundle is left out, and a department or a position only changes on a date when a
-  bundle names it.
-- An approval, a record, a withdrawal or a replan only succeeds after such a replay has, and no other
-  route can change which bundles are approved. The replay starts from a chart from before every date
-  that's affected. It has all the bundles that were read under the timeline's lock and all that are being
-  added, and its answer is what's handed on to be saved, along with every change that's added or taken back.
-  A check of a draft or a replan makes the same replay, and only says that it fits if that succeeds.
-- A replan and its check hand every entry to that replay, and nothing else. A move is handed on as the
-  bundle's withdrawal, and the same changes once on the new date.
-- A day's chart has exactly the positions of that day's records, among those that were read.
-- Every line of a headcount report adds up, in a check too. Its `starting` and `ending` are the numbers
-  of filled positions in the charts that the same records give for those dates.
-- A team has the person's position and all below it, once each, and no others. Reporting lines
-  elsewhere make no difference to who is in it. The approver is the nearest filled position above.
-- The team routes only fetch a manager their own team, with each position as that day's chart has it.
-  For a future date, a manager only gets the approver of a position in that team. If the approver is
-  outside it, they only get that position's `code` and `holder`.
-- On every day, a planner's history says just what the position's records do, among those that were read. The
-  spells are oldest first, none just carries on from the one before, and no two overlap unless two records do.
-- A manager's history is made in the same way from parts of those records. By the reporting lines that were
-  read, the position is in their team today and on every later day that's shown, and no such day is left out.
+A *replay* starts from one day's chart and applies the later bundles, a date at a time. Its result is saved as
+dated *rows*, each of which describes one department or position over a run of days. Reads are made from those rows.
 
-The proofs stop at SQL. They know that a statement was sent, but not which rows it read or wrote.
+**Proved,** for every input:
+- No chart has a reporting loop, a position in a closed department or under a closed position, or a
+  person in two positions. Any loop that the service finds is real.
+- If a replay succeeds, those rules hold on every date that it covers, even one with no bundle. No bundle is
+  left out, and a department or a position only changes on a date when a bundle names it.
+- An approval, a record, a withdrawal or a replan only succeeds if its replay does. No other route can change
+  which bundles are approved.
+- That replay starts before the earliest date that's affected. It has the bundles that are being added, and the
+  other approved ones from that date on, which are read under a lock that all such writes take.
+- A replan is judged on all of its entries, and nothing else. A move counts as the bundle's withdrawal, and the
+  same changes once on the new date.
+- A check makes the same replay as the real thing. A replan's check only says `fits` if that succeeds. For a
+  draft's check, passing in the right draft and reporting the result are only tested.
+- A day's chart has exactly the positions of that day's rows. That `GET /chart` shows all of the right day's
+  chart is only tested.
+- Every line of a headcount adds up, in a check too. Its `starting` and `ending` are the numbers of filled
+  positions on those dates.
+- A team has the person's position and all below it, once each, and no others. Reporting lines
+  elsewhere make no difference to who is in it. The team routes only fetch a manager their own team.
+- The approver's position is the nearest filled one above. That the reply names its holder is only tested.
+- For a future date, a manager only gets the approver of a position in their team on that date. If the approver is
+  outside the team, its title, department and superior are left out. The vacant positions that are `skipped` aren't.
+- A planner's history says just what the position's rows do, on every day. The spells are oldest first, each is
+  as long as it can be, and no two overlap unless two rows do.
+- A manager's history is made in the same way, and only for a position that's in their team today. Of the
+  later days, it has just those on which the position is in their team.
+
+These rules share two gaps, which tests cover:
+- The proofs take the rows and bundles that were read as given. They don't show that the right ones are read, or
+  that a replay's result is turned into the right rows, either to save or for a check's headcount.
+- They say what's true when a request succeeds, and not that a good request does.
 
 **Checked on every call:** each of a day's changes can be seen in that day's chart, or the bundle is
-refused. For an opening, that only asks that the department or the position is there. Records that
+refused. For an opening, that only asks that the department or the position is there. Rows that
 break a chart's rules fail the read, and are never shown as a chart.
 
 **Checked by the database at every commit,** whoever writes:
-- No two records of a department or of a position overlap, and nobody holds two positions on one date.
+- No two rows of a department or of a position overlap, and nobody holds two positions on one date.
 - An approved bundle keeps its date and its changes, and can only be withdrawn. A withdrawn one stays
   as it is, and neither can be deleted.
 - A bundle that has been replaced is withdrawn, and it and its one replacement name each other.
 
-An upgrade checks the stored records too, and the server won't start if any overlap. It also
+An upgrade checks the stored rows too, and the server won't start if any overlap. It also
 revokes any token that account 1 has besides `ADMIN_TOKEN`.
 The database doesn't look for loops or dangling lines, so it wouldn't stop another program saving one.
 
 **Only tested:**
-- That the statements read the right bundles and records, that the saved records match the replay,
+- That the statements read the right bundles and rows, that the saved rows match the replay,
   and that a change leaves the rest of its position alone. That bundles which fit are accepted, that a
   check foretells its approval, and that a headcount has the right departments, arrivals and
   departures. For all of these the server is compared with a plain model, over random records, drafts,
   approvals, withdrawals and replans, on dates a month apart and on days running.
 - That a replan saves the bundles that it was judged by, and reports the earliest conflict. That its check
   foretells the refusal, or the chart and the headcount. These are compared with the model too.
-- That a history is made from the right records and reporting lines, and so agrees with each day's chart and
+- That a history is made from the right rows and reporting lines, and so agrees with each day's chart and
   has no trace of a draft or a withdrawn bundle. That a manager gets one for each position in their team, with
   all of its past. These are compared with the model too.
 - That a department or a position opens with the details that its bundle gives it, whatever else is
@@ -171,7 +178,8 @@ The database doesn't look for loops or dangling lines, so it wouldn't stop anoth
   replies, and that no reader sees part of a replan.
 - That any of those which race can't make a loop, or double or lose a moved bundle, and that an edit which
   races an approval isn't approved unseen. Approvals and moves are also raced on two copies of the server.
-- That no write is saved after its token is revoked or replaced, and that a busy token can be revoked.
+- That no write is saved after its token is revoked or replaced, and that a token with four busy writers can
+  be revoked. With hundreds, the revocation sometimes fails and has to be sent again (REVIEWS.md).
 - That a manager's replies are the same with and without a draft and another team's plans.
 - Who the caller is, what each role may do, and what a comparison of two dates lists.
 
@@ -184,6 +192,6 @@ computing, and then nothing is saved.
 With 20,000 positions, a replan of 8 MiB took a few seconds at most. The largest move, of 100 bundles with
 20,000 changes each on 100 dates, took 28 s of the 30 that a write may take. Its check took 4 s and 1.2 GB.
 
-With 20,000 positions, a history took under 0.1 s. A planner's scans the records, and took under 0.2 s with
+With 20,000 positions, a history took under 0.1 s. A planner's scans the rows, and took under 0.2 s with
 2 million. A manager's also reads the whole company's planned reporting lines. After 100 future bundles of 20,000
 new titles it took 3 to 4 s, and with as many new reporting lines, up to 7 s and 0.8 GB of the 1 GiB that it may use.
