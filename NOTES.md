@@ -1,13 +1,5 @@
 # Notes
 
-## Open questions for the owner
-- Should a manager see what's planned for a position once it's no longer in their team? The ticket for
-  histories gives them its whole future, but rule 6 forbids that, so those days are left out. That
-  includes who will follow them in their own position.
-- Should a manager see a position's past from before it was in their team? They do, since they want to
-  know who held it before, and rule 6 already lets them piece the past together. But a history tells them
-  more than approvers do: the title, department and holder of a position that approved for nobody.
-
 ## Rules that must always hold
 1. Nobody ever reports to themselves, directly or through others, on any date.
 2. A bundle or a replan takes effect whole or not at all, even through a crash or a race with another
@@ -21,7 +13,7 @@
    from what approvers tell them. Up to today, they can find any position's approver, and so piece the
    chart together. For a later date, they learn who approves for their own team's positions, and the
    codes of the vacant positions that an approval skips. A position that's in their team today shows
-   them its past, but only those later days on which it's in their team.
+   them its whole past, in whichever team it was, but only those later days on which it's in theirs.
 7. A department or a position has at most one record for any date.
 8. If nothing changes in between, checking a draft gives the answer that approving it would, and
    checking a replan foretells its refusal, or the chart and the headcount that it leaves.
@@ -64,7 +56,7 @@
 - Headcount starts from the chart on `from`, and counts the changes after that day through `to`. A move
   between departments is a departure and an arrival, and a move within one is neither.
 - In a manager's history, a spell ends on the position's last day in their team, just as if it closed.
-  If it comes back, so do its spells.
+  So they don't learn who will follow them in their own. If it comes back, so do its spells.
 - A person is never deleted, and their name isn't dated.
 - An account's role is fixed, and its token works until it's revoked or replaced. So a manager who has
   left keeps their access until an admin revokes it.
