@@ -60,45 +60,57 @@ data Move is json.Json { id: Int, effective_on: Text }
 data Approval is json.Json { id: Int, revision: Int }
 data Record is json.Json { title: Text, effective_on: Text, changes: List<Change> }
 
-// Enters the sample company as of 2027-01-01, and returns the member of personnel staff who did.
-pub fn found_company() -> TestClient {
+// Enters these people, and returns the member of personnel staff who did.
+fn hire(names: [Str]) -> TestClient {
   hana = account("hana", :personnel)
-  for name in ["Ada", "Bo", "Cy", "Di", "Ed"] {
+  for name in names {
     expect hana.post("/people", json.object().put("name", name).finish()).status() == 201
   }
 
+  hana
+}
+
+// Enters the sample company as of 2027-01-01.
+pub fn found_company() -> TestClient {
+  hana = hire(["Ada", "Bo", "Cy", "Di", "Ed"])
   expect record(hana, "2027-01-01", samples.founding()).status() == 201
   hana
 }
 
 // Enters four people and these bundles, which get the ids 1 to 4.
 fn enter_four(bundles: [(Text, List<Change>)]) -> TestClient {
-  hana = account("hana", :personnel)
-  for name in ["Ada", "Bo", "Cy", "Di"] {
-    expect hana.post("/people", json.object().put("name", name).finish()).status() == 201
-  }
-
+  hana = hire(["Ada", "Bo", "Cy", "Di"])
   expect bundles.map(((on, changes)) => record(hana, on, changes).int_at("id")) == [1, 2, 3, 4]
   hana
 }
 
-// A smaller company, with three plans that each rely on the one before. They're bundles 2, 3 and 4.
+// A smaller company, with no lead, and with cfo vacant.
+fn small_founding() -> List<Change> {
+  [
+    open_department("hq"),
+    open_department("eng"),
+    open("ceo", "hq", none),
+    open("cfo", "hq", "ceo"),
+    open("cto", "eng", "ceo"),
+    open("dev", "eng", "cto"),
+    fill("ceo", ada),
+    fill("cto", bo),
+    fill("dev", cy),
+  ]
+}
+
+// Enters five people and the smaller company as of 2020-01-01, and then these records.
+pub fn small_company_with(records: [(Text, List<Change>)]) -> TestClient {
+  hana = hire(["Ada", "Bo", "Cy", "Di", "Ed"])
+  expect record(hana, "2020-01-01", small_founding()).status() == 201
+  for (on, changes) in records { expect record(hana, on, changes).status() == 201 }
+  hana
+}
+
+// That company, with three plans that each rely on the one before. They're bundles 2, 3 and 4.
 pub fn plan_promotion() -> TestClient {
   enter_four([
-    (
-      "2020-01-01",
-      [
-        open_department("hq"),
-        open_department("eng"),
-        open("ceo", "hq", none),
-        open("cfo", "hq", "ceo"),
-        open("cto", "eng", "ceo"),
-        open("dev", "eng", "cto"),
-        fill("ceo", ada),
-        fill("cto", bo),
-        fill("dev", cy),
-      ],
-    ),
+    ("2020-01-01", small_founding()),
     ("2099-04-01", [open("vp", "hq", "ceo")]),
     ("2099-06-01", [vacate("dev", cy), fill("vp", cy)]),
     ("2099-07-01", [fill("dev", di)]),

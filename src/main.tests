@@ -12,7 +12,7 @@ import server/two_worlds
 import ./change { Change }
 import ./clients {
   account, admin, approve, withdraw, draft, found_company, plan_promotion, plan_succession,
-  proposal, record, replan,
+  proposal, record, replan, small_company_with,
 }
 import ./samples {
   ada, bo, close_department, cy, di, ed, fill, move, open_department, rename, report, retitle,
@@ -1442,6 +1442,32 @@ test "a manager isn't shown another team's use of a code that has closed in thei
     ours = dev_spells[..3] + ["2099-07-01 2099-07-31 Senior developer eng cto Di"]
     expect spells_seen(account("bo", :manager, bo), "dev") == ours
     expect spells_seen(hana, "dev") == ours + ["2099-08-02 - DEV hq cfo vacant"]
+  })
+}
+
+test "a manager isn't shown an earlier position that had the same code" {
+  (boss, reopened) = each(("cfo", "2023-01-01"), ("cto", "2022-01-02"))
+  with_server(() => {
+    _ = small_company_with([
+      ("2021-01-01", [samples.open("x", "hq", boss), retitle("x", "Secret"), fill("x", ed)]),
+      ("2022-01-01", [vacate("x", ed), samples.close("x")]),
+      (reopened, [samples.open("x", "eng", "cto"), retitle("x", "Tester")]),
+    ])
+    current = "{reopened} - Tester eng cto vacant"
+    expect spells_seen(account("bo", :manager, bo), "x") == [current]
+    expect spells_seen(account("paul", :planner), "x")
+      == ["2021-01-01 2021-12-31 Secret hq {boss} Ed", current]
+  })
+}
+
+test "a manager is shown the past that today's position had in another team" {
+  with_server(() => {
+    _ = small_company_with([
+      ("2021-01-01", [samples.open("y", "hq", "cfo"), fill("y", ed)]),
+      ("2023-01-01", [report("y", "cto")]),
+    ])
+    expect spells_seen(account("bo", :manager, bo), "y")
+      == ["2021-01-01 2022-12-31 Y hq cfo Ed", "2023-01-01 - Y hq cto Ed"]
   })
 }
 
