@@ -1578,3 +1578,17 @@ test "the server agrees with the model on replans, and a check foretells each" {
     expect trial.replanned["moved"] > 15
   })
 }
+
+test "the server agrees with the model when codes close and are used again" {
+  set_time_limit(5m)
+  seed = each(1..7)
+  with_server(() => {
+    // These are days running, on both sides of today.
+    dates: List<Text> = ["2027-01-01"]
+      + List.filled_by(12, n => "2027-02-{17 + n}")
+      + List.filled_by(4, n => "2027-03-0{1 + n}")
+    var trial = Trial(dates, seed)
+    trial.reuse_codes()
+    trial.compare_reports()
+  })
+}

@@ -194,3 +194,33 @@ fn any_change(edit rng: random.Rng) -> Change {
     else => samples.vacate(position, person)
   }
 }
+
+// Changes that fit `company`, and often open or close the department lab or the position coo.
+pub fn any_turnover(edit rng: random.Rng, company: Company) -> List<Change> {
+  var changes: List<Change> = [samples.retitle("dev", "Title {rng.below(2)}")]
+  has_lab = rng.below(3) > 0
+  if has_lab != company.departments.has("lab") {
+    changes.push(
+      if has_lab { samples.open_department("lab") } else { samples.close_department("lab") }
+    )
+  }
+
+  if has_lab and rng.below(2) == 0 { changes.push(samples.rename("lab", "Name {rng.below(3)}")) }
+
+  (was, has_coo) = (company.posts.get("coo"), rng.below(4) > 0)
+  is_filled = has_coo and rng.below(4) > 0
+  if is_filled != (was?.holder is not none) {
+    changes.push(
+      if is_filled { samples.fill("coo", samples.ed) } else { samples.vacate("coo", samples.ed) }
+    )
+  }
+
+  if not has_coo {
+    return if was is none { changes } else { changes + [samples.close("coo")] }
+  }
+
+  if was is none { changes.push(samples.open("coo", "hq", none)) }
+  changes.push(samples.move("coo", if has_lab and rng.below(4) > 0 { "lab" } else { "hq" }))
+  changes.push(samples.report("coo", positions[rng.below(5)]))
+  changes
+}

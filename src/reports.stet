@@ -14,6 +14,7 @@ import ./history { PositionRecord }
 import ./membership
 import ./people
 import ./records
+import ./spells
 import ./teams
 import ./views { DepartmentView, PersonView, PositionView, SpellView }
 
@@ -232,8 +233,8 @@ data History is Json { code: Code, spells: List<SpellView> }
 fn show_history(viewer: Viewer, edit tx: Tx, code: Code) -> History {
   claim if succeeds {
     any records_for(_, asker, asked) returned shown {
-      asker == viewer and asked == code and any views.spells_of(_, given) returned spells {
-        given == shown and result.spells == spells and not shown.is_empty()
+      asker == viewer and asked == code and any views.spells_of(_, given) returned listed {
+        given == shown and result.spells == listed and not shown.is_empty()
       }
     }
   }
@@ -258,6 +259,18 @@ fn records_for(edit tx: Tx, viewer: Viewer, code: Code) -> List<PositionRecord> 
         and (any fields.today() returned now { now == today })
         and (any records.of_position(_, asked) returned saved { asked == code and given == saved })
         and any records.links_from(_, day) returned stored { day == today and links == stored }
+    }
+  }
+
+  // A code is closed for at least a day between two positions. So a manager is shown nothing of an
+  // earlier one if it's been open ever since each day that they're shown.
+  claim if succeeds and not viewer.sees_everyone {
+    every part in result {
+      any records.of_position(_, _) returned saved {
+        any fields.today() returned today {
+          spells.is_open_throughout(saved, part.starts_on, today)
+        }
+      }
     }
   }
 

@@ -12,6 +12,14 @@ pub spec fn say(records: [PositionRecord], day: Date, position: Position) -> Boo
   any record in records { record.covers(day) and record.position == position }
 }
 
+pub spec fn is_open_throughout(records: [PositionRecord], first: Date, last: Date) -> Bool {
+  every day: Date {
+    if first <= day <= last {
+      any record in records { record.covers(day) }
+    }
+  }
+}
+
 // The oldest is first, and none just carries on from the one before.
 spec fn are_whole_runs(spells: [PositionRecord]) -> Bool {
   every i in 1..spells.size {

@@ -103,6 +103,16 @@ fn Trial.decide(edit self) {
   }
 }
 
+// Enters a record for each day in turn, so that codes close and are used again.
+pub fn Trial.reuse_codes(edit self) {
+  for day in 1..@dates.size {
+    company = model.company_on(@approved, day) else panic("what's approved fits")
+    changes = model.any_turnover(edit @rng, company)
+    id = clients.record(@staff, @dates[day], changes).int_at("id")
+    @approved.push(Plan { id, day, changes })
+  }
+}
+
 // ## Replanning
 
 // Checks a replan and then sends it. The check has to foretell it, and both to agree with the
@@ -251,7 +261,13 @@ fn Trial.compare_histories(edit self, days: [Company], code: Str) {
   for (person, manager) in copy @managers {
     may_ask = days[now].is_in_team(code, person)
     seen = List.filled_by<Post?>(days.size, day => {
-      if may_ask and (day < now or days[day].is_in_team(code, person)) { whole[day] } else { none }
+      is_shown = if day < now {
+        whole[day..now].all(post => post is not none)
+      } else {
+        days[day].is_in_team(code, person)
+      }
+
+      if may_ask and is_shown { whole[day] } else { none }
     })
 
     @compare_history(manager, code, model.spells(seen))
