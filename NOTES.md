@@ -23,6 +23,7 @@
 11. Each spell of a position's history agrees with the chart on every day that it covers, and no two
     overlap.
 12. Drafts and withdrawn bundles leave no trace in a history.
+13. A manager's history tells them nothing about an earlier position that had the same code.
 
 ## Other rules
 - Personnel staff approve bundles. Planners only draft and check.

@@ -109,7 +109,8 @@ superior and holder stay the same. `through` is its last day, or null if it has 
     {"code":"ceo","spells":[{"from":"2020-01-01","through":null,"title":"CEO","department":"hq","reports_to":null,"holder":{"id":1,"name":"Ada"}}]}
 
 Planners may ask about any code that's open on some date, and a manager about a position that's in their team
-today. Any other code gets 404. A manager gets all of its past, but only the later days on which it's in their team.
+today. Any other code gets 404. Planners get every use of the code. A manager gets all of the past since today's
+position opened, but only the later days on which it's in their team.
 
 ## What's proved, checked and tested
 A *replay* starts from one day's chart and applies the later bundles, a date at a time. Its result is saved as
@@ -140,7 +141,8 @@ dated *rows*, each of which describes one department or position over a run of d
 - A planner's history says just what the position's rows do, on every day. The spells are oldest first, each is
   as long as it can be, and no two overlap unless two rows do.
 - A manager's history is made in the same way, and only for a position that's in their team today. Of the
-  later days, it has just those on which the position is in their team.
+  later days, it has just those on which the position is in their team. It has nothing from before the last day on
+  which the code had no row.
 
 These rules share two gaps, which tests cover:
 - The proofs take the rows and bundles that were read as given. They don't show that the right ones are read, or
@@ -171,7 +173,8 @@ The database doesn't look for loops or dangling lines, so it wouldn't stop anoth
   foretells the refusal, or the chart and the headcount. These are compared with the model too.
 - That a history is made from the right rows and reporting lines, and so agrees with each day's chart and
   has no trace of a draft or a withdrawn bundle. That a manager gets one for each position in their team, with
-  all of its past. These are compared with the model too.
+  all of its past, and that a day with no row lies between two positions of one code. These are compared with the
+  model too.
 - That a department or a position opens with the details that its bundle gives it, whatever else is
   approved for that date. Only a record or a move that corrects the past may amend them.
 - That an approval, a withdrawal or a replan is saved whole or not at all, through crashes and lost

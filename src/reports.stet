@@ -257,13 +257,17 @@ fn records_for(edit tx: Tx, viewer: Viewer, code: Code) -> List<PositionRecord> 
         and viewer.person == manager
         and (any part in parts { part.covers(today) })
         and (any fields.today() returned now { now == today })
-        and (any records.of_position(_, asked) returned saved { asked == code and given == saved })
+        and (any records.of_position(_, asked) returned saved {
+          asked == code
+            and given
+              == saved.filter(record => record.starts_on >= spells.last_opening(saved, today))
+        })
         and any records.links_from(_, day) returned stored { day == today and links == stored }
     }
   }
 
-  // A code is closed for at least a day between two positions. So a manager is shown nothing of an
-  // earlier one if it's been open ever since each day that they're shown.
+  // A manager is shown nothing of an earlier position, since the code has been open ever since each
+  // day that they're shown.
   claim if succeeds and not viewer.sees_everyone {
     every part in result {
       any records.of_position(_, _) returned saved {
@@ -279,6 +283,8 @@ fn records_for(edit tx: Tx, viewer: Viewer, code: Code) -> List<PositionRecord> 
 
   me = viewer.person else return []
   today = fields.today()
-  parts = membership.visible_parts(saved, records.links_from(edit tx, today), me, today)
+  opened = spells.last_opening(saved, today)
+  current = saved.filter(record => record.starts_on >= opened)
+  parts = membership.visible_parts(current, records.links_from(edit tx, today), me, today)
   if parts.any(part => part.covers(today)) { parts } else { [] }
 }

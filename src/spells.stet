@@ -12,9 +12,10 @@ pub spec fn say(records: [PositionRecord], day: Date, position: Position) -> Boo
   any record in records { record.covers(day) and record.position == position }
 }
 
-pub spec fn is_open_throughout(records: [PositionRecord], first: Date, last: Date) -> Bool {
+// On each day from `first` until the day before `end`.
+pub spec fn is_open_throughout(records: [PositionRecord], first: Date, end: Date) -> Bool {
   every day: Date {
-    if first <= day <= last {
+    if first <= day < end {
       any record in records { record.covers(day) }
     }
   }
@@ -64,6 +65,28 @@ pub fn joined(records: [PositionRecord]) -> List<PositionRecord> {
   }
 
   spells
+}
+
+// The day on which the position that's open today opened. A code is closed for at least a day
+// between two positions, so any record that starts before then is of an earlier one.
+pub fn last_opening(records: [PositionRecord], today: Date) -> Date {
+  claim result <= today and is_open_throughout(records, result, today)
+  claim every record in records {
+    if record.starts_on < result { record.ends_on is some(end) and end < result }
+  }
+
+  newest_last = records.sorted_by(record => record.starts_on)
+  var opened = today
+  for at, record in reverse newest_last {
+    invariant opened <= today and is_open_throughout(records, opened, today)
+    invariant every later in newest_last[at..] {
+      if later.starts_on < opened { later.ends_on is some(end) and end < opened }
+    }
+
+    if not (record.ends_on is some(end) and end < opened) { opened = min(opened, record.starts_on) }
+  }
+
+  opened
 }
 
 // It's none if the spell has no end.

@@ -18,3 +18,9 @@ test "records that say the same are joined in any order, but not across a gap or
   away_for_a_day = [held(1, 1, 9), held(none, 9, 10), held(1, 10, none)]
   expect joined(away_for_a_day) == away_for_a_day
 }
+
+test "a position's opening is found in any order, and not across a day when its code was closed" {
+  records = [held(1, 10, 15), held(2, 1, 4), held(3, 16, none), held(none, 5, 10)]
+  expect [1, 3, 5, 9, 10, 14, 16, 30].map(day => Int(last_opening(records, in_april(day)).day))
+    == [1, 1, 5, 5, 5, 5, 16, 16]
+}
