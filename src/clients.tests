@@ -31,6 +31,16 @@ pub fn draft(planner: TestClient, on: Str, changes: List<Change>) -> Int {
   planner.post("/bundles", proposal(on, changes)).int_at("id")
 }
 
+// The body of an edit to a draft.
+pub fn edit_of(revision: Int, on: Str, changes: List<Change>) -> Text {
+  json.object()
+    .put("title", "A plan")
+    .put("effective_on", on)
+    .put("changes", changes)
+    .put("revision", revision)
+    .finish()
+}
+
 pub fn approve(staff: TestClient, id: Int, revision: Int = 1) -> Reply {
   staff.post("/bundles/{id}/approve", json.object().put("revision", revision).finish())
 }

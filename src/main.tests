@@ -11,7 +11,7 @@ import server/test_db
 import server/two_worlds
 import ./change { Change }
 import ./clients {
-  account, admin, approve, withdraw, draft, found_company, plan_promotion, plan_succession,
+  account, admin, approve, withdraw, draft, edit_of, found_company, plan_promotion, plan_succession,
   proposal, record, replan, small_company_with,
 }
 import ./samples {
@@ -279,6 +279,55 @@ test "a planner drafts, edits and discards a bundle, and the chart doesn't chang
 
     expect paul.delete("/bundles/{id}").status() == 204
     expect paul.delete("/bundles/{id}").status() == 404
+  })
+}
+
+fn draft_is(planner: TestClient, id: Int, revision: Int, changes: List<Change>) -> Bool {
+  saved = planner.get("/bundles/{id}")
+  saved.int_at("revision") == revision and saved.json_at("changes") == json.encode(changes)
+}
+
+test "an edit is only saved over the revision that it names" {
+  with_server(() => {
+    (hana, paul, on) = (small_company_with([]), account("paul", :planner), "2099-02-01")
+    (ceo, cfo, cto) =
+      (retitle("ceo", "Chief"), retitle("cfo", "Treasurer"), retitle("cto", "Maker"))
+    id = draft(paul, on, [ceo])
+    path = "/bundles/{id}"
+    expect paul.put(path, proposal(on, [ceo, cto])).status() == 400
+    expect paul.put(path, edit_of(1, on, [ceo, cfo])).int_at("revision") == 2
+
+    late = hana.put(path, edit_of(1, on, [ceo, cto]))
+    expect late.status() == 409 and late.text_at("code") == "wrong_revision"
+    expect hana.put(path, proposal(on, [ceo, cto])).status() == 400
+    expect draft_is(paul, id, 2, [ceo, cfo])
+
+    statuses = tasks.map_index(8, i => {
+      paul.put(path, edit_of(2, on, [retitle("dev", "Grade {i}")])).status()
+    })
+
+    expect statuses.sorted() == [200] + List.filled(7, 409)
+    expect draft_is(paul, id, 3, [retitle("dev", "Grade {statuses.find(200) else -1}")])
+
+    expect approve(hana, id, revision: 3).status() == 200
+    expect paul.put(path, edit_of(1, on, [ceo])).text_at("code") == "wrong_status"
+    for other in ["/bundles", "/records"] {
+      expect hana.post(other, edit_of(1, on, [cto])).status() == 400
+    }
+  })
+}
+
+test "an edit's other refusals come before a wrong or a missing revision" {
+  revision = each(`"revision":7,`, "")
+  with_server(() => {
+    hana = found_company()
+    id = draft(hana, "2027-04-01", [fill("lead", ed)])
+    body = proposal("2027-04-01", [fill("lead", ed)]).replace(`"title"`, revision + `"title"`)
+    expect hana.put("/bundles/99", body).status() == 404
+    expect hana.put("/bundles/1", body).text_at("code") == "wrong_status"
+    expect hana.put("/bundles/{id}", body.replace("04-01", "02-28")).text_at("code")
+      == "date_passed"
+    expect hana.put("/bundles/{id}", body.replace(":5", ":99")).text_at("code") == "unknown_person"
   })
 }
 
