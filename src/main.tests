@@ -2,6 +2,7 @@
 // clock starts on 2027-03-01.
 import json
 import keys { FakeKeys }
+import random
 import sql
 import tasks
 import server/access_test { Customer }
@@ -532,6 +533,46 @@ test "of two withdrawals at once that together leave a loop, just one succeeds" 
     expect record(hana, "2027-06-01", [report("cto", "dev")]).status() == 201
     expect race(() => withdraw(hana, first), () => withdraw(hana, second)).sorted() == [200, 409]
     expect hana.get("/chart?on=2027-06-01").status() == 200
+  })
+}
+
+test "whoever edits a draft, from whichever revision, it keeps every change that was accepted" {
+  seed = each(1..4)
+  with_server(() => {
+    planners = [found_company(), account("paul", :planner), admin()]
+    var rng = random.new(seed), kept: List<Change> = [retitle("dev", "Grade 0")]
+    id = draft(planners[0], "2027-04-01", kept)
+    for n in 1..40 {
+      // Each revision has one more change than the last. This may name one that's still to come.
+      base = kept.size + 1 - rng.below(4)
+      changes = kept.first_items(max(base, 0)) + [retitle("dev", "Grade {n}")]
+      is_named = rng.below(4) > 0
+      body = if is_named {
+        edit_of(base, "2027-04-01", changes)
+      } else {
+        proposal("2027-04-01", changes)
+      }
+
+      status = planners[rng.below(3)].put("/bundles/{id}", body).status()
+      expect status == if not is_named { 400 } else if base == kept.size { 200 } else { 409 }
+      if status == 200 { kept.push(retitle("dev", "Grade {n}")) }
+      expect draft_is(planners[0], id, kept.size, kept)
+    }
+  })
+}
+
+test "of two edits of one revision at once, just one is saved" {
+  set_time_limit(5m)
+  with_server(() => {
+    (hana, paul) = (found_company(), account("paul", :planner))
+    id = draft(paul, "2027-04-01", [fill("lead", ed)])
+    titles = [retitle("lead", "Chief"), retitle("dev", "Analyst")]
+    statuses = race(
+      () => hana.put("/bundles/{id}", edit_of(1, "2027-04-01", [titles[0]])),
+      () => paul.put("/bundles/{id}", edit_of(1, "2027-04-01", [titles[1]])),
+    )
+    expect statuses.sorted() == [200, 409]
+    expect draft_is(paul, id, 2, [titles[if statuses[0] == 200 { 0 } else { 1 }]])
   })
 }
 
