@@ -24,6 +24,7 @@
     overlap.
 12. Drafts and withdrawn bundles leave no trace in a history.
 13. A manager's history tells them nothing about an earlier position that had the same code.
+14. No edit of a draft is saved over a revision that its caller didn't name.
 
 ## Other rules
 - Personnel staff approve bundles. Planners only draft and check.
@@ -43,6 +44,8 @@
 - A draft isn't checked against the timeline when it's saved, and only a replan or its check tries it
   with other drafts. Its date has to be today or later. Any planner may edit or discard it, and
   `drafted_by` is its last editor.
+- An edit's other refusals come before 409 `wrong_revision`, and also before the 400 for having no `revision`.
+  Discarding a draft takes no revision.
 - An approved bundle can't be edited. Moving one withdraws it and records a copy on the new date, which
   the caller has drafted and approved. A withdrawn bundle is kept, and can't be approved again.
 - A replan is judged only by the timeline that it leaves, and never by a state in between. Withdrawing

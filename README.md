@@ -53,7 +53,8 @@ The roles are manager, planner, personnel and admin, and each may do all that th
 | planner | `GET /chart?on=`, `GET /chart/compare?from=&to=` | The whole company, or what differs in it |
 | | `GET /headcount?from=&to=` | Each department's `starting`, `arrivals`, `departures` and `ending` |
 | | `GET /people`, `GET /bundles?status=&from=`, `GET /bundles/:id` | |
-| | `POST /bundles`, `PUT /bundles/:id`, `DELETE /bundles/:id` | Drafts: `{title, effective_on, changes}` |
+| | `POST /bundles`, `DELETE /bundles/:id` | Drafts: `{title, effective_on, changes}` |
+| | `PUT /bundles/:id` | The same, and the `revision` that the editor read. Any but the current one gets 409 |
 | | `GET /bundles/:id/check` | Whether a draft fits the timeline as it is now |
 | | `POST /replans/check?from=&to=` | Whether a replan fits, and what it would change |
 | personnel | `POST /bundles/:id/approve` | Approves the `{revision}` that the approver read |
@@ -129,6 +130,7 @@ dated *rows*, each of which describes one department or position over a run of d
   same changes once on the new date.
 - A check makes the same replay as the real thing. A replan's check only says `fits` if that succeeds. For a
   draft's check, passing in the right draft and reporting the result are only tested.
+- An edit of a draft only succeeds if it names the revision that was read under the draft's lock.
 - A day's chart has exactly the positions of that day's rows. That `GET /chart` shows all of the right day's
   chart is only tested.
 - Every line of a headcount adds up, in a check too. Its `starting` and `ending` are the numbers of filled
@@ -181,6 +183,7 @@ The database doesn't look for loops or dangling lines, so it wouldn't stop anoth
   replies, and that no reader sees part of a replan.
 - That any of those which race can't make a loop, or double or lose a moved bundle, and that an edit which
   races an approval isn't approved unseen. Approvals and moves are also raced on two copies of the server.
+- That a refused edit saves nothing, and that of several edits of one revision at once, just one is saved.
 - That no write is saved after its token is revoked or replaced, and that a token with four busy writers can
   be revoked. With hundreds, the revocation sometimes fails and has to be sent again (REVIEWS.md).
 - That a manager's replies are the same with and without a draft and another team's plans.

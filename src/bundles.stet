@@ -103,16 +103,32 @@ fn draft(planner: Drafter, edit tx: Tx, new: Proposal) -> Created<Summary> {
     """)))
 }
 
-fn redraft(planner: Drafter, edit tx: Tx, id: Int, new: Proposal) -> Summary {
+// `revision` is the one that the editor read. It's needed, but an edit's other refusals come first.
+data Edit is Json { proposal: format.Flat<Proposal>, revision: Int? }
+
+fn redraft(planner: Drafter, edit tx: Tx, id: Int, sent: Edit) -> Summary {
+  claim if succeeds {
+    any lock_draft(_, _, locked) returned current {
+      locked == id and sent.revision == current.revision
+    }
+  }
+
+  new = sent.proposal.value
   check_not_past(new.effective_on)
   check_people(edit tx, new)
+  current = lock_draft(edit tx, planner, id)
+  check_revision(current, error.check_field("revision", sent.revision, "is needed"))
   changes = new.stored_changes()
-  tx.execute_one<Summary>("""
+  row.required(tx.execute_one<Summary>("""
     update {access.drafts(planner)}
     set title = {new.title}, effective_on = {new.effective_on}, changes = {changes},
       drafted_by = {planner.account}, revision = revision + 1
     where id = {id} returning *
-    """)
+    """))
+}
+
+fn lock_draft(edit tx: Tx, planner: Drafter, id: Int) -> Summary {
+  tx.find_for_update<Summary>(access.drafts(planner), id)
     else fail no_such_draft(edit tx, planner, id)
 }
 
@@ -128,6 +144,12 @@ fn no_such_draft(edit tx: Tx, planner: Drafter, id: Int) -> error.Error {
 
 fn wrong_status(status: Status) -> error.Error {
   error.conflict("The bundle's status is {status}.", code: "wrong_status")
+}
+
+fn check_revision(bundle: Summary, revision: Int) {
+  if bundle.revision != revision {
+    fail error.conflict("The draft is at revision {bundle.revision}.", code: "wrong_revision")
+  }
 }
 
 fn check_not_past(day: Day) {
@@ -162,10 +184,7 @@ fn check_approvable(bundle: Summary) {
 
 pub fn Stored.approval(self, revision: Int) -> Decision {
   check_approvable(@summary)
-  if @summary.revision != revision {
-    fail error.conflict("The draft is at revision {@summary.revision}.", code: "wrong_revision")
-  }
-
+  check_revision(@summary, revision)
   @decision(:approval)
 }
 

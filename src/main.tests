@@ -82,7 +82,7 @@ test "no write is carried out after its token has been revoked or replaced" {
       ("PUT", "/people/1", `{"name":"Eve"}`),
       ("POST", "/records", plan),
       ("POST", "/bundles", plan),
-      ("PUT", "/bundles/{id}", plan),
+      ("PUT", "/bundles/{id}", edit_of(1, "2027-04-01", [retitle("lead", "Chief")])),
       ("DELETE", "/bundles/{id}", `{    }`),
       ("POST", "/bundles/{id}/approve", `{"revision":1}`),
       ("POST", "/bundles/1/withdraw", `{    }`),
@@ -131,7 +131,7 @@ fn set_up_roles(name: Str) -> Customer {
   id = draft(planner, "2027-04-01", [retitle(code, "A secret title")])
   expect approve(staff, id).status() == 200 and withdraw(staff, id).status() == 200
   kept = draft(planner, "2027-04-01", [retitle(code, "A first thought")])
-  secret = proposal("2027-04-01", [retitle(code, "A secret title")])
+  secret = edit_of(1, "2027-04-01", [retitle(code, "A secret title")])
   expect planner.put("/bundles/{kept}", secret).status() == 200
   expect planner.get("/bundles/{kept}/check").status() == 200
   expect record(staff, "2027-02-01", [retitle(code, "Head")]).status() == 201
@@ -269,7 +269,7 @@ test "a planner drafts, edits and discards a bundle, and the chart doesn't chang
     (hana, paul) = (found_company(), account("paul", :planner))
     before = hana.get("/chart?on=2028-01-01").body
     id = draft(paul, "2027-04-01", [report("dev", "cfo")])
-    edited = paul.put("/bundles/{id}", proposal("2027-05-01", [fill("lead", ed)]))
+    edited = paul.put("/bundles/{id}", edit_of(1, "2027-05-01", [fill("lead", ed)]))
     expect edited.int_at("revision") == 2 and edited.text_at("effective_on") == "2027-05-01"
     expect paul.get("/bundles/{id}").json_at("changes")
       == `[{"type":"fill_position","position":"lead","person":5}]`
@@ -325,6 +325,7 @@ test "an edit's other refusals come before a wrong or a missing revision" {
     id = draft(hana, "2027-04-01", [fill("lead", ed)])
     body = proposal("2027-04-01", [fill("lead", ed)]).replace(`"title"`, revision + `"title"`)
     expect hana.put("/bundles/99", body).status() == 404
+    expect hana.put("/bundles/99", body.replace(`"title"`, `"typo":1,"title"`)).status() == 400
     expect hana.put("/bundles/1", body).text_at("code") == "wrong_status"
     expect hana.put("/bundles/{id}", body.replace("04-01", "02-28")).text_at("code")
       == "date_passed"
@@ -468,7 +469,7 @@ test "a draft isn't approved if it was edited unseen, or its date has passed" {
   with_server(() => {
     hana = found_company()
     id = draft(hana, "2027-03-01", [fill("lead", ed)])
-    expect hana.put("/bundles/{id}", proposal("2027-03-01", [vacate("dev", cy)])).status() == 200
+    expect hana.put("/bundles/{id}", edit_of(1, "2027-03-01", [vacate("dev", cy)])).status() == 200
     expect approve(hana, id, revision: 1).text_at("code") == "wrong_revision"
 
     kill()
@@ -580,7 +581,7 @@ test "of an edit and an approval at once, just one succeeds" {
   with_server(() => {
     (hana, paul) = (found_company(), account("paul", :planner))
     id = draft(paul, "2027-04-01", [fill("lead", ed)])
-    looping = proposal("2027-04-01", [report("ceo", "dev")])
+    looping = edit_of(1, "2027-04-01", [report("ceo", "dev")])
     editor = each(0, 1)
     statuses = tasks.map_index(2, i => {
       reply = if i == editor { paul.put("/bundles/{id}", looping) } else { approve(hana, id) }
@@ -597,7 +598,7 @@ test "a harmless edit at once with an approval is never approved unseen" {
   with_server(() => {
     (hana, paul) = (found_company(), account("paul", :planner))
     id = draft(paul, "2027-04-01", [fill("lead", ed)])
-    edited = proposal("2027-04-01", [retitle("lead", "Chief")])
+    edited = edit_of(1, "2027-04-01", [retitle("lead", "Chief")])
     statuses = race(() => approve(hana, id), () => paul.put("/bundles/{id}", edited))
     expect statuses.sorted() == [200, 409]
 
@@ -1052,7 +1053,7 @@ test "a replan never approves an edit that's made at the same time" {
   with_server(() => {
     hana = found_company()
     id = draft(hana, "2027-04-01", [fill("lead", ed)])
-    edited = proposal("2027-04-01", [retitle("lead", "Chief")])
+    edited = edit_of(1, "2027-04-01", [retitle("lead", "Chief")])
     statuses = race(
       () => hana.post("/replans", replan(approve: [id])),
       () => hana.put("/bundles/{id}", edited),

@@ -82,7 +82,7 @@ def approve_the_largest_bundle(_):
     titles = [change("retitle_position", n, title="Clerk") for n in range(POSITIONS)]
     expect(400, "POST", "/bundles", bundle(5, titles + titles[:1]))
     path = f"/bundles/{expect(201, 'POST', '/bundles', bundle(5, titles))['id']}"
-    assert expect(200, "PUT", path, bundle(6, titles))["revision"] == 2
+    assert expect(200, "PUT", path, {**bundle(6, titles), "revision": 1})["revision"] == 2
     assert expect(200, "GET", path)["changes"] == titles
     assert expect(200, "GET", f"{path}/check")["fits"]
     expect(200, "POST", f"{path}/approve", {"revision": 2})
