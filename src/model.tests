@@ -135,12 +135,50 @@ fn Company.makes_sense(self) -> Bool {
   true
 }
 
-pub fn Company.people_in(self, department: Str) -> Set<Int> {
+fn Company.people_in(self, department: Str) -> Set<Int> {
   Set.of(@posts.filter_map((_, post) => if post.department == department {
     post.holder
   } else {
     none
   }))
+}
+
+pub data Count {
+  code: Text,
+  name: Text = "",
+  starting: Int = 0,
+  arrivals: Int = 0,
+  departures: Int = 0,
+  ending: Int = 0,
+}
+
+// `days` are those of the period. A code gets a new line on each day when it opens.
+pub fn headcount(days: [Company]) -> List<Count> {
+  var lines = List<Count>()
+  for code in Set.of(days.flat_map(company => company.departments.keys())).keys().sorted() {
+    for day, company in days {
+      was_open = day > 0 and days[day - 1].departments.has(code)
+      if not was_open {
+        if not company.departments.has(code) { continue }
+        lines.push(Count { code })
+      }
+
+      edit line = lines[lines.size - 1]
+      if company.departments.get(code) is some(name) { line.name = name }
+      staff = company.people_in(code)
+      if day == 0 {
+        line.starting = staff.size
+      } else {
+        before = days[day - 1].people_in(code)
+        line.arrivals += staff.difference(before).size
+        line.departures += before.difference(staff).size
+      }
+
+      if day == days.size - 1 { line.ending = staff.size }
+    }
+  }
+
+  lines
 }
 
 pub fn Company.is_in_team(self, code: Str, manager: Int) -> Bool {

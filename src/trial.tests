@@ -103,12 +103,17 @@ fn Trial.decide(edit self) {
   }
 }
 
-// Enters a record for each day in turn, so that codes close and are used again.
+// Enters a record for each day in turn, so that codes close and are used again. A check has to
+// foretell the headcount that each leaves.
 pub fn Trial.reuse_codes(edit self) {
   for day in 1..@dates.size {
     company = model.company_on(@approved, day) else panic("what's approved fits")
     changes = model.any_turnover(edit @rng, company)
+    period = @any_period().0
+    body = clients.replan(record: [(@dates[day], changes)])
+    verdict = @staff.post("/replans/check?{period}", body)
     id = clients.record(@staff, @dates[day], changes).int_at("id")
+    expect verdict.json_at("headcount") == @staff.get("/headcount?{period}").body
     @approved.push(Plan { id, day, changes })
   }
 }
@@ -137,8 +142,7 @@ pub fn Trial.replan(edit self) {
     drafts.map(plan => plan.id),
     records.map(plan => (@dates[plan.day], plan.changes)),
   )
-  to = @rng.below(@dates.size)
-  period = "from={@dates[@rng.below(to + 1)]}&to={@dates[to]}"
+  (period, to) = @any_period()
   verdict = @staff.post("/replans/check?{period}", body)
   reply = @staff.post("/replans", body)
   @drafts.remove_range(0, drafts.size)
@@ -161,6 +165,12 @@ pub fn Trial.replan(edit self) {
   for list in ["withdrawn", "moved", "approved", "recorded"] {
     @replanned.get_or_insert(list, 0) += reply.int_at("{list}.size")
   }
+}
+
+// As a query, and with its last day.
+fn Trial.any_period(edit self) -> (Text, Int) {
+  to = @rng.below(@dates.size)
+  ("from={@dates[@rng.below(to + 1)]}&to={@dates[to]}", to)
 }
 
 // Takes up to two plans out of the list, but not the company's founding.
@@ -235,22 +245,16 @@ fn post_of(item: json.Node) -> Post {
 
 fn Trial.compare_headcount(self, days: [Company], from: Int, to: Int) {
   counts = json.parse(@staff.get("/headcount?from={@dates[from]}&to={@dates[to]}").body)
-  var listed = Set<Text>()
-  for line in counts.at("departments").items() {
-    code = line.at("code").text()
-    staff = days[from..to + 1].map(company => company.people_in(code))
-    var arrivals = 0, departures = 0
-    for i in 1..staff.size {
-      arrivals += staff[i].difference(staff[i - 1]).size
-      departures += staff[i - 1].difference(staff[i]).size
-    }
+  served = counts.at("departments").items().map(line => model.Count {
+    code: line.at("code").text(),
+    name: line.at("name").text(),
+    starting: line.at("starting").int(),
+    arrivals: line.at("arrivals").int(),
+    departures: line.at("departures").int(),
+    ending: line.at("ending").int(),
+  })
 
-    expect ["starting", "arrivals", "departures", "ending"].map(name => line.at(name).int())
-      == [staff[0].size, arrivals, departures, staff[to - from].size]
-    listed.add(code)
-  }
-
-  expect listed == Set.of(days[from..to + 1].flat_map(company => company.departments.keys()))
+  expect served == model.headcount(days[from..to + 1])
 }
 
 fn Trial.compare_histories(edit self, days: [Company], code: Str) {
