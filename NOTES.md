@@ -5,7 +5,7 @@
 2. A bundle or a replan takes effect whole or not at all, even through a crash or a race with another
    write, and no reader sees part of one.
 3. For every department and any two dates, starting headcount plus arrivals minus departures equals
-   ending headcount.
+   ending headcount. Its line counts only its own people.
 4. No approval, withdrawal or replan breaks a bundle that stays approved.
 5. On every date, each position is in an open department and reports to an open position or to none,
    and nobody holds two positions.
@@ -59,6 +59,9 @@
   replan, a moved bundle goes by its old id, and the replan's records are left out.
 - Headcount starts from the chart on `from`, and counts the changes after that day through `to`. A move
   between departments is a departure and an arrival, and a move within one is neither.
+- A department that opens under a closed one's code is another department, even with the same name. Each
+  that's open on some day of a headcount's period has its own line, with its last name in that period. Lines
+  of one code go oldest first.
 - In a manager's history, a spell ends on the position's last day in their team, just as if it closed.
   So they don't learn who will follow them in their own. If it comes back, so do its spells.
 - A person is never deleted, and their name isn't dated.

@@ -133,8 +133,9 @@ dated *rows*, each of which describes one department or position over a run of d
 - An edit of a draft only succeeds if it names the revision that was read under the draft's lock.
 - A day's chart has exactly the positions of that day's rows. That `GET /chart` shows all of the right day's
   chart is only tested.
-- Every line of a headcount adds up, in a check too. Its `starting` and `ending` are the numbers of filled
-  positions on those dates.
+- Every line of a headcount adds up, in a check too. Its `starting` and `ending` are the numbers of its department's
+  filled positions on those dates, or 0 if it isn't open then. One that never has anyone has no arrivals or departures.
+  A code's departments are open on just the days of its rows, so no line reaches across a closure.
 - A team has the person's position and all below it, once each, and no others. Reporting lines
   elsewhere make no difference to who is in it. The team routes only fetch a manager their own team.
 - The approver's position is the nearest filled one above. That the reply names its holder is only tested.
@@ -168,9 +169,9 @@ The database doesn't look for loops or dangling lines, so it wouldn't stop anoth
 **Only tested:**
 - That the statements read the right bundles and rows, that the saved rows match the replay,
   and that a change leaves the rest of its position alone. That bundles which fit are accepted, that a
-  check foretells its approval, and that a headcount has the right departments, arrivals and
+  check foretells its approval, and that a headcount has the right departments, names, order, arrivals and
   departures. For all of these the server is compared with a plain model, over random records, drafts,
-  approvals, withdrawals and replans, on dates a month apart and on days running.
+  approvals, withdrawals and replans, on dates a month apart and on days running, and with codes that are used again.
 - That a replan saves the bundles that it was judged by, and reports the earliest conflict. That its check
   foretells the refusal, or the chart and the headcount. These are compared with the model too.
 - That a history is made from the right rows and reporting lines, and so agrees with each day's chart and

@@ -30,5 +30,11 @@ pub fn day_before(day: Day) -> Date {
   eve
 }
 
+// None is later than any date.
+pub fn earlier(first: Date?, second: Date?) -> Date? {
+  (some(a), some(b)) = (first, second) else return first else second
+  min(a, b)
+}
+
 // In UTC.
 pub fn today() -> Date { time.date(Clock.now()) }

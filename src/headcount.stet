@@ -2,6 +2,7 @@
 import format
 import json { Json }
 import time { Date }
+import ./departments { Department }
 import ./fields { Code, Name, PersonId }
 import ./history { PositionRecord }
 
@@ -34,26 +35,53 @@ pub proof fn staff_are_in_chart(
   }
 }
 
-pub spec fn Line.is_right(self, records: [PositionRecord], from: Date, to: Date) -> Bool {
-  @tally.value.adds_up()
-    and @tally.value.starting == staff_on(records, @code, from)
-    and @tally.value.ending == staff_on(records, @code, to)
+// Whoever works under its code on a day when it's closed belongs to another department.
+spec fn own_staff_on(records: [PositionRecord], department: Department, day: Date) -> Int {
+  if department.is_open_on(day) { staff_on(records, department.code, day) } else { 0 }
+}
+
+spec fn Tally.is_right(
+  self,
+  department: Department,
+  records: [PositionRecord],
+  from: Date,
+  to: Date,
+) -> Bool {
+  @adds_up()
+    and @starting == own_staff_on(records, department, from)
+    and @ending == own_staff_on(records, department, to)
+    and (@arrivals + @departures == 0
+      or any day: Date { own_staff_on(records, department, day) > 0 })
+}
+
+pub spec fn are_right(
+  lines: [Line],
+  departments: [Department],
+  records: [PositionRecord],
+  from: Date,
+  to: Date,
+) -> Bool {
+  lines.size == departments.size and every i, department in departments {
+    lines[i].code == department.code
+      and lines[i].name == department.name
+      and lines[i].tally.value.is_right(department, records, from, to)
+  }
 }
 
 // `records` has to have all that hold on any day of the period.
 pub fn report(
-  departments: [(Code, Name)],
+  departments: [Department],
   records: [PositionRecord],
   from: Date,
   to: Date,
 ) -> List<Line> {
   proved require from <= to
-  claim result.map(line => line.code) == departments.map(department => department.0)
-  claim every line in result { line.is_right(records, from, to) }
+  claim are_right(result, departments, records, from, to)
 
   pieces = stints_by_department(records)
-  departments.map(((code, name)) => {
-    Line { code, name, tally: format.Flat(tally(joined(pieces.get(code) else []), from, to)) }
+  departments.map(department => {
+    own = joined(within(department, pieces.get(department.code) else []))
+    Line { code: department.code, name: department.name, tally: format.Flat(tally(own, from, to)) }
   })
 }
 
@@ -88,6 +116,27 @@ fn stints_by_department(records: [PositionRecord]) -> Map<Code, List<Stint>> {
   stints
 }
 
+// What there is of these stints while the department is open.
+fn within(department: Department, stints: [Stint]) -> List<Stint> {
+  claim every day: Date {
+    present(result, day) == if department.is_open_on(day) { present(stints, day) } else { 0 }
+  }
+
+  var own = List<Stint>()
+  for at, stint in stints {
+    invariant every day: Date {
+      present(own, day) == if department.is_open_on(day) { present(stints[..at], day) } else { 0 }
+    }
+
+    starts_on = max(stint.starts_on, department.starts_on)
+    ends_on = fields.earlier(stint.ends_on, department.ends_on)
+    if ends_on is some(end) and end <= starts_on { continue }
+    own.push(Stint { person: stint.person, starts_on, ends_on })
+  }
+
+  own
+}
+
 // Joins a person's stints where one begins as another ends. So a new title, or a move within the
 // department, is neither a departure nor an arrival.
 fn joined(pieces: [Stint]) -> List<Stint> {
@@ -116,6 +165,7 @@ fn tally(stints: [Stint], from: Date, to: Date) -> Tally {
   proved require from <= to
   claim result.adds_up()
   claim result.starting == present(stints, from) and result.ending == present(stints, to)
+  claim result.arrivals + result.departures == 0 or any day: Date { present(stints, day) > 0 }
 
   // Each number is counted by itself, and none is worked out from the others.
   Tally {

@@ -9,8 +9,8 @@ fn held(code: Code, holder: Int?, from: Int, until: Int) -> PositionRecord {
 
 // Starting, arrivals, departures and ending, from the 5th through the 15th.
 fn figures(records: [PositionRecord]) -> List<Int> {
-  departments: List<(Code, Name)> = [("hq", "Head office")]
-  counted = report(departments, records, in_april(5), in_april(15))[0].tally.value
+  hq = Department { code: "hq", starts_on: in_april(1), ends_on: none, name: "Head office" }
+  counted = report([hq], records, in_april(5), in_april(15))[0].tally.value
   [counted.starting, counted.arrivals, counted.departures, counted.ending]
 }
 

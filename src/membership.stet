@@ -4,7 +4,7 @@ import error
 import sql { Row }
 import time { Date }
 import ./chart { Chart }
-import ./fields { Code, PersonId }
+import ./fields { Code, PersonId, earlier }
 import ./history { PositionRecord }
 import ./spells { count_on, say }
 import ./teams
@@ -216,9 +216,3 @@ fn standing(
 }
 
 spec fn is_before(day: Date, end: Date?) -> Bool { not (end is some(date) and date <= day) }
-
-// None is later than any date.
-fn earlier(first: Date?, second: Date?) -> Date? {
-  (some(a), some(b)) = (first, second) else return first else second
-  min(a, b)
-}

@@ -2,18 +2,16 @@
 // holds from `starts_on` until the day before `ends_on`, or forever if that's null.
 import error
 import json
-import sql { Row }
 import time { Date }
 import server/db { Tx }
 import ./access { Personnel }
 import ./change { Change }
 import ./chart { Chart }
+import ./departments { Department, DepartmentRecord, from_records }
 import ./fields { Code, Day, Name }
 import ./history { PositionRecord }
 import ./membership { Link }
 import ./timeline { Scheduled, Turn }
-
-data DepartmentRecord is Row { code: Code, starts_on: Date, ends_on: Date?, name: Name }
 
 pub fn chart_on(edit tx: Tx, day: Date) -> Chart {
   claim if succeeds {
@@ -22,10 +20,7 @@ pub fn chart_on(edit tx: Tx, day: Date) -> Chart {
     }
   }
 
-  departments = tx.all<DepartmentRecord>("""
-    select * from {access.department_records()}
-    where starts_on <= {day} and (ends_on is null or ends_on > {day})
-    """)
+  departments = department_records_during(edit tx, day, day)
   positions = positions_during(edit tx, day, day)
   chart_of(departments, positions, day)
 }
@@ -70,15 +65,16 @@ pub fn links_from(edit tx: Tx, day: Date) -> List<Link> {
     """)
 }
 
-// Each department that's open on any day of the period, in order, with the last name that it has
-// then.
-pub fn departments_during(edit tx: Tx, from: Date, to: Date) -> List<(Code, Name)> {
-  found = tx.all<DepartmentRecord>("""
-    select distinct on (code) * from {access.department_records()}
+// Each department that's open on any day of the period, with the last name that it has then.
+pub fn departments_during(edit tx: Tx, from: Date, to: Date) -> List<Department> {
+  from_records(department_records_during(edit tx, from, to))
+}
+
+fn department_records_during(edit tx: Tx, from: Date, to: Date) -> List<DepartmentRecord> {
+  tx.all<DepartmentRecord>("""
+    select * from {access.department_records()}
     where starts_on <= {to} and (ends_on is null or ends_on > {from})
-    order by code, starts_on desc
     """)
-  found.map(record => (record.code, record.name)).sorted()
 }
 
 // ## The records that a replay gives
@@ -174,7 +170,7 @@ fn rewrite_positions(edit tx: Tx, staff: Personnel, from: Date, codes: Set<Code>
 
 // What `departments_during` and `positions_during` would give for a period, and `chart_on` for its
 // last day. `positions` may have records from outside the period too.
-pub data Forecast { departments: List<(Code, Name)>, positions: List<PositionRecord>, chart: Chart }
+pub data Forecast { departments: List<Department>, positions: List<PositionRecord>, chart: Chart }
 
 // `turns` take the place of all that's recorded from the day `since` on.
 pub fn forecast(edit tx: Tx, since: Day, turns: [Turn], from: Date, to: Date) -> Forecast {
@@ -183,10 +179,7 @@ pub fn forecast(edit tx: Tx, since: Day, turns: [Turn], from: Date, to: Date) ->
   (first, last) = (min(from, eve), min(to, eve))
 
   new_departments = fresh_departments(turns, _ => true)
-  var departments = tx.all<DepartmentRecord>("""
-    select * from {access.department_records()}
-    where starts_on <= {last} and (ends_on is null or ends_on > {first})
-    """)
+  var departments = department_records_during(edit tx, first, last)
   for edit record in departments {
     if record.overlaps(eve, eve) {
       record.ends_on = new_departments.first_change.get(record.code)
@@ -195,8 +188,6 @@ pub fn forecast(edit tx: Tx, since: Day, turns: [Turn], from: Date, to: Date) ->
 
   departments.append(new_departments.records)
   departments.retain(record => record.overlaps(from, to))
-  departments.sort_by(record => record.starts_on)
-  last_names = Map.of(departments, record => (record.code, record.name))
 
   new_positions = fresh_positions(turns, _ => true)
   var positions = positions_during(edit tx, first, last)
@@ -206,9 +197,5 @@ pub fn forecast(edit tx: Tx, since: Day, turns: [Turn], from: Date, to: Date) ->
 
   positions.append(new_positions.records)
   chart = chart_of(departments.filter(record => record.overlaps(to, to)), positions, to)
-  Forecast { departments: last_names.map((code, name) => (code, name)).sorted(), positions, chart }
-}
-
-fn DepartmentRecord.overlaps(self, from: Date, to: Date) -> Bool {
-  @starts_on <= to and not (@ends_on is some(end) and end <= from)
+  Forecast { departments: from_records(departments), positions, chart }
 }

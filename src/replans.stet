@@ -242,7 +242,9 @@ fn check_replan(planner: Planner, edit tx: Tx, preview: Preview, replan: Replan)
     any records.forecast(_, _, _, from, to) returned forecast {
       preview.from == from
         and preview.to == to
-        and every line in counts.departments { line.is_right(forecast.positions, from, to) }
+        and headcount.are_right(
+          counts.departments, forecast.departments, forecast.positions, from, to,
+        )
     }
   }
 

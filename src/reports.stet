@@ -216,7 +216,11 @@ fn show_headcount(_: Planner, edit tx: Tx, period: Period) -> Headcount {
     any records.positions_during(_, first, last) returned saved {
       first == period.from
         and last == period.to
-        and every line in result.departments { line.is_right(saved, first, last) }
+        and any records.departments_during(_, since, until) returned open {
+          since == first
+            and until == last
+            and headcount.are_right(result.departments, open, saved, first, last)
+        }
     }
   }
 
