@@ -102,6 +102,37 @@ test "no write is carried out after its token has been revoked or replaced" {
   })
 }
 
+// Keeps a lock for 10 s, as someone else's long write would.
+fn hold_up(lock: Sql) {
+  var other = test_db.of_scene()
+  other.idle_transaction_timeout = none
+  with db.Pool = db.new_pool(), db.Db = other {
+    db.transaction_no_retry(tx => {
+      _ = tx.execute_and_count(db.unchecked(lock))
+      wait(10s)
+    })
+  }
+}
+
+test "a token is revoked at once, though hundreds of its records are waiting their turn" {
+  with_server(() => {
+    hana = found_company()
+    before = timeline_rows()
+    _ = tasks.map_index(202, i => {
+      if i == 0 { return hold_up("select from timeline_lock for update") }
+      wait(1s)
+      if i > 1 {
+        expect record(hana, "2027-02-01", [retitle("dev", "Spam")]).status() == 401
+      } else {
+        wait(1s)
+        expect admin().with_timeout(1s).delete("/accounts/2/token").end is :status(204)
+      }
+    })
+
+    expect timeline_rows() == before
+  })
+}
+
 test "personnel staff add and rename people, and planners list them" {
   with_server(() => {
     (hana, paul) = (account("hana", :personnel), account("paul", :planner))
