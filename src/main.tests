@@ -68,26 +68,31 @@ test "an admin can't get a new token by a request that they began before theirs 
   })
 }
 
+// The method, the path and the body of a good request for each route that saves.
+fn every_write(hana: TestClient) -> List<(Text, Text, Text)> {
+  id = draft(hana, "2027-04-01", [fill("lead", ed)])
+  plan = proposal("2027-04-01", [retitle("lead", "Chief")])
+  [
+    ("POST", "/accounts", `{"name":"Eve","role":"admin"}`),
+    ("POST", "/accounts/2/token", `{    }`),
+    ("DELETE", "/accounts/2/token", `{    }`),
+    ("POST", "/people", `{"name":"Eve"}`),
+    ("PUT", "/people/1", `{"name":"Eve"}`),
+    ("POST", "/records", plan),
+    ("POST", "/bundles", plan),
+    ("PUT", "/bundles/{id}", edit_of(1, "2027-04-01", [retitle("lead", "Chief")])),
+    ("DELETE", "/bundles/{id}", `{    }`),
+    ("POST", "/bundles/{id}/approve", `{"revision":1}`),
+    ("POST", "/bundles/1/withdraw", `{    }`),
+    ("POST", "/replans", replan(approve: [id])),
+  ]
+}
+
 test "no write is carried out after its token has been revoked or replaced" {
   ending = each("DELETE", "POST")
   with_server(() => {
     hana = found_company()
-    id = draft(hana, "2027-04-01", [fill("lead", ed)])
-    plan = proposal("2027-04-01", [retitle("lead", "Chief")])
-    writes: List<(Text, Text, Text)> = [
-      ("POST", "/accounts", `{"name":"Eve","role":"admin"}`),
-      ("POST", "/accounts/2/token", `{    }`),
-      ("DELETE", "/accounts/2/token", `{    }`),
-      ("POST", "/people", `{"name":"Eve"}`),
-      ("PUT", "/people/1", `{"name":"Eve"}`),
-      ("POST", "/records", plan),
-      ("POST", "/bundles", plan),
-      ("PUT", "/bundles/{id}", edit_of(1, "2027-04-01", [retitle("lead", "Chief")])),
-      ("DELETE", "/bundles/{id}", `{    }`),
-      ("POST", "/bundles/{id}/approve", `{"revision":1}`),
-      ("POST", "/bundles/1/withdraw", `{    }`),
-      ("POST", "/replans", replan(approve: [id])),
-    ]
+    writes = every_write(hana)
     eve = account("eve", :admin).with_slow_body(900ms)
     statuses = tasks.map_index(writes.size + 1, i => {
       if writes.get(i) is some((method, path, body)) {
@@ -114,22 +119,87 @@ fn hold_up(lock: Sql) {
   }
 }
 
+// Sends these while `lock` is held, and then ends their token, which has to take under a second.
+// Returns their statuses.
+fn end_token_behind(lock: Sql, requests: [(Text, Text, Text)], ending: Str) -> List<Int> {
+  eve = account("eve", :admin)
+  before = saved_rows()
+  statuses = tasks.map_index(requests.size + 2, i => {
+    if requests.get(i) is some((method, path, body)) {
+      wait(1s)
+      return eve.call(method, path, body).status()
+    }
+
+    if i == requests.size {
+      hold_up(lock)
+      return 0
+    }
+
+    wait(2s)
+    admin().with_timeout(1s).call(ending, "/accounts/3/token", "").status()
+  })
+
+  expect statuses.last() == if ending == "POST" { 201 } else { 204 }
+  expect saved_rows() == before
+  copy statuses[..requests.size]
+}
+
+// All but Eve's own account.
+fn saved_rows() -> Text {
+  timeline_rows() + json.encode([
+    test_db.rows("select * from person order by id"),
+    test_db.rows("select id, token_hash::text from account where id <> 3 order by id"),
+  ])
+}
+
 test "a token is revoked at once, though hundreds of its records are waiting their turn" {
   with_server(() => {
-    hana = found_company()
-    before = timeline_rows()
-    _ = tasks.map_index(202, i => {
-      if i == 0 { return hold_up("select from timeline_lock for update") }
-      wait(1s)
-      if i > 1 {
-        expect record(hana, "2027-02-01", [retitle("dev", "Spam")]).status() == 401
-      } else {
-        wait(1s)
-        expect admin().with_timeout(1s).delete("/accounts/2/token").end is :status(204)
-      }
-    })
+    _ = found_company()
+    spam = proposal("2027-02-01", [retitle("dev", "Spam")])
+    flood: List<(Text, Text, Text)> = List.filled(200, ("POST", "/records", spam))
+    expect end_token_behind("select from timeline_lock for update", flood, "DELETE")
+      == flood.map(_ => 401)
+  })
+}
 
-    expect timeline_rows() == before
+test "whatever writes a token has waiting, it's ended at once and none of them is saved" {
+  set_time_limit(5m)
+
+  // The most is more than the server has connections or slots for.
+  (ending, crowd) = each(("DELETE", 1), ("POST", 3), ("POST", 20), ("DELETE", 70))
+  with_server(() => {
+    // A lock that held up a write to the accounts would hold up the revocation too.
+    writes = every_write(found_company()).filter(write => not write.1.starts_with("/accounts"))
+    flood = List.filled_by(crowd * writes.size, i => writes[i % writes.size])
+    lock: Sql = "lock table person, bundle in exclusive mode"
+    expect end_token_behind(lock, flood, ending) == flood.map(_ => 401)
+  })
+}
+
+test "reads that have all of the connections don't put off their token's end" {
+  ending = each("DELETE", "POST")
+  with_server(() => {
+    _ = found_company()
+    flood: List<(Text, Text, Text)> = List.filled(40, ("GET", "/chart", ""))
+    _ = end_token_behind("lock table position_record", flood, ending)
+  })
+}
+
+test "a write that races its token's revocation is saved before that's answered, or not at all" {
+  set_time_limit(5m)
+  with_server(() => {
+    hana = found_company()
+    seen = simulate(only: [:slow], () => tasks.map_index(2, i => {
+      if i == 0 {
+        return "{record(hana, "2027-02-01", [retitle("dev", "Spam")]).status()}"
+      }
+
+      expect admin().delete("/accounts/2/token").status() == 204
+      "{test_db.rows("select id from bundle").size}"
+    }))
+
+    expect seen == ["201", "2"] or seen == ["401", "1"]
+    expect seen[1] == "{test_db.rows("select id from bundle").size}"
   })
 }
 
