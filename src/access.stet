@@ -32,9 +32,9 @@ pub type Bearer { account: Int, token_hash: [u8; 32]? }
 pub type Planner = verbs.HasRole<Bearer, 1>
 pub type Admin = http.Staff<Bearer>
 
-// Someone whose role is at least `least`, and whose token can't be revoked or replaced until their
-// transaction ends. Every table that can be written asks for one.
-pub check Writer<least> { pub readonly account: Int }
+// Someone whose role is at least `least`, and whose token worked when their transaction began.
+// Every table that can be written asks for one.
+pub check Writer<least> { pub readonly account: Int, bearer: Bearer }
 
 pub type Drafter = Writer<1>
 pub type Personnel = Writer<2>
@@ -45,8 +45,8 @@ pub Writer<least> is verbs.Caller<Bearer> {
   role = least
 
   fn admit(take by: http.SignedIn<Bearer>, _: (), edit tx: Tx) -> Writer<least> {
-    hold_token(edit tx, by.id)
-    Writer { account: by.id.account }
+    check_token(edit tx, by.id)
+    Writer { account: by.id.account, bearer: by.id }
   }
 }
 
@@ -108,25 +108,51 @@ fn find_bearer(take hash: [u8; 32]) -> auth.LookupResult<Bearer> {
   :found(Bearer { account: owner.id, token_hash: hash }, Int(owner.role))
 }
 
-// A write shares its account's advisory lock, and a change of token takes it alone. The row's own
-// lock wouldn't do, since Postgres lets new sharers of that go ahead of an update that's waiting.
-fn hold_token(edit tx: Tx, bearer: Bearer) {
+fn check_token(edit tx: Tx, bearer: Bearer) {
   hash = bearer.token_hash else return
-  _ = tx.one<Int>("select 1 from pg_advisory_xact_lock_shared({bearer.account})")
   current = tx.one<Int>("select id from {Accounts.rows()} where token_hash = {hash}")
   if current is none {
     fail error.new(401, "The token no longer works.", code: "token_revoked")
   }
 }
 
-// Waits for the account's writes that are under way. Any later one with its old token is refused.
-pub fn set_token(edit tx: Tx, _: AccountEditor, account: Int, hash: [u8; 32]?) {
+// A write shares its account's advisory lock, and a change of token takes it alone. The row's own
+// lock wouldn't do, since Postgres lets new sharers of that go ahead of an update that's waiting.
+fn hold_token(edit tx: Tx, bearer: Bearer) {
+  if bearer.token_hash is none { return }
+  tx.execute("select pg_advisory_xact_lock_shared({bearer.account})")
+  check_token(edit tx, bearer)
+}
+
+// Waits for the account's writes that are being committed. Any other with its old token is refused.
+// The admin's own token is held first, since it may be the one that's changed.
+pub fn set_token(edit tx: Tx, admin: AccountEditor, account: Int, hash: [u8; 32]?) -> Signature {
   if account == first_admin {
     fail error.conflict("Change ADMIN_TOKEN and restart instead.", code: "token_is_a_setting")
   }
 
-  _ = tx.one<Int>("select 1 from pg_advisory_xact_lock({account})")
+  hold_token(edit tx, admin.bearer)
+  tx.execute("select pg_advisory_xact_lock({account})")
   tx.must_change("update {Accounts.rows()} set token_hash = {hash} where id = {account}")
+  Signature { unheld: none }
+}
+
+// ## Signing a write
+
+// Every route that saves has to return one with its reply, or it doesn't compile. The token is then
+// held from the write's last step until its commit, so no revocation waits for what comes before.
+pub type Signature { unheld: Bearer? }
+
+pub type Signed<R> = http.Noted<Signature, R>
+
+pub fn Writer.sign<least, R>(self, take reply: R) -> Signed<R> {
+  http.Noted { note: Signature { unheld: @bearer }, reply }
+}
+
+pub Signature is db.Recorded {
+  fn record(take self, edit tx: Tx) {
+    if @unheld is some(bearer) { hold_token(edit tx, bearer) }
+  }
 }
 
 // ## Tables
@@ -196,7 +222,9 @@ type TimelineLock {}
 TimelineLock is tables.Shared { name = "timeline_lock" }
 
 // Waits until no other transaction is changing the timeline, and holds them off until this one
-// ends.
-pub fn lock_timeline(edit tx: Tx, _: Personnel) {
+// ends. If the token was revoked meanwhile, it fails now, so that others needn't wait for its
+// replay.
+pub fn lock_timeline(edit tx: Tx, staff: Personnel) {
   _ = row.required(tx.one<Int>("select id from {TimelineLock.rows()} for update"))
+  check_token(edit tx, staff.bearer)
 }

@@ -9,7 +9,7 @@ import server/owned
 import server/row
 import server/row_ids { Id }
 import server/verbs { Verbs }
-import ./access { AccountEditor, Accounts, Admin, Role }
+import ./access { AccountEditor, Accounts, Admin, Role, Signed }
 import ./fields { Name, PersonId }
 import ./people
 
@@ -30,26 +30,27 @@ fn list_accounts(admin: Admin, paging: owned.Wanted<100>) -> Page<Account> {
   db.page<Account>(access.accounts(admin), "id", paging.page())
 }
 
-fn add_account(admin: AccountEditor, edit tx: Tx, new: NewAccount) -> Created<Account> {
+fn add_account(admin: AccountEditor, edit tx: Tx, new: NewAccount) -> Signed<Created<Account>> {
   if new.person is some(person) {
     people.check_known(edit tx, [person])
   } else if new.role == :manager {
     fail error.bad_request("A manager's account needs a person.", code: "no_person")
   }
 
-  Created(row.required(tx.execute_one<Account>("""
+  added = row.required(tx.execute_one<Account>("""
     insert into {access.editable_accounts(admin)} (name, role, person)
     values ({new.name}, {new.role}, {new.person}) returning *
-    """)))
+    """))
+  admin.sign(Created(added))
 }
 
 // The account's last token stops working.
-fn replace_token(admin: AccountEditor, edit tx: Tx, id: Int) -> http.Response {
+fn replace_token(admin: AccountEditor, edit tx: Tx, id: Int) -> Signed<http.Response> {
   token = auth.new_token()
-  access.set_token(edit tx, admin, id, token.hash)
-  http.json_with_token(201, "token", token)
+  note = access.set_token(edit tx, admin, id, token.hash)
+  http.Noted { note, reply: http.json_with_token(201, "token", token) }
 }
 
-fn revoke_token(admin: AccountEditor, edit tx: Tx, id: Int) {
-  access.set_token(edit tx, admin, id, none)
+fn revoke_token(admin: AccountEditor, edit tx: Tx, id: Int) -> Signed<()> {
+  http.Noted { note: access.set_token(edit tx, admin, id, none), reply: () }
 }

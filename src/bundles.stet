@@ -9,7 +9,7 @@ import server/owned
 import server/row
 import server/row_ids { Id }
 import server/verbs { Verbs }
-import ./access { Bundles, Drafter, Personnel, Planner }
+import ./access { Bundles, Drafter, Personnel, Planner, Signed }
 import ./change { Change, Changes }
 import ./fields { Day, Name }
 import ./people
@@ -92,21 +92,22 @@ pub fn find_all(edit tx: Tx, planner: Planner, ids: [Int]) -> List<Stored> {
 // ## Drafting
 
 // A draft needn't fit the timeline yet, since it may be waiting for another to be approved.
-fn draft(planner: Drafter, edit tx: Tx, new: Proposal) -> Created<Summary> {
+fn draft(planner: Drafter, edit tx: Tx, new: Proposal) -> Signed<Created<Summary>> {
   check_not_past(new.effective_on)
   check_people(edit tx, new)
   changes = new.stored_changes()
-  Created(row.required(tx.execute_one<Summary>("""
+  saved = row.required(tx.execute_one<Summary>("""
     insert into {access.drafts(planner)} (title, effective_on, changes, status, drafted_by)
     values ({new.title}, {new.effective_on}, {changes}, 'draft', {planner.account})
     returning *
-    """)))
+    """))
+  planner.sign(Created(saved))
 }
 
 // `revision` is the one that the editor read. It's needed, but an edit's other refusals come first.
 data Edit is Json { proposal: format.Flat<Proposal>, revision: Int? }
 
-fn redraft(planner: Drafter, edit tx: Tx, id: Int, sent: Edit) -> Summary {
+fn redraft(planner: Drafter, edit tx: Tx, id: Int, sent: Edit) -> Signed<Summary> {
   claim if succeeds {
     any lock_draft(_, _, locked) returned current {
       locked == id and sent.revision == current.revision
@@ -119,12 +120,13 @@ fn redraft(planner: Drafter, edit tx: Tx, id: Int, sent: Edit) -> Summary {
   current = lock_draft(edit tx, planner, id)
   check_revision(current, error.check_field("revision", sent.revision, "is needed"))
   changes = new.stored_changes()
-  row.required(tx.execute_one<Summary>("""
+  saved = row.required(tx.execute_one<Summary>("""
     update {access.drafts(planner)}
     set title = {new.title}, effective_on = {new.effective_on}, changes = {changes},
       drafted_by = {planner.account}, revision = revision + 1
     where id = {id} returning *
     """))
+  planner.sign(saved)
 }
 
 fn lock_draft(edit tx: Tx, planner: Drafter, id: Int) -> Summary {
@@ -132,9 +134,10 @@ fn lock_draft(edit tx: Tx, planner: Drafter, id: Int) -> Summary {
     else fail no_such_draft(edit tx, planner, id)
 }
 
-fn discard(planner: Drafter, edit tx: Tx, id: Int) {
+fn discard(planner: Drafter, edit tx: Tx, id: Int) -> Signed<()> {
   deleted = tx.execute_and_count("delete from {access.drafts(planner)} where id = {id}")
   if deleted == 0 { fail no_such_draft(edit tx, planner, id) }
+  planner.sign(())
 }
 
 fn no_such_draft(edit tx: Tx, planner: Drafter, id: Int) -> error.Error {
@@ -243,35 +246,35 @@ pub fn lock_all(edit tx: Tx, staff: Personnel, ids: [Int]) -> List<Stored> {
 // The revision that the approver read, so that they can't approve an edit that they haven't seen.
 data Approval is Json { revision: Int }
 
-fn approve(staff: Personnel, edit tx: Tx, id: Int, approval: Approval) -> Summary {
+fn approve(staff: Personnel, edit tx: Tx, id: Int, approval: Approval) -> Signed<Summary> {
   claim if succeeds { was_published_as_stored(id, :approved) }
   claim before save_approval(_, _, saved) { saved == id }
 
   decision = lock_bundle(edit tx, staff, id).approval(approval.revision)
   approved = save_approval(edit tx, staff, id)
   schedule.publish(edit tx, staff, [decision])
-  approved
+  staff.sign(approved)
 }
 
 // Later bundles may rely on this one, so taking it away is checked just as adding it was.
-fn withdraw(staff: Personnel, edit tx: Tx, id: Int) -> Summary {
+fn withdraw(staff: Personnel, edit tx: Tx, id: Int) -> Signed<Summary> {
   claim if succeeds { was_published_as_stored(id, :withdrawn) }
   claim before save_withdrawal(_, _, saved, _) { saved == id }
 
   decision = lock_bundle(edit tx, staff, id).withdrawal()
   withdrawn = save_withdrawal(edit tx, staff, id)
   schedule.publish(edit tx, staff, [decision])
-  withdrawn
+  staff.sign(withdrawn)
 }
 
 // A record is a bundle that personnel staff enter and approve in one step. It may be in the past.
-fn record(staff: Personnel, edit tx: Tx, new: Proposal) -> Created<Summary> {
-  claim if succeeds { was_published(result.value, new.changes, :approved) }
+fn record(staff: Personnel, edit tx: Tx, new: Proposal) -> Signed<Created<Summary>> {
+  claim if succeeds { was_published(result.reply.value, new.changes, :approved) }
 
   check_people(edit tx, new)
   bundle = save_record(edit tx, staff, new)
   schedule.publish(edit tx, staff, [recording(bundle.scheduled(new.changes))])
-  Created(bundle)
+  staff.sign(Created(bundle))
 }
 
 // ## Saving a decision, which has to be published in the same transaction

@@ -209,5 +209,14 @@ pub Migrations is db.Schema {
           add foreign key (replaces, id) references bundle (id, replaced_by) initially deferred
         """,
     ),
+    // Postgres takes a column with a whole unique index for a key. A change of token would then
+    // wait for every write under way that named the account in a bundle.
+    db.step(
+      "token_is_not_a_key",
+      """
+        create unique index account_by_token on account (token_hash) where token_hash is not null;
+        alter table account drop constraint account_token_hash_key
+        """,
+    ),
   ]
 }

@@ -8,7 +8,7 @@ import server/owned
 import server/row
 import server/row_ids { Id }
 import server/verbs { Verbs }
-import ./access { People, Personnel, Planner }
+import ./access { People, Personnel, Planner, Signed }
 import ./fields { Name, PersonId }
 
 pub fn add_routes(edit router: http.Router<access.Bearer>) {
@@ -24,22 +24,18 @@ fn list_people(_: Planner, paging: owned.Wanted<1000>) -> Page<Person> {
   db.page<Person>(access.people(), "id", paging.page())
 }
 
-fn add_person(staff: Personnel, edit tx: Tx, new: NewPerson) -> Created<Person> {
-  Created(
-    row.required(
-      tx.execute_one<Person>(
-        "insert into {access.editable_people(staff)} (name) values ({new.name}) returning *"
-      )
-    )
+fn add_person(staff: Personnel, edit tx: Tx, new: NewPerson) -> Signed<Created<Person>> {
+  added = tx.execute_one<Person>(
+    "insert into {access.editable_people(staff)} (name) values ({new.name}) returning *"
   )
+  staff.sign(Created(row.required(added)))
 }
 
-fn rename_person(staff: Personnel, edit tx: Tx, id: Int, new: NewPerson) -> Person {
-  error.found(
-    tx.execute_one<Person>(
-      "update {access.editable_people(staff)} set name = {new.name} where id = {id} returning *"
-    )
+fn rename_person(staff: Personnel, edit tx: Tx, id: Int, new: NewPerson) -> Signed<Person> {
+  renamed = tx.execute_one<Person>(
+    "update {access.editable_people(staff)} set name = {new.name} where id = {id} returning *"
   )
+  staff.sign(error.found(renamed))
 }
 
 // An id that nobody has is left out.

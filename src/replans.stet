@@ -4,7 +4,7 @@ import json { Json }
 import server/db { Tx }
 import server/http
 import server/verbs { Verbs }
-import ./access { Personnel, Planner }
+import ./access { Personnel, Planner, Signed }
 import ./bundles { Proposal, Stored, Summary }
 import ./change { Change }
 import ./fields { Day }
@@ -15,8 +15,7 @@ import ./schedule { Action, Decision, blame_entry }
 import ./timeline { Conflict, Scheduled }
 
 pub fn add_routes(edit router: http.Router<access.Bearer>) {
-  // Moving 100 of the largest bundles rewrites two million records. It gets no more time than other
-  // writes, since a revocation has to be able to outwait it.
+  // Moving 100 of the largest bundles rewrites two million records.
   router.with(http.Options { max_body: 8 << 20, memory: 2 << 30 }, large => {
     large.change("POST /replans", carry_out)
     large.query("POST /replans/check", check_replan)
@@ -186,7 +185,7 @@ data Replanned is Json {
   recorded: List<Summary>,
 }
 
-fn carry_out(staff: Personnel, edit tx: Tx, replan: Replan) -> Replanned {
+fn carry_out(staff: Personnel, edit tx: Tx, replan: Replan) -> Signed<Replanned> {
   // The whole replan is published in one step, from the bundles as they are under their locks.
   claim if succeeds { schedule.publish returned _ }
   claim before schedule.publish(_, _, published) {
@@ -197,12 +196,12 @@ fn carry_out(staff: Personnel, edit tx: Tx, replan: Replan) -> Replanned {
   found = bundles.lock_all(edit tx, staff, replan.bundle_ids())
   decisions = decisions_of(edit tx, replan, found)
   schedule.publish(edit tx, staff, decisions)
-  Replanned {
+  staff.sign(Replanned {
     withdrawn: replan.withdraw.map(id => bundles.save_withdrawal(edit tx, staff, id)),
     moved: replan.move.map(move => bundles.save_move(edit tx, staff, move.id, move.effective_on)),
     approved: replan.approve.map(approval => bundles.save_approval(edit tx, staff, approval.id)),
     recorded: replan.record.map(new => bundles.save_record(edit tx, staff, new)),
-  }
+  })
 }
 
 // ## Trying it
