@@ -52,8 +52,10 @@
   a moved bundle's copy doesn't bring the old one back, and both keep their links.
 - A replan with a malformed entry, or a check with a bad period, gets 400 with no `entry`, before any
   bundle is looked at.
-- Like any write, a replan that isn't done in 30 s is stopped, and nothing is saved. With longer, it
-  could put off the revoking of its token.
+- A write that isn't done in 30 s is stopped, and nothing is saved, even if it's a replan. Only revoking or
+  replacing a token gets longer, 5 minutes.
+- A write that's waiting or under way when its token is revoked or replaced gets 401, unless it's already
+  being committed. A read that has begun may still be answered.
 - Only the first conflict is reported. Its `bundles` are those of that date which change something
   that the problem names. A refused record isn't saved, so its own id there leads nowhere. For a
   replan, a moved bundle goes by its old id, and the replan's records are left out.

@@ -12,7 +12,8 @@ It needs Postgres 14 or later. This starts it on a development database:
     kit/bin/with-database tmp/main &
 
 In production, set `DATABASE_URL` and `ADMIN_TOKEN`, and as needed `HOST` (127.0.0.1), `PORT` (8080)
-and `HOSTS` (the names that it answers to). It creates its own tables, and copies can share them.
+and `HOSTS` (the names that it answers to). It creates its own tables, and copies can share them. Each opens up to
+`SQL_POOL` (16) connections, and up to four more so that tokens can be revoked when those are all busy.
 
     api() { curl -s "127.0.0.1:8080$1" -H "Authorization: Bearer $ADMIN_TOKEN" ${2:+--json} ${2:+"$2"}; echo; }
 
@@ -185,8 +186,8 @@ The database doesn't look for loops or dangling lines, so it wouldn't stop anoth
 - That any of those which race can't make a loop, or double or lose a moved bundle, and that an edit which
   races an approval isn't approved unseen. Approvals and moves are also raced on two copies of the server.
 - That a refused edit saves nothing, and that of several edits of one revision at once, just one is saved.
-- That no write is saved after its token is revoked or replaced, and that a token with four busy writers can
-  be revoked. With hundreds, the revocation sometimes fails and has to be sent again (REVIEWS.md).
+- That no write is saved after its token is revoked or replaced, and that neither waits for the requests that the
+  token has queued, however many they are. slow/floods.py tries that on the built server.
 - That a manager's replies are the same with and without a draft and another team's plans.
 - Who the caller is, what each role may do, and what a comparison of two dates lists.
 
@@ -202,3 +203,8 @@ With 20,000 positions, a replan of 8 MiB took a few seconds at most. The largest
 With 20,000 positions, a history took under 0.1 s. A planner's scans the rows, and took under 0.2 s with
 2 million. A manager's also reads the whole company's planned reporting lines. After 100 future bundles of 20,000
 new titles it took 3 to 4 s, and with as many new reporting lines, up to 7 s and 0.8 GB of the 1 GiB that it may use.
+
+Revoking or replacing a token took under 0.1 s while 200 to 24,000 clients sent records with it. It does share the cores
+with other requests, and took up to 8 s while 1,500 clients sent checks of 4 s each. It's given 5 minutes. The limit is a
+flood that keeps the admin's request from reaching the server at all, as by filling the network or the system's queue of
+new connections. Block that in front of the server, or revoke through a copy that the holder can't reach.

@@ -5,6 +5,7 @@ so the gate doesn't run it. It needs an empty database:
     stet build && DATA=$(mktemp -d) kit/bin/with-database slow/floods.py tmp/main [FLOOD ...]
 """
 import collections
+import datetime
 import http.client
 import json
 import os
@@ -46,12 +47,15 @@ def titles(title, count=POSITIONS):
     return [{"type": "retitle_position", "position": f"p{n}", "title": title} for n in range(count)]
 
 
+CHECK = "/replans/check?from=2020-01-01&to=2099-01-01", {"record": [bundle(2021, titles("Spam", 1))]}
+
+
 # How long a revocation may take, how many clients there are, and what each sends again and again.
 FLOODS = {
     "large": (10, 200, "/records", bundle(2021, titles("Spam"))),
     "small": (10, 1500, "/records", bundle(2021, titles("Spam", 1))),
-    "checks": (30, 1500, "/replans/check?from=2020-01-01&to=2099-01-01",
-               {"record": [bundle(2021, titles("Spam", 1))]}),
+    "checks": (30, 1500, *CHECK),
+    "long-checks": (300, 1500, *CHECK),
 }
 
 
@@ -64,16 +68,32 @@ def found_company():
         create("/records", bundle(year, titles(f"Grade {year}")))
 
 
+def slow_down_replays():
+    """Each date on which something closes adds a pass over the chart."""
+    def record(n):
+        kind = {"type": "close_department"} if n % 2 else {"type": "open_department", "name": "Lab"}
+        day = datetime.date(2100, 1, 1) + datetime.timedelta(days=n)
+        return {"title": "A plan", "effective_on": str(day), "changes": [{**kind, "department": "lab"}]}
+
+    for first in range(0, 16_000, 100):
+        body = json.dumps({"record": [record(n) for n in range(first, first + 100)]})
+        assert call("POST", "/replans", body)[0] == 200
+
+
 def count_saved():
     return int(subprocess.check_output(
         ["psql", os.environ["DATABASE_URL"], "-Atc", "select count(*) from bundle"]))
 
 
-def end_token_in_flood(name, method):
+def add_account(role):
+    token_path = f"/accounts/{create('/accounts', {'name': 'Someone', 'role': role})['id']}/token"
+    return token_path, create(token_path)["token"]
+
+
+def end_token_in_flood(name, method, admin_token):
     patience, clients, path, body = FLOODS[name]
     body = json.dumps(body).encode()
-    token_path = f"/accounts/{create('/accounts', {'name': 'Eve', 'role': 'personnel'})['id']}/token"
-    token = create(token_path)["token"]
+    token_path, token = add_account("personnel")
     statuses, is_over = [], threading.Event()
 
     def send_until_refused():
@@ -90,7 +110,7 @@ def end_token_in_flood(name, method):
     time.sleep(HEAD_START)
 
     before, began = count_saved(), time.monotonic()
-    status, _ = call(method, token_path)
+    status, _ = call(method, token_path, token=admin_token)
     took, saved = time.monotonic() - began, count_saved()
     is_over.set()
     for sender in senders:
@@ -111,8 +131,10 @@ try:
         time.sleep(0.1)
     found_company()
     for name in sys.argv[2:] or FLOODS:
-        for method in ["DELETE", "POST"]:
-            end_token_in_flood(name, method)
+        if name == "long-checks":
+            slow_down_replays()
+        end_token_in_flood(name, "DELETE", TOKEN)
+        end_token_in_flood(name, "POST", add_account("admin")[1])
 finally:
     server.terminate()
     server.wait()

@@ -1,8 +1,7 @@
-// Admins add accounts, and hand out and revoke their tokens.
+// Admins add accounts.
 import error
 import json { Json }
 import sql { Row }
-import server/auth
 import server/db { Page, Tx }
 import server/http { Created }
 import server/owned
@@ -16,10 +15,6 @@ import ./people
 pub fn add_routes(edit router: http.Router<access.Bearer>) {
   router.read("GET /accounts", list_accounts)
   router.change("POST /accounts", add_account)
-
-  // A token is never stored, so a retry can't be sent the same one. It gets a new one.
-  router.change("POST /accounts/:id/token", replace_token, key: :ignored)
-  router.change("DELETE /accounts/:id/token", revoke_token)
 }
 
 // `person` is who the account's user is in the chart, which decides whose team they see.
@@ -42,15 +37,4 @@ fn add_account(admin: AccountEditor, edit tx: Tx, new: NewAccount) -> Signed<Cre
     values ({new.name}, {new.role}, {new.person}) returning *
     """))
   admin.sign(Created(added))
-}
-
-// The account's last token stops working.
-fn replace_token(admin: AccountEditor, edit tx: Tx, id: Int) -> Signed<http.Response> {
-  token = auth.new_token()
-  note = access.set_token(edit tx, admin, id, token.hash)
-  http.Noted { note, reply: http.json_with_token(201, "token", token) }
-}
-
-fn revoke_token(admin: AccountEditor, edit tx: Tx, id: Int) -> Signed<()> {
-  http.Noted { note: access.set_token(edit tx, admin, id, none), reply: () }
 }

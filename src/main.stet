@@ -16,6 +16,7 @@ import ./reports
 import ./bundles
 import ./people
 import ./replans
+import ./tokens
 
 const longest_replay = 10s
 
@@ -27,8 +28,11 @@ claim never uses access.bundles_to_decide except [
   replans.carry_out,
 ]
 
-fn add_routes(edit router: http.Router<access.Bearer>) {
+fn add_routes(edit router: http.Router<access.Bearer>, reserve: db.Database) {
+  from reserve
+
   accounts.add_routes(edit router)
+  tokens.add_routes(edit router, reserve)
   people.add_routes(edit router)
 
   // These work on a whole chart, and a back-dated record replays all the years since its date.
@@ -61,6 +65,7 @@ fn main() {
   var opened = db.open_from_settings(db.all_read_committed())
   opened.idle_transaction_timeout = longest_replay * 2  // To Postgres, a replay looks idle.
   opened.migrate<database.Migrations>()
+  reserve = tokens.open_reserve()
 
   // Up to four cores serve requests. They share what's created above, and the database's
   // connections. Each has its own copy of anything that's created inside this call.
@@ -72,7 +77,7 @@ fn main() {
         http_config,
         request => access.sign_in(request, admin_token),
         schedule.error_reply,
-        add_routes,
+        router => add_routes(edit router, reserve),
       )
     }
   })

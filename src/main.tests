@@ -44,6 +44,28 @@ test "only an admin hands out tokens, and one that's replaced or revoked stops w
   })
 }
 
+test "a revocation that's sent again under its key leaves a newer token alone" {
+  with_server(() => {
+    _ = account("hana", :personnel)
+    retrying = admin().with_header("idempotency-key", "k")
+    expect retrying.delete("/accounts/2/token").status() == 204
+    expect admin().post("/accounts/2/token", "").status() == 201
+    expect retrying.delete("/accounts/2/token").status() == 204
+    expect test_db.rows("select id from account where token_hash is not null").size == 1
+    expect ["99", "x"].all(id => admin().delete("/accounts/{id}/token").status() == 404)
+  })
+}
+
+test "an admin can replace and revoke their own token" {
+  with_server(() => {
+    eve = account("eve", :admin)
+    renewed = clients.with_token("eve", eve.post("/accounts/2/token", "").text_at("token"))
+    expect eve.get("/accounts").status() == 401
+    expect renewed.delete("/accounts/2/token").status() == 204
+    expect renewed.get("/accounts").status() == 401
+  })
+}
+
 test "ADMIN_TOKEN is never said to be revoked or replaced, since it goes on working" {
   with_server(() => {
     for reply in [admin().delete("/accounts/1/token"), admin().post("/accounts/1/token", "")] {
