@@ -509,6 +509,54 @@ test "a check counts the bundles that are approved for the draft's own date" {
   })
 }
 
+// Saving a row again puts it last in its table, as a scan that's shared with other readers may.
+fn read_last(code: Str) {
+  expect can_commit(["update position_record set title = title where code = {code}"])
+}
+
+test "a check and its approval give one conflict, whatever order the rows are read in" {
+  with_server(() => {
+    hana = admin()
+    var founding: List<Change> = [open_department("hq"), open_department("ops")]
+    founding.push(samples.open("boss", "hq", none))
+    for n in 0..8 {
+      founding.push(
+        if n % 2 == 1 {
+          samples.open("p{n}", "ops", none)
+        } else {
+          samples.open("p{n}", "hq", "boss")
+        }
+      )
+    }
+
+    expect record(hana, "2020-01-01", founding).status() == 201
+    id = draft(hana, "2037-06-01", [close_department("ops"), samples.close("boss")])
+    first = hana.get("/bundles/{id}/check")
+    expect first.text_at("conflict.on") == "2037-06-01"
+    for n in 0..8 {
+      read_last("p{n}")
+      replies = [
+        hana.get("/bundles/{id}/check"),
+        approve(hana, id),
+        refused_replan(hana, replan(approve: [id])),
+      ]
+      for reply in replies {
+        expect reply.json_at("conflict") == first.json_at("conflict")
+      }
+    }
+  })
+}
+
+test "a record that's refused gives the same conflict when it's sent again" {
+  with_server(() => {
+    hana = found_company()
+    expect record(hana, "2027-04-01", [report("cto", "cfo")]).int_at("id") == 2
+    replies = [1, 2].map(_ => record(hana, "2027-04-01", [report("cfo", "cto")]))
+    expect replies[0].json_at("conflict") == replies[1].json_at("conflict")
+    expect replies[0].json_at("conflict.bundles") == "[2]"
+  })
+}
+
 test "a bundle can't override what another of its date opens a position with" {
   with_server(() => {
     hana = found_company()
