@@ -1,3 +1,5 @@
+import random
+import ./model
 import ./samples { close, ed, fill, founding, report, retitle }
 
 fn in_month(month: time.Month, id: Int, changes: [Change]) -> Scheduled {
@@ -86,4 +88,37 @@ test "dates are played in order, however far apart they are and however they're 
 
   expect play([last, first]).map(turn => turn.on.year) == [2, 9999]
   expect play([]).is_empty()
+}
+
+// The sample company as it might be read back, in an order that the seed picks.
+fn read_back(seed: Int) -> Chart {
+  company = Chart.empty().after(founding())
+  var rng = random.new(seed)
+  var departments = company.departments().keys(), positions = company.positions().keys()
+  rng.shuffle(edit departments)
+  rng.shuffle(edit positions)
+  Chart.of(
+    Map.of(departments, code => (code, company.departments()[code])),
+    Map.of(positions, code => (code, company.positions()[code])),
+  )
+}
+
+fn conflict_of(take start: Chart, bundles: [Scheduled]) -> Conflict? {
+  _ = replay(start, bundles) catch conflict { return conflict }
+  none
+}
+
+test "the order in which rows and bundles are read makes no difference to a conflict" (seed: u32) {
+  var rng = random.new(seed)
+  lists = List.filled_by(1 + rng.below(3), _ => model.any_changes(edit rng))
+  var bundles = List<Scheduled>()
+  for id, changes in lists {
+    bundles.push(in_month(if rng.below(3) == 0 { 5 } else { 4 }, id, changes))
+  }
+
+  first = conflict_of(read_back(0), bundles)
+  for order in 1..5 {
+    rng.shuffle(edit bundles)
+    expect conflict_of(read_back(order), bundles) == first
+  }
 }

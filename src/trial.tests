@@ -16,6 +16,7 @@ pub type Trial {
   rng: random.Rng,
   pub readonly approved: List<Plan>,
   drafts: List<Plan> = [],
+  refusals_repeated: Int = 0,
   pub readonly drafts_approved: Int = 0,
   pub readonly replanned: Map<Text, Int> = Map(),  // How many entries of each list took effect.
   pub readonly histories_cut: Int = 0,             // How many a manager got only a part of.
@@ -72,6 +73,9 @@ fn Trial.record(edit self) {
   reply = clients.record(@staff, @dates[plan.day], plan.changes)
   if @compare_decision(@approved + [plan], reply, 201) {
     @approved.push(Plan { ..plan, id: reply.int_at("id") })
+  } else if @refusals_repeated < 20 {
+    @refusals_repeated += 1
+    expect clients.record(@staff, @dates[plan.day], plan.changes).body == reply.body
   }
 }
 
