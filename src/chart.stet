@@ -28,7 +28,7 @@ pub fn Chart.of(take departments: Map<Code, Name>, take positions: Positions) ->
   }
 
   sketch = Sketch.of(departments, positions)
-  for code, position in sketch.positions { check_attached(sketch, code, position) }
+  check_all_attached(sketch)
   codes = sketch.positions.keys()
   if loops.find_loop(sketch.positions, codes) is some(ring) {
     fail Problem { reason: :reporting_loop, positions: ring }
@@ -72,9 +72,11 @@ pub fn Chart.after(take self, changes: [Change]) -> Chart {
   // Only a position that has changed can be adrift, unless something was closed.
   changed = changes.filter_map(Change.position)
   if changes.any(Change.closes) {
-    for code, position in sketch.positions { check_attached(sketch, code, position) }
+    check_all_attached(sketch)
   } else {
-    for code in changed { check_attached(sketch, code, sketch.positions[code]) }
+    for code in changed {
+      if why_adrift(sketch, code, sketch.positions[code]) is some(problem) { fail problem }
+    }
   }
 
   if loops.find_loop(sketch.positions, changed) is some(ring) {
@@ -106,11 +108,19 @@ fn shows(sketch: Sketch, change: Change) -> Bool {
   }
 }
 
-fn check_attached(sketch: Sketch, code: Code, position: Position) {
-  claim succeeds == is_attached(sketch, position)
+// The positions are in whatever order they were read, so of several it reports the lowest code's.
+fn check_all_attached(sketch: Sketch) {
+  claim succeeds == every _, position in sketch.positions { is_attached(sketch, position) }
+
+  problems = sketch.positions.filter_map((code, position) => why_adrift(sketch, code, position))
+  if problems.min_by(problem => problem.positions[0][..]) is some(first) { fail first }
+}
+
+fn why_adrift(sketch: Sketch, code: Code, position: Position) -> Problem? {
+  claim (result is none) == is_attached(sketch, position)
 
   if not sketch.departments.has(position.department) {
-    fail Problem {
+    return Problem {
       reason: :department_not_open,
       department: position.department,
       positions: [code],
@@ -118,6 +128,8 @@ fn check_attached(sketch: Sketch, code: Code, position: Position) {
   }
 
   if position.reports_to is some(boss) and not sketch.positions.has(boss) {
-    fail Problem { reason: :superior_not_open, positions: [code, boss] }
+    return Problem { reason: :superior_not_open, positions: [code, boss] }
   }
+
+  none
 }
