@@ -25,6 +25,7 @@
 12. Drafts and withdrawn bundles leave no trace in a history.
 13. A manager's history tells them nothing about an earlier position that had the same code.
 14. No edit of a draft is saved over a revision that its caller didn't name.
+15. The same request on the same timeline always gives the same conflict.
 
 ## Other rules
 - Personnel staff approve bundles. Planners only draft and check.
@@ -57,8 +58,8 @@
 - A write that's waiting or under way when its token is revoked or replaced gets 401, unless it's already
   being committed. A read that has begun may still be answered.
 - Only the first conflict is reported. Its `bundles` are those of that date which change something
-  that the problem names. A refused record isn't saved, so its own id there leads nowhere. For a
-  replan, a moved bundle goes by its old id, and the replan's records are left out.
+  that the problem names. A refused record has no id, so it's left out, in a replan too. A moved bundle
+  goes by its old id.
 - Headcount starts from the chart on `from`, and counts the changes after that day through `to`. A move
   between departments is a departure and an arrival, and a move within one is neither.
 - A department that opens under a closed one's code is another department, even with the same name. Each

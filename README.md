@@ -173,6 +173,7 @@ The database doesn't look for loops or dangling lines, so it wouldn't stop anoth
   check foretells its approval, and that a headcount has the right departments, names, order, arrivals and
   departures. For all of these the server is compared with a plain model, over random records, drafts,
   approvals, withdrawals and replans, on dates a month apart and on days running, and with codes that are used again.
+- That the same request on the same timeline gives the same conflict, whatever order the rows are read in.
 - That a replan saves the bundles that it was judged by, and reports the earliest conflict. That its check
   foretells the refusal, or the chart and the headcount. These are compared with the model too.
 - That a history is made from the right rows and reporting lines, and so agrees with each day's chart and

@@ -210,17 +210,22 @@ pub fn Stored.move_to(self, day: Day) -> (Decision, Decision) {
   (withdrawal, recording(replacement))
 }
 
-pub fn recording(take bundle: Scheduled) -> Decision {
+// It's judged before it's saved, so that no conflict depends on the id that it would have had.
+pub fn Proposal.recording(self) -> Decision {
+  recording(Scheduled { id: none, effective_on: @effective_on, changes: @changes })
+}
+
+fn recording(take bundle: Scheduled) -> Decision {
   action: Action = if bundle.effective_on < fields.today() { :correction } else { :approval }
   Decision { action, bundle }
 }
 
 // Only the records that `changes` name are saved, so `publish` has to be given all of them.
-spec fn was_published(summary: Summary, changes: [Change], status: Status) -> Bool {
+spec fn was_published(id: Int?, on: Day, changes: [Change], status: Status) -> Bool {
   any schedule.publish(_, _, decisions) returned _ {
     decisions is [only]
-      and only.bundle.id == summary.id.value
-      and only.bundle.effective_on == summary.effective_on
+      and only.bundle.id == id
+      and only.bundle.effective_on == on
       and only.bundle.changes == changes
       and (only.action is :withdrawal) == (status is :withdrawn)
   }
@@ -228,7 +233,13 @@ spec fn was_published(summary: Summary, changes: [Change], status: Status) -> Bo
 
 spec fn was_published_as_stored(id: Int, status: Status) -> Bool {
   any lock_bundle(_, _, locked) returned stored {
-    locked == id and was_published(stored.summary, stored.change_list(), status)
+    locked == id
+      and was_published(
+        stored.summary.id.value,
+        stored.summary.effective_on,
+        stored.change_list(),
+        status,
+      )
   }
 }
 
@@ -269,12 +280,17 @@ fn withdraw(staff: Personnel, edit tx: Tx, id: Int) -> Signed<Summary> {
 
 // A record is a bundle that personnel staff enter and approve in one step. It may be in the past.
 fn record(staff: Personnel, edit tx: Tx, new: Proposal) -> Signed<Created<Summary>> {
-  claim if succeeds { was_published(result.reply.value, new.changes, :approved) }
+  claim if succeeds {
+    was_published(none, new.effective_on, new.changes, :approved)
+  }
+
+  claim if succeeds {
+    any save_record(_, _, saved) returned bundle { saved == new and result.reply.value == bundle }
+  }
 
   check_people(edit tx, new)
-  bundle = save_record(edit tx, staff, new)
-  schedule.publish(edit tx, staff, [recording(bundle.scheduled(new.changes))])
-  staff.sign(Created(bundle))
+  schedule.publish(edit tx, staff, [new.recording()])
+  staff.sign(Created(save_record(edit tx, staff, new)))
 }
 
 // ## Saving a decision, which has to be published in the same transaction

@@ -159,8 +159,7 @@ fn recordings(edit tx: Tx, proposals: [Proposal]) -> List<Decision> {
   var decisions = List<Decision>()
   for at, new in proposals {
     bundles.check_people(edit tx, new) catch e { fail blame_entry(e, "record[{at}]") }
-    bundle = Scheduled { id: none, effective_on: new.effective_on, changes: new.changes }
-    decisions.push(bundles.recording(bundle))
+    decisions.push(new.recording())
   }
 
   decisions

@@ -11,8 +11,8 @@ import ./openings { Openings }
 import ./problem { Problem }
 import ./sketch { Position }
 
-// A replan is judged before it's saved, so the bundles that it would make have no `id` yet. The
-// changes are borrowed, since one replan may move millions of them.
+// A record or a replan is judged before it's saved, so the bundles that it would make have no `id`
+// yet. The changes are borrowed, since one replan may move millions of them.
 pub data Scheduled { id: Int?, effective_on: Day, changes: [Change], replaces: Int? = none }
 
 // The order within a date, which only decides which of several problems is reported.
