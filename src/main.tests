@@ -166,7 +166,7 @@ fn end_token_behind(lock: Sql, requests: [(Text, Text, Text)], ending: Str) -> L
   copy statuses[..requests.size]
 }
 
-// All but Eve's own account.
+// All but account 3, whose token is the one that's ended.
 fn saved_rows() -> Text {
   timeline_rows() + json.encode([
     test_db.rows("select * from person order by id"),
@@ -288,6 +288,24 @@ fn set_up_roles(name: Str) -> Customer {
 test "each route keeps to the roles" {
   set_time_limit(5m)
   access_test.run(with_server, set_up_roles, [:shared("/*")], read_rows: test_db.rows)
+}
+
+// The test above can't try them all, since some of these only work once.
+test "each write is refused to the roles below its own, and they save nothing" {
+  with_server(() => {
+    hana = found_company()
+    writes = every_write(hana)
+    (manager, paul) = (account("bo", :manager, bo), account("paul", :planner))
+    before = saved_rows()
+    for (method, path, body) in writes {
+      is_drafting = path is "/bundles" | "/bundles/2"
+      expect manager.call(method, path, body).status() == 403
+      if not is_drafting { expect paul.call(method, path, body).status() == 403 }
+      if path.starts_with("/accounts") { expect hana.call(method, path, body).status() == 403 }
+    }
+
+    expect saved_rows() == before
+  })
 }
 
 // ## Dated records
