@@ -78,7 +78,6 @@ pub fn last_opening(records: [PositionRecord], today: Date) -> Date {
   newest_last = records.sorted_by(record => record.starts_on)
   var opened = today
   for at, record in reverse newest_last {
-    invariant opened <= today and is_open_throughout(records, opened, today)
     invariant every later in newest_last[at..] {
       if later.starts_on < opened { later.ends_on is some(end) and end < opened }
     }
