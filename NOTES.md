@@ -1,5 +1,9 @@
 # Notes
 
+## Open questions for the owner
+- Should discarding a draft need a `revision` too? It doesn't, so a planner can discard another's edit
+  without having seen it.
+
 ## Rules that must always hold
 1. Nobody ever reports to themselves, directly or through others, on any date.
 2. A bundle or a replan takes effect whole or not at all, even through a crash or a race with another
@@ -46,7 +50,6 @@
   with other drafts. Its date has to be today or later. Any planner may edit or discard it, and
   `drafted_by` is its last editor.
 - An edit's other refusals come before 409 `wrong_revision`, and also before the 400 for having no `revision`.
-  Discarding a draft takes no revision.
 - An approved bundle can't be edited. Moving one withdraws it and records a copy on the new date, which
   the caller has drafted and approved. A withdrawn bundle is kept, and can't be approved again.
 - A replan is judged only by the timeline that it leaves, and never by a state in between. Withdrawing
@@ -55,7 +58,7 @@
   bundle is looked at.
 - A write that isn't done in 30 s is stopped, and nothing is saved, even if it's a replan. Only revoking or
   replacing a token gets longer, 5 minutes.
-- A write that's waiting or under way when its token is revoked or replaced gets 401, unless it's already
+- A write that's waiting or under way when its token is revoked or replaced is refused, unless it's already
   being committed. A read that has begun may still be answered.
 - Only the first conflict is reported. Its `bundles` are those of that date which change something
   that the problem names. A refused record has no id, so it's left out, in a replan too. A moved bundle

@@ -145,7 +145,7 @@ dated *rows*, each of which describes one department or position over a run of d
 - A planner's history says just what the position's rows do, on every day. The spells are oldest first, each is
   as long as it can be, and no two overlap unless two rows do.
 - A manager's history is made in the same way, and only for a position that's in their team today. Of the
-  later days, it has just those on which the position is in their team. It has nothing from before the last day on
+  later days, it has just those on which the position is in their team. Of the past, it has nothing from before a day on
   which the code had no row.
 
 These rules share two gaps, which tests cover:
@@ -188,7 +188,7 @@ The database doesn't look for loops or dangling lines, so it wouldn't stop anoth
   races an approval isn't approved unseen. Approvals and moves are also raced on two copies of the server.
 - That a refused edit saves nothing, and that of several edits of one revision at once, just one is saved.
 - That no write is saved after its token is revoked or replaced, and that neither waits for the requests that the
-  token has queued, however many they are. slow/floods.py tries that on the built server.
+  token has queued. slow/floods.py tries that on the built server, with up to 1,500 clients.
 - That a manager's replies are the same with and without a draft and another team's plans.
 - Who the caller is, what each role may do, and what a comparison of two dates lists.
 
