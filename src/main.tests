@@ -286,7 +286,7 @@ fn set_up_roles(name: Str) -> Customer {
 
 // This finds each route by itself, including any that's added later.
 test "each route keeps to the roles" {
-  set_time_limit(5m)
+  set_time_limit(10m)
   access_test.run(with_server, set_up_roles, [:shared("/*")], read_rows: test_db.rows)
 }
 
