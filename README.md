@@ -206,6 +206,6 @@ With 20,000 positions, a history took under 0.1 s. A planner's scans the rows, a
 new titles it took 3 to 4 s, and with as many new reporting lines, up to 7 s and 0.8 GB of the 1 GiB that it may use.
 
 Revoking or replacing a token took under 0.1 s while 200 to 24,000 clients sent records with it. It does share the cores
-with other requests, and took up to 8 s while 1,500 clients sent checks of 4 s each. It's given 5 minutes. The limit is a
+with other requests, and took up to about 8 s while 1,500 clients sent checks of up to 4 s each. It's given 5 minutes. The limit is a
 flood that keeps the admin's request from reaching the server at all, as by filling the network or the system's queue of
 new connections. Block that in front of the server, or revoke through a copy that the holder can't reach.
