@@ -2,7 +2,7 @@
 import json
 import server/scenarios { Reply, TestClient, as_user }
 import ./access { Role }
-import ./change { Change, NewPosition }
+import ./change { Change }
 import ./samples { ada, bo, cy, di, fill, open, open_department, retitle, vacate }
 
 pub const admin_token: Str = "the admin's token for tests"
@@ -70,29 +70,31 @@ data Move is json.Json { id: Int, effective_on: Text }
 data Approval is json.Json { id: Int, revision: Int }
 data Record is json.Json { title: Text, effective_on: Text, changes: List<Change> }
 
-// Enters these people, and returns the member of personnel staff who did.
-fn hire(names: [Str]) -> TestClient {
+// ## Companies to start from
+
+// Each has to be accepted. Returns their ids.
+pub fn record_all(staff: TestClient, records: [(Text, List<Change>)]) -> List<Int> {
+  records.map(((on, changes)) => {
+    reply = record(staff, on, changes)
+    expect reply.status() == 201
+    reply.int_at("id")
+  })
+}
+
+// Enters five people and these records, whose ids run from 1. Returns the member of personnel staff
+// who did.
+fn company_of(records: [(Text, List<Change>)]) -> TestClient {
   hana = account("hana", :personnel)
-  for name in names {
+  for name in ["Ada", "Bo", "Cy", "Di", "Ed"] {
     expect hana.post("/people", json.object().put("name", name).finish()).status() == 201
   }
 
+  expect record_all(hana, records) == List.filled_by(records.size, at => at + 1)
   hana
 }
 
-// Enters the sample company as of 2027-01-01.
-pub fn found_company() -> TestClient {
-  hana = hire(["Ada", "Bo", "Cy", "Di", "Ed"])
-  expect record(hana, "2027-01-01", samples.founding()).status() == 201
-  hana
-}
-
-// Enters four people and these bundles, which get the ids 1 to 4.
-fn enter_four(bundles: [(Text, List<Change>)]) -> TestClient {
-  hana = hire(["Ada", "Bo", "Cy", "Di"])
-  expect bundles.map(((on, changes)) => record(hana, on, changes).int_at("id")) == [1, 2, 3, 4]
-  hana
-}
+// The sample company, as of 2027-01-01.
+pub fn found_company() -> TestClient { company_of([("2027-01-01", samples.founding())]) }
 
 // A smaller company, with no lead, and with cfo vacant.
 fn small_founding() -> List<Change> {
@@ -109,18 +111,15 @@ fn small_founding() -> List<Change> {
   ]
 }
 
-// Enters five people and the smaller company as of 2020-01-01, and then these records.
+// The smaller company as of 2020-01-01, and then these records.
 pub fn small_company_with(records: [(Text, List<Change>)]) -> TestClient {
-  hana = hire(["Ada", "Bo", "Cy", "Di", "Ed"])
-  expect record(hana, "2020-01-01", small_founding()).status() == 201
-  for (on, changes) in records { expect record(hana, on, changes).status() == 201 }
-  hana
+  founding: List<(Text, List<Change>)> = [("2020-01-01", small_founding())]
+  company_of(founding + records)
 }
 
 // That company, with three plans that each rely on the one before. They're bundles 2, 3 and 4.
 pub fn plan_promotion() -> TestClient {
-  enter_four([
-    ("2020-01-01", small_founding()),
+  small_company_with([
     ("2099-04-01", [open("vp", "hq", "ceo")]),
     ("2099-06-01", [vacate("dev", cy), fill("vp", cy)]),
     ("2099-07-01", [fill("dev", di)]),
@@ -129,28 +128,8 @@ pub fn plan_promotion() -> TestClient {
 
 // The same company, where dev has been retitled, and will pass from Cy to Di after a month's gap.
 pub fn plan_succession() -> TestClient {
-  developer = NewPosition {
-    position: "dev",
-    title: "Developer",
-    department: "eng",
-    reports_to: "cto",
-  }
-
-  enter_four([
-    (
-      "2020-01-01",
-      [
-        open_department("hq"),
-        open_department("eng"),
-        open("ceo", "hq", none),
-        open("cfo", "hq", "ceo"),
-        open("cto", "eng", "ceo"),
-        :open_position(developer),
-        fill("ceo", ada),
-        fill("cto", bo),
-        fill("dev", cy),
-      ],
-    ),
+  company_of([
+    ("2020-01-01", small_founding() + [retitle("dev", "Developer")]),
     ("2024-03-01", [retitle("dev", "Senior developer")]),
     ("2099-06-01", [vacate("dev", cy)]),
     ("2099-07-01", [fill("dev", di)]),

@@ -1525,7 +1525,7 @@ test "headcount counts moves between departments and brief stays, but not moves 
       ("2027-06-01", [open_department("lab"), move("dev", "lab")]),
       ("2027-07-01", [close_department("lab"), move("dev", "hq")]),
     ]
-    for (on, changes) in steps { expect record(hana, on, changes).status() == 201 }
+    _ = clients.record_all(hana, steps)
 
     counts = hana.get("/headcount?from=2027-01-01&to=2027-07-01")
     expect counts.json_at("departments.0")
@@ -1734,7 +1734,7 @@ test "a manager gets the history of a position that's in their team today, and o
     ]
     unknown = hana.get("/positions/nope/history")
     expect unknown.status() == 404 and manager.get("/positions/cfo/history").status() == 404
-    for (on, changes) in steps { expect record(hana, on, changes).status() == 201 }
+    _ = clients.record_all(hana, steps)
     for code in ["cfo", "aide", "ceo", "nope"] {
       refused = manager.get("/positions/{code}/history")
       expect refused.status() == 404 and refused.body == unknown.body

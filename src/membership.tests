@@ -1,7 +1,5 @@
-import ./sketch { Position }
+import ./samples { clerk, in_april }
 import ./spells
-
-fn in_april(day: Int) -> Date { Date.of(2027, 4, day) else panic("April has 30 days") }
 
 fn link(code: Code, reports_to: Code?, holder: Int?, from: Int = 1, until: Int? = none) -> Link {
   Link { code, starts_on: in_april(from), ends_on: until.map(in_april), reports_to, holder }
@@ -9,9 +7,8 @@ fn link(code: Code, reports_to: Code?, holder: Int?, from: Int = 1, until: Int? 
 
 // The clerk is always under the lead. This is when person 1 sees that, if today is the 10th.
 fn runs_seen(above: List<Link>) -> List<(Int, Int?)> {
-  position = Position { title: "Clerk", department: "hq", reports_to: "lead", holder: none }
-  clerk = PositionRecord { code: "clerk", starts_on: in_april(1), ends_on: none, position }
-  parts = visible_parts([clerk], above + [link("clerk", "lead", none)], 1, in_april(10))
+  row = clerk("clerk", none, until: none, reports_to: "lead")
+  parts = visible_parts([row], above + [link("clerk", "lead", none)], 1, in_april(10))
   spells.joined(parts).map(run => (Int(run.starts_on.day), run.ends_on.map(end => Int(end.day))))
 }
 

@@ -1,9 +1,12 @@
-// Short ways to write changes, and a small company to try them on.
+// Short ways to write changes, dates and rows, and a small company to try them on.
+import time { Date }
 import ./change {
   Change, ClosedDepartment, ClosedPosition, Move, NamedDepartment, NewPosition, NewTitle,
   ReportingLine, Seat,
 }
 import ./fields { Code, Name }
+import ./history { PositionRecord }
+import ./sketch { Position }
 
 pub fn open_department(department: Code) -> Change {
   :open_department(NamedDepartment { department, name: department.upper_ascii() })
@@ -36,6 +39,20 @@ pub fn report(position: Code, reports_to: Code?) -> Change {
 pub fn fill(position: Code, person: Int) -> Change { :fill_position(Seat { position, person }) }
 pub fn vacate(position: Code, person: Int) -> Change { :vacate_position(Seat { position, person }) }
 pub fn close(position: Code) -> Change { :close_position(ClosedPosition { position }) }
+
+pub fn in_april(day: Int) -> Date { Date.of(2027, 4, day) else panic("April has 30 days") }
+
+// A row of a position in hq, between two days of April.
+pub fn clerk(
+  code: Code,
+  holder: Int?,
+  from: Int = 1,
+  until: Int? = 20,
+  reports_to: Code? = none,
+) -> PositionRecord {
+  position = Position { title: "Clerk", department: "hq", reports_to, holder }
+  PositionRecord { code, starts_on: in_april(from), ends_on: until.map(in_april), position }
+}
 
 pub const ada = 1
 pub const bo = 2
