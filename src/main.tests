@@ -11,219 +11,29 @@ import server/scenarios { Reply, TestClient, anonymous, day, kill, start, wait }
 import server/test_db
 import server/two_worlds
 import ./change { Change }
-import ./clients {
-  account, admin, approve, withdraw, draft, edit_of, found_company, plan_promotion, plan_succession,
-  proposal, record, replan, small_company_with,
-}
 import ./samples {
   ada, bo, close_department, cy, di, ed, fill, move, open_department, rename, report, retitle,
   vacate,
 }
-import ./trial { Trial }
+import ./scenes/clients {
+  account, admin, approve, draft, edit_of, every_write, found_company, plan_promotion,
+  plan_succession, proposal, race, record, replan, small_company_with, withdraw,
+}
+import ./scenes/replies { accepted_replan, holder_on, refused_replan, statuses_of, tallies }
+import ./scenes/stored { can_commit, saved_rows, timeline_rows }
+import ./scenes/trial { Trial }
 
 with scenarios
+with Keys, KeyChecks = fake_keys()
 
 // The test database accepts any client, so its password is empty.
-with Keys, KeyChecks =
+pub fn fake_keys() -> FakeKeys {
   FakeKeys.with_keys([("DATABASE_URL", "".bytes), ("ADMIN_TOKEN", clients.admin_token.bytes)])
+}
 
-fn with_server(scene: fn()) { test_db.run(main, database.Migrations.steps, scene) }
+pub fn with_server(scene: fn()) { test_db.run(main, database.Migrations.steps, scene) }
 
 // ## Accounts and people
-
-test "only an admin hands out tokens, and one that's replaced or revoked stops working" {
-  with_server(() => {
-    (hana, paul) = (account("hana", :personnel), account("paul", :planner))
-    expect anonymous().get("/accounts").status() == 401
-    expect hana.post("/accounts/2/token", "").status() == 403
-    expect admin().get("/accounts").text_at("items.2.role") == "planner"
-
-    expect admin().post("/accounts/2/token", "").status() == 201
-    expect admin().delete("/accounts/3/token").status() == 204
-    expect hana.get("/accounts").status() == 401 and paul.get("/accounts").status() == 401
-  })
-}
-
-test "a revocation that's sent again under its key leaves a newer token alone" {
-  with_server(() => {
-    _ = account("hana", :personnel)
-    retrying = admin().with_header("idempotency-key", "k")
-    expect retrying.delete("/accounts/2/token").status() == 204
-    expect admin().post("/accounts/2/token", "").status() == 201
-    expect retrying.delete("/accounts/2/token").status() == 204
-    expect test_db.rows("select id from account where token_hash is not null").size == 1
-    expect ["99", "x"].all(id => admin().delete("/accounts/{id}/token").status() == 404)
-  })
-}
-
-test "an admin can replace and revoke their own token" {
-  with_server(() => {
-    eve = account("eve", :admin)
-    renewed = clients.with_token("eve", eve.post("/accounts/2/token", "").text_at("token"))
-    expect eve.get("/accounts").status() == 401
-    expect renewed.delete("/accounts/2/token").status() == 204
-    expect renewed.get("/accounts").status() == 401
-  })
-}
-
-test "ADMIN_TOKEN is never said to be revoked or replaced, since it goes on working" {
-  with_server(() => {
-    for reply in [admin().delete("/accounts/1/token"), admin().post("/accounts/1/token", "")] {
-      expect reply.status() == 409 and reply.text_at("code") == "token_is_a_setting"
-    }
-  })
-}
-
-test "an admin can't get a new token by a request that they began before theirs was revoked" {
-  with_server(() => {
-    eve = account("eve", :admin)
-    statuses = tasks.map_index(2, i => {
-      if i == 0 {
-        return eve.with_slow_body(400ms).post("/accounts/2/token", `{    }`).status()
-      }
-
-      wait(100ms)
-      admin().delete("/accounts/2/token").status()
-    })
-
-    expect statuses == [401, 204]
-  })
-}
-
-// The method, the path and the body of a good request for each route that saves.
-fn every_write(hana: TestClient) -> List<(Text, Text, Text)> {
-  id = draft(hana, "2027-04-01", [fill("lead", ed)])
-  plan = proposal("2027-04-01", [retitle("lead", "Chief")])
-  [
-    ("POST", "/accounts", `{"name":"Eve","role":"admin"}`),
-    ("POST", "/accounts/2/token", `{    }`),
-    ("DELETE", "/accounts/2/token", `{    }`),
-    ("POST", "/people", `{"name":"Eve"}`),
-    ("PUT", "/people/1", `{"name":"Eve"}`),
-    ("POST", "/records", plan),
-    ("POST", "/bundles", plan),
-    ("PUT", "/bundles/{id}", edit_of(1, "2027-04-01", [retitle("lead", "Chief")])),
-    ("DELETE", "/bundles/{id}", `{    }`),
-    ("POST", "/bundles/{id}/approve", `{"revision":1}`),
-    ("POST", "/bundles/1/withdraw", `{    }`),
-    ("POST", "/replans", replan(approve: [id])),
-  ]
-}
-
-test "no write is carried out after its token has been revoked or replaced" {
-  ending = each("DELETE", "POST")
-  with_server(() => {
-    hana = found_company()
-    writes = every_write(hana)
-    eve = account("eve", :admin).with_slow_body(900ms)
-    statuses = tasks.map_index(writes.size + 1, i => {
-      if writes.get(i) is some((method, path, body)) {
-        return eve.call(method, path, body).status()
-      }
-
-      wait(300ms)
-      admin().call(ending, "/accounts/3/token", "").status()
-    })
-
-    expect statuses == writes.map(_ => 401) + [if ending == "POST" { 201 } else { 204 }]
-  })
-}
-
-// Keeps a lock for 10 s, as someone else's long write would.
-fn hold_up(lock: Sql) {
-  var other = test_db.of_scene()
-  other.idle_transaction_timeout = none
-  with db.Pool = db.new_pool(), db.Db = other {
-    db.transaction_no_retry(tx => {
-      _ = tx.execute_and_count(db.unchecked(lock))
-      wait(10s)
-    })
-  }
-}
-
-// Sends these while `lock` is held, and then ends their token, which has to take under a second.
-// Returns their statuses.
-fn end_token_behind(lock: Sql, requests: [(Text, Text, Text)], ending: Str) -> List<Int> {
-  eve = account("eve", :admin)
-  before = saved_rows()
-  statuses = tasks.map_index(requests.size + 2, i => {
-    if requests.get(i) is some((method, path, body)) {
-      wait(1s)
-      return eve.call(method, path, body).status()
-    }
-
-    if i == requests.size {
-      hold_up(lock)
-      return 0
-    }
-
-    wait(2s)
-    admin().with_timeout(1s).call(ending, "/accounts/3/token", "").status()
-  })
-
-  expect statuses.last() == if ending == "POST" { 201 } else { 204 }
-  expect saved_rows() == before
-  copy statuses[..requests.size]
-}
-
-// All but account 3, whose token is the one that's ended.
-fn saved_rows() -> Text {
-  timeline_rows() + json.encode([
-    test_db.rows("select * from person order by id"),
-    test_db.rows("select id, token_hash::text from account where id <> 3 order by id"),
-  ])
-}
-
-test "a token is revoked at once, though hundreds of its records are waiting their turn" {
-  with_server(() => {
-    _ = found_company()
-    spam = proposal("2027-02-01", [retitle("dev", "Spam")])
-    flood: List<(Text, Text, Text)> = List.filled(200, ("POST", "/records", spam))
-    expect end_token_behind("select from timeline_lock for update", flood, "DELETE")
-      == flood.map(_ => 401)
-  })
-}
-
-test "whatever writes a token has waiting, it's ended at once and none of them is saved" {
-  set_time_limit(5m)
-
-  // The most is more than the server has connections or slots for.
-  (ending, crowd) = each(("DELETE", 1), ("POST", 3), ("POST", 20), ("DELETE", 70))
-  with_server(() => {
-    // A lock that held up a write to the accounts would hold up the revocation too.
-    writes = every_write(found_company()).filter(write => not write.1.starts_with("/accounts"))
-    flood = List.filled_by(crowd * writes.size, i => writes[i % writes.size])
-    lock: Sql = "lock table person, bundle in exclusive mode"
-    expect end_token_behind(lock, flood, ending) == flood.map(_ => 401)
-  })
-}
-
-test "reads that have all of the connections don't put off their token's end" {
-  ending = each("DELETE", "POST")
-  with_server(() => {
-    _ = found_company()
-    flood: List<(Text, Text, Text)> = List.filled(40, ("GET", "/chart", ""))
-    _ = end_token_behind("lock table position_record", flood, ending)
-  })
-}
-
-test "a write that races its token's revocation is saved before that's answered, or not at all" {
-  set_time_limit(5m)
-  with_server(() => {
-    hana = found_company()
-    seen = simulate(only: [:slow], () => tasks.map_index(2, i => {
-      if i == 0 {
-        return "{record(hana, "2027-02-01", [retitle("dev", "Spam")]).status()}"
-      }
-
-      expect admin().delete("/accounts/2/token").status() == 204
-      "{test_db.rows("select id from bundle").size}"
-    }))
-
-    expect seen == ["201", "2"] or seen == ["401", "1"]
-    expect seen[1] == "{test_db.rows("select id from bundle").size}"
-  })
-}
 
 test "personnel staff add and rename people, and planners list them" {
   with_server(() => {
@@ -682,15 +492,6 @@ test "of three approvals at once that together make a loop, just two succeed" {
   })
 }
 
-// Sends two requests at once, and returns their statuses. Each of the server's statements is held
-// up in turn. Left to chance, one request nearly always finishes before the other has read
-// anything, and a missing lock wouldn't show.
-fn race(first: concurrent fn() -> Reply, second: concurrent fn() -> Reply) -> List<Int> {
-  replies =
-    simulate(only: [:slow], () => tasks.map_index(2, i => if i == 0 { first() } else { second() }))
-  replies.map(reply => reply.status())
-}
-
 test "of a withdrawal and an approval that relies on it, at once, just one succeeds" {
   set_time_limit(5m)
   with_server(() => {
@@ -834,31 +635,6 @@ test "whatever fails during a withdrawal, the bundle is taken back whole or not 
 
 // ## Replans
 
-// All that a replan may write.
-fn timeline_rows() -> Text {
-  json.encode([
-    test_db.rows("select * from bundle order by id"),
-    test_db.rows("select * from department_record order by code, starts_on"),
-    test_db.rows("select * from position_record order by code, starts_on"),
-  ])
-}
-
-// Sends a replan that has to be refused, and so to change nothing. A check has to foretell that.
-fn refused_replan(staff: TestClient, body: Str) -> Reply {
-  before = timeline_rows()
-  verdict = staff.post("/replans/check", body)
-  reply = staff.post("/replans", body)
-  expect reply.status() >= 400 and timeline_rows() == before
-  if reply.body.contains(`"conflict":`) {
-    expect verdict.status() == 200
-    expect verdict.body == `{"fits":false,"conflict":` + reply.json_at("conflict") + `}`
-  } else {
-    expect verdict.status() == reply.status() and verdict.body == reply.body
-  }
-
-  reply
-}
-
 fn replan_conflict(staff: TestClient, body: Str) -> Text {
   reply = refused_replan(staff, body)
   expect reply.status() == 409
@@ -869,38 +645,6 @@ fn bad_entry(staff: TestClient, body: Str) -> Text {
   reply = refused_replan(staff, body)
   code = json.parse(reply.body).at("code").opt_text() else "-"
   "{reply.status()} {code} {reply.text_at("entry")}"
-}
-
-fn accepted_replan(staff: TestClient, body: Str) -> Reply {
-  before = timeline_rows()
-  expect staff.post("/replans/check", body).body == `{"fits":true}` and timeline_rows() == before
-  reply = staff.post("/replans", body)
-  expect reply.status() == 200
-  reply
-}
-
-fn statuses_of(staff: TestClient, ids: [Int]) -> List<Text> {
-  ids.map(id => staff.get("/bundles/{id}").text_at("status"))
-}
-
-// Each department's starting headcount, arrivals, departures and ending headcount.
-fn tallies(headcount: Str) -> List<Text> {
-  json.parse(headcount).at("departments").items().map(line => {
-    counts = ["starting", "arrivals", "departures", "ending"].map(name => "{line.at(name).int()}")
-    "{line.at("code").text()} {counts.join(" ")}"
-  })
-}
-
-// Who holds a position on that day.
-fn holder_on(staff: TestClient, on: Str, code: Str) -> Text {
-  chart = json.parse(staff.get("/chart?on={on}").body)
-  for position in chart.at("positions").items() {
-    if position.at("code").text() == code {
-      return position.at("holder").at("name").opt_text() else "vacant"
-    }
-  }
-
-  "not open"
 }
 
 const slip: List<(Int, Text)> = [(2, "2099-08-01"), (3, "2099-09-01"), (4, "2099-09-01")]
@@ -1272,25 +1016,6 @@ test "a reader sees all of a replan or none of it" {
 }
 
 // ## What the database refuses
-
-// Whether these statements can be committed together, by a route with a bug or by another program.
-fn can_commit(statements: [Sql], by_foreign_key: Bool = false) -> Bool {
-  with db.Pool = db.new_pool(), db.Db = test_db.of_scene() {
-    db.transaction(tx => {
-      for statement in statements { tx.execute(db.unchecked(statement)) }
-    }) catch e {
-      if by_foreign_key {
-        expect e.cause is :foreign_key(_)
-      } else {
-        expect e.cause is :constraint(_) | :rejected  // a trigger of ours, or a rule of db_rules
-      }
-
-      return false
-    }
-  }
-
-  true
-}
 
 fn position_record(code: Str, starts_on: Str, ends_on: Str?, holder: Int?) -> Sql {
   """

@@ -1,9 +1,10 @@
 // The callers that the tests of the server use.
 import json
+import tasks
 import server/scenarios { Reply, TestClient, as_user }
-import ./access { Role }
-import ./change { Change }
-import ./samples { ada, bo, cy, di, fill, open, open_department, retitle, vacate }
+import ../access { Role }
+import ../change { Change }
+import ../samples { ada, bo, cy, di, ed, fill, open, open_department, retitle, vacate }
 
 pub const admin_token: Str = "the admin's token for tests"
 
@@ -70,6 +71,15 @@ data Move is json.Json { id: Int, effective_on: Text }
 data Approval is json.Json { id: Int, revision: Int }
 data Record is json.Json { title: Text, effective_on: Text, changes: List<Change> }
 
+// Sends two requests at once, and returns their statuses. Each of the server's statements is held
+// up in turn. Left to chance, one request nearly always finishes before the other has read
+// anything, and a missing lock wouldn't show.
+pub fn race(first: concurrent fn() -> Reply, second: concurrent fn() -> Reply) -> List<Int> {
+  replies =
+    simulate(only: [:slow], () => tasks.map_index(2, i => if i == 0 { first() } else { second() }))
+  replies.map(reply => reply.status())
+}
+
 // ## Companies to start from
 
 // Each has to be accepted. Returns their ids.
@@ -134,4 +144,24 @@ pub fn plan_succession() -> TestClient {
     ("2099-06-01", [vacate("dev", cy)]),
     ("2099-07-01", [fill("dev", di)]),
   ])
+}
+
+// The method, the path and the body of a good request for each route that saves.
+pub fn every_write(hana: TestClient) -> List<(Text, Text, Text)> {
+  id = draft(hana, "2027-04-01", [fill("lead", ed)])
+  plan = proposal("2027-04-01", [retitle("lead", "Chief")])
+  [
+    ("POST", "/accounts", `{"name":"Eve","role":"admin"}`),
+    ("POST", "/accounts/2/token", `{    }`),
+    ("DELETE", "/accounts/2/token", `{    }`),
+    ("POST", "/people", `{"name":"Eve"}`),
+    ("PUT", "/people/1", `{"name":"Eve"}`),
+    ("POST", "/records", plan),
+    ("POST", "/bundles", plan),
+    ("PUT", "/bundles/{id}", edit_of(1, "2027-04-01", [retitle("lead", "Chief")])),
+    ("DELETE", "/bundles/{id}", `{    }`),
+    ("POST", "/bundles/{id}/approve", `{"revision":1}`),
+    ("POST", "/bundles/1/withdraw", `{    }`),
+    ("POST", "/replans", replan(approve: [id])),
+  ]
 }

@@ -4,8 +4,8 @@ import random
 import time { Date }
 import server/scenarios { Reply, TestClient }
 import ./clients
-import ./model { Company, Plan, Post }
-import ./samples
+import ../model { Company, Plan, Post }
+import ../samples
 
 const today: Str = "2027-03-01"  // By the test's clock.
 
