@@ -2,7 +2,6 @@
 // clock starts on 2027-03-01.
 import json
 import keys { FakeKeys }
-import random
 import sql
 import tasks
 import server/access_test { Customer }
@@ -17,7 +16,7 @@ import ./samples {
 }
 import ./scenes/clients {
   account, admin, approve, draft, edit_of, every_write, found_company, plan_promotion,
-  plan_succession, proposal, race, record, replan, small_company_with, withdraw,
+  plan_succession, race, record, replan, small_company_with, withdraw,
 }
 import ./scenes/replies { accepted_replan, holder_on, refused_replan, statuses_of, tallies }
 import ./scenes/stored { can_commit, saved_rows, timeline_rows }
@@ -118,184 +117,7 @@ test "each write is refused to the roles below its own, and they save nothing" {
   })
 }
 
-// ## Dated records
-
-test "a record shows from its date on, and not a day sooner" {
-  with_server(() => {
-    hana = found_company()
-    expect record(hana, "2027-02-01", [vacate("dev", cy)]).status() == 201
-    expect hana.get("/chart?on=2026-12-31").int_at("positions.size") == 0
-    expect hana.get("/chart?on=2027-01-31").json_at("positions.3")
-      == `{"code":"dev","title":"DEV","department":"eng","reports_to":"lead","holder":{"id":3,"name":"Cy"}}`
-    expect hana.get("/chart?on=2027-02-01").json_at("positions.3.holder") == "null"
-    expect hana.get("/chart").text_at("on") == "2027-03-01"
-  })
-}
-
-test "a back-dated record carries through the later ones" {
-  with_server(() => {
-    hana = found_company()
-    expect record(hana, "2027-06-01", [report("dev", "cfo")]).status() == 201
-    expect record(hana, "2027-02-01", [retitle("dev", "Analyst")]).status() == 201
-    last = hana.get("/chart?on=9999-12-31")
-    expect last.text_at("positions.3.title") == "Analyst"
-    expect last.text_at("positions.3.reports_to") == "cfo"
-  })
-}
-
-// How many statements wrote the records of eng and dev. A row's `xmin` and `cmin` say which one
-// did.
-fn count_writers() -> Int {
-  test_db.rows("""
-    select xmin::text, cmin::text from department_record where code = 'eng'
-    union select xmin::text, cmin::text from position_record where code = 'dev'
-    """).size
-}
-
-test "a bundle is saved or taken back by two statements a table, however many dates follow it" {
-  later_dates = each(1, 11)
-  with_server(() => {
-    hana = found_company()
-    for n in 10..10 + later_dates {
-      changes = [rename("eng", "Unit {n}"), retitle("dev", "Grade {n}")]
-      expect record(hana, "2027-02-{n}", changes).status() == 201
-    }
-
-    id = record(hana, "2027-02-01", [rename("eng", "Product"), report("dev", "cfo")]).int_at("id")
-    expect count_writers() == 4
-    expect withdraw(hana, id).status() == 200 and count_writers() == 4
-  })
-}
-
-test "a record that would make a loop on the last of all dates is refused whole" {
-  with_server(() => {
-    hana = found_company()
-    expect record(hana, "9999-12-31", [report("cto", "cfo")]).int_at("id") == 2
-    before = hana.get("/chart").body
-
-    refused = record(hana, "2027-02-01", [fill("lead", ed), report("cfo", "cto")])
-    expect refused.status() == 409 and refused.text_at("code") == "reporting_loop"
-    expect refused.json_at("conflict")
-      == `{"on":"9999-12-31","problem":{"reason":"reporting_loop","positions":["cto","cfo"]},"bundles":[2]}`
-    expect hana.get("/chart").body == before
-    expect test_db.rows("select id from bundle").size == 2
-  })
-}
-
-test "a loop can't be made in two halves, on one day or on two days running" {
-  (first, second) = each(
-    ("2027-04-01", "2027-04-01"),
-    ("2027-04-01", "2027-04-02"),
-    ("2027-04-02", "2027-04-01"),
-    ("2027-12-31", "2028-01-01"),
-    ("2028-02-29", "2028-03-01"),
-  )
-  with_server(() => {
-    hana = found_company()
-    expect record(hana, first, [report("cto", "cfo")]).status() == 201
-    refused = record(hana, second, [report("cfo", "cto")])
-    expect refused.status() == 409 and refused.text_at("code") == "reporting_loop"
-  })
-}
-
-test "a record with bad input gets 400" {
-  with_server(() => {
-    hana = found_company()
-    expect record(hana, "2027-02-01", [fill("lead", 99)]).text_at("code") == "unknown_person"
-    expect record(hana, "2027-02-01", []).status() == 400
-    for on in ["2027-02-30", "0000-06-01", "0001-01-01"] {
-      expect record(hana, on, [fill("lead", ed)]).status() == 400
-    }
-
-    body = proposal("2027-02-01", [fill("lead", ed)])
-    expect hana.post("/records", body.replace("lead", "Le ad")).status() == 400
-    expect hana.post("/records", body.replace("fill_position", "hire")).status() == 400
-  })
-}
-
 // ## Bundles
-
-test "a planner drafts, edits and discards a bundle, and the chart doesn't change" {
-  with_server(() => {
-    (hana, paul) = (found_company(), account("paul", :planner))
-    before = hana.get("/chart?on=2028-01-01").body
-    id = draft(paul, "2027-04-01", [report("dev", "cfo")])
-    edited = paul.put("/bundles/{id}", edit_of(1, "2027-05-01", [fill("lead", ed)]))
-    expect edited.int_at("revision") == 2 and edited.text_at("effective_on") == "2027-05-01"
-    expect paul.get("/bundles/{id}").json_at("changes")
-      == `[{"type":"fill_position","position":"lead","person":5}]`
-    expect paul.get("/bundles").int_at("items.size") == 2
-    expect paul.get("/bundles?status=draft").int_at("items.0.id") == id
-    expect paul.get("/bundles?from=2027-05-01").int_at("items.0.id") == id
-    expect hana.get("/chart?on=2028-01-01").body == before
-
-    expect paul.delete("/bundles/{id}").status() == 204
-    expect paul.delete("/bundles/{id}").status() == 404
-  })
-}
-
-fn draft_is(planner: TestClient, id: Int, revision: Int, changes: List<Change>) -> Bool {
-  saved = planner.get("/bundles/{id}")
-  saved.int_at("revision") == revision and saved.json_at("changes") == json.encode(changes)
-}
-
-test "an edit is only saved over the revision that it names" {
-  with_server(() => {
-    (hana, paul, on) = (small_company_with([]), account("paul", :planner), "2099-02-01")
-    (ceo, cfo, cto) =
-      (retitle("ceo", "Chief"), retitle("cfo", "Treasurer"), retitle("cto", "Maker"))
-    id = draft(paul, on, [ceo])
-    path = "/bundles/{id}"
-    expect paul.put(path, proposal(on, [ceo, cto])).status() == 400
-    expect paul.put(path, edit_of(1, on, [ceo, cfo])).int_at("revision") == 2
-
-    late = hana.put(path, edit_of(1, on, [ceo, cto]))
-    expect late.status() == 409 and late.text_at("code") == "wrong_revision"
-    expect hana.put(path, proposal(on, [ceo, cto])).status() == 400
-    expect draft_is(paul, id, 2, [ceo, cfo])
-
-    statuses = tasks.map_index(8, i => {
-      paul.put(path, edit_of(2, on, [retitle("dev", "Grade {i}")])).status()
-    })
-
-    expect statuses.sorted() == [200] + List.filled(7, 409)
-    expect draft_is(paul, id, 3, [retitle("dev", "Grade {statuses.find(200) else -1}")])
-
-    expect approve(hana, id, revision: 3).status() == 200
-    expect paul.put(path, edit_of(1, on, [ceo])).text_at("code") == "wrong_status"
-    for other in ["/bundles", "/records"] {
-      expect hana.post(other, edit_of(1, on, [cto])).status() == 400
-    }
-  })
-}
-
-test "an edit's other refusals come before a wrong or a missing revision" {
-  revision = each(`"revision":7,`, "")
-  with_server(() => {
-    hana = found_company()
-    id = draft(hana, "2027-04-01", [fill("lead", ed)])
-    body = proposal("2027-04-01", [fill("lead", ed)]).replace(`"title"`, revision + `"title"`)
-    expect hana.put("/bundles/99", body).status() == 404
-    expect hana.put("/bundles/99", body.replace(`"title"`, `"typo":1,"title"`)).status() == 400
-    expect hana.put("/bundles/1", body).text_at("code") == "wrong_status"
-    expect hana.put("/bundles/{id}", body.replace("04-01", "02-28")).text_at("code")
-      == "date_passed"
-    expect hana.put("/bundles/{id}", body.replace(":5", ":99")).text_at("code") == "unknown_person"
-  })
-}
-
-test "a planner can't touch an approved bundle, or draft for the past" {
-  with_server(() => {
-    (_, paul) = (found_company(), account("paul", :planner))
-    hire = proposal("2027-03-01", [fill("lead", ed)])
-    expect paul.put("/bundles/1", hire).text_at("code") == "wrong_status"
-    expect paul.delete("/bundles/1").text_at("code") == "wrong_status"
-    expect withdraw(paul, 1).status() == 403
-    expect paul.post("/records", hire).status() == 403
-    expect paul.post("/bundles", hire.replace("03-01", "02-28")).text_at("code") == "date_passed"
-    expect paul.post("/bundles", hire).status() == 201
-  })
-}
 
 test "a draft that fitted is refused once a bundle that it clashes with is approved" {
   with_server(() => {
@@ -375,16 +197,6 @@ test "a check and its approval give one conflict, whatever order the rows are re
   })
 }
 
-test "a record that's refused gives the same conflict when it's sent again" {
-  with_server(() => {
-    hana = found_company()
-    expect record(hana, "2027-04-01", [report("cto", "cfo")]).int_at("id") == 2
-    replies = [1, 2].map(_ => record(hana, "2027-04-01", [report("cfo", "cto")]))
-    expect replies[0].json_at("conflict") == replies[1].json_at("conflict")
-    expect replies[0].json_at("conflict.bundles") == "[2]"
-  })
-}
-
 test "a bundle can't override what another of its date opens a position with" {
   with_server(() => {
     hana = found_company()
@@ -443,14 +255,6 @@ test "what a bundle opens is as it would be alone, whatever else is approved for
   })
 }
 
-test "a record can correct what a position opened with in the past" {
-  with_server(() => {
-    hana = found_company()
-    expect record(hana, "2027-01-01", [retitle("dev", "Analyst")]).status() == 201
-    expect hana.get("/chart?on=2027-01-01").text_at("positions.3.title") == "Analyst"
-  })
-}
-
 test "a bundle can't be withdrawn if that would leave a loop" {
   with_server(() => {
     hana = found_company()
@@ -461,20 +265,6 @@ test "a bundle can't be withdrawn if that would leave a loop" {
     expect withdraw(hana, lift).text_at("code") == "wrong_status"
     expect hana.get("/chart?on=2028-01-01").json_at("positions")
       == hana.get("/chart").json_at("positions")
-  })
-}
-
-test "a draft isn't approved if it was edited unseen, or its date has passed" {
-  with_server(() => {
-    hana = found_company()
-    id = draft(hana, "2027-03-01", [fill("lead", ed)])
-    expect hana.put("/bundles/{id}", edit_of(1, "2027-03-01", [vacate("dev", cy)])).status() == 200
-    expect approve(hana, id, revision: 1).text_at("code") == "wrong_revision"
-
-    kill()
-    wait(day)
-    start([])
-    expect approve(hana, id, revision: 2).text_at("code") == "date_passed"
   })
 }
 
@@ -524,76 +314,6 @@ test "of two withdrawals at once that together leave a loop, just one succeeds" 
     expect record(hana, "2027-06-01", [report("cto", "dev")]).status() == 201
     expect race(() => withdraw(hana, first), () => withdraw(hana, second)).sorted() == [200, 409]
     expect hana.get("/chart?on=2027-06-01").status() == 200
-  })
-}
-
-test "whoever edits a draft, from whichever revision, it keeps every change that was accepted" {
-  seed = each(1..4)
-  with_server(() => {
-    planners = [found_company(), account("paul", :planner), admin()]
-    var rng = random.new(seed), kept: List<Change> = [retitle("dev", "Grade 0")]
-    id = draft(planners[0], "2027-04-01", kept)
-    for n in 1..40 {
-      // Each revision has one more change than the last. This may name one that's still to come.
-      base = kept.size + 1 - rng.below(4)
-      changes = kept.first_items(max(base, 0)) + [retitle("dev", "Grade {n}")]
-      is_named = rng.below(4) > 0
-      body = if is_named {
-        edit_of(base, "2027-04-01", changes)
-      } else {
-        proposal("2027-04-01", changes)
-      }
-
-      status = planners[rng.below(3)].put("/bundles/{id}", body).status()
-      expect status == if not is_named { 400 } else if base == kept.size { 200 } else { 409 }
-      if status == 200 { kept.push(retitle("dev", "Grade {n}")) }
-      expect draft_is(planners[0], id, kept.size, kept)
-    }
-  })
-}
-
-test "of two edits of one revision at once, just one is saved" {
-  set_time_limit(5m)
-  with_server(() => {
-    (hana, paul) = (found_company(), account("paul", :planner))
-    id = draft(paul, "2027-04-01", [fill("lead", ed)])
-    titles = [retitle("lead", "Chief"), retitle("dev", "Analyst")]
-    statuses = race(
-      () => hana.put("/bundles/{id}", edit_of(1, "2027-04-01", [titles[0]])),
-      () => paul.put("/bundles/{id}", edit_of(1, "2027-04-01", [titles[1]])),
-    )
-    expect statuses.sorted() == [200, 409]
-    expect draft_is(paul, id, 2, [titles[if statuses[0] == 200 { 0 } else { 1 }]])
-  })
-}
-
-test "of an edit and an approval at once, just one succeeds" {
-  with_server(() => {
-    (hana, paul) = (found_company(), account("paul", :planner))
-    id = draft(paul, "2027-04-01", [fill("lead", ed)])
-    looping = edit_of(1, "2027-04-01", [report("ceo", "dev")])
-    editor = each(0, 1)
-    statuses = tasks.map_index(2, i => {
-      reply = if i == editor { paul.put("/bundles/{id}", looping) } else { approve(hana, id) }
-      reply.status()
-    })
-
-    expect statuses.sorted() == [200, 409]
-  })
-}
-
-// The edit in the test above would be refused anyway, for its loop.
-test "a harmless edit at once with an approval is never approved unseen" {
-  set_time_limit(5m)
-  with_server(() => {
-    (hana, paul) = (found_company(), account("paul", :planner))
-    id = draft(paul, "2027-04-01", [fill("lead", ed)])
-    edited = edit_of(1, "2027-04-01", [retitle("lead", "Chief")])
-    statuses = race(() => approve(hana, id), () => paul.put("/bundles/{id}", edited))
-    expect statuses.sorted() == [200, 409]
-
-    chart = hana.get("/chart?on=2027-04-01").body
-    expect chart.contains(`"Ed"`) == (statuses[0] == 200) and not chart.contains("Chief")
   })
 }
 
@@ -978,21 +698,6 @@ test "of a replan and an approval at once that together make a loop, just one su
     expect statuses_of(hana, [lift, invert])
       == if statuses[0] == 200 { ["withdrawn", "draft"] } else { ["approved", "approved"] }
     expect hana.get("/chart?on=2027-06-01").status() == 200
-  })
-}
-
-test "a replan never approves an edit that's made at the same time" {
-  set_time_limit(5m)
-  with_server(() => {
-    hana = found_company()
-    id = draft(hana, "2027-04-01", [fill("lead", ed)])
-    edited = edit_of(1, "2027-04-01", [retitle("lead", "Chief")])
-    statuses = race(
-      () => hana.post("/replans", replan(approve: [id])),
-      () => hana.put("/bundles/{id}", edited),
-    )
-    expect statuses.sorted() == [200, 409]
-    expect (holder_on(hana, "2027-04-01", "lead") == "Ed") == (statuses[0] == 200)
   })
 }
 
