@@ -19,7 +19,7 @@ import ./scenes/clients {
   plan_succession, race, record, replan, small_company_with, withdraw,
 }
 import ./scenes/replies { accepted_replan, holder_on, refused_replan, statuses_of, tallies }
-import ./scenes/stored { can_commit, saved_rows, timeline_rows }
+import ./scenes/stored { saved_rows, timeline_rows }
 import ./scenes/trial { Trial }
 
 with scenarios
@@ -31,6 +31,11 @@ pub fn fake_keys() -> FakeKeys {
 }
 
 pub fn with_server(scene: fn()) { test_db.run(main, database.Migrations.steps, scene) }
+
+// It starts on a database that has had only so many of the migrations, and then these inserts.
+pub fn with_upgraded_server(migrations: Int, inserts: [Sql], scene: fn()) {
+  test_db.run(main, database.Migrations.steps[..migrations], inserts: inserts, scene)
+}
 
 // ## Accounts and people
 
@@ -114,242 +119,6 @@ test "each write is refused to the roles below its own, and they save nothing" {
     }
 
     expect saved_rows() == before
-  })
-}
-
-// ## Bundles
-
-test "a draft that fitted is refused once a bundle that it clashes with is approved" {
-  with_server(() => {
-    (hana, paul) = (found_company(), account("paul", :planner))
-    april = draft(paul, "2027-04-01", [report("cfo", "cto")])
-    june = draft(paul, "2027-06-01", [report("cto", "cfo")])
-    expect paul.get("/bundles/{april}/check").body == `{"revision":1,"fits":true}`
-    expect approve(paul, june).status() == 403
-    expect approve(hana, june).text_at("status") == "approved"
-    expect approve(hana, june).text_at("code") == "wrong_status"
-
-    verdict = paul.get("/bundles/{april}/check")
-    expect verdict.json_at("fits") == "false" and verdict.text_at("conflict.on") == "2027-06-01"
-    expect approve(hana, april).json_at("conflict") == verdict.json_at("conflict")
-    expect paul.get("/bundles/{april}").text_at("status") == "draft"
-
-    expect withdraw(hana, june).text_at("status") == "withdrawn"
-    withdrawn = paul.get("/bundles/{june}")
-    expect ["drafted_by", "approved_by", "withdrawn_by"].map(by => withdrawn.int_at(by))
-      == [3, 2, 2]
-    expect approve(hana, april).status() == 200
-  })
-}
-
-test "a check counts the bundles that are approved for the draft's own date" {
-  with_server(() => {
-    (hana, paul) = (found_company(), account("paul", :planner))
-    changes = [report("cto", "cfo"), open_department("lab")]
-    expect record(hana, "2027-04-01", changes).status() == 201
-
-    clashing = draft(paul, "2027-04-01", [report("cfo", "cto")])
-    verdict = paul.get("/bundles/{clashing}/check")
-    expect verdict.text_at("conflict.problem.reason") == "reporting_loop"
-    expect approve(hana, clashing).json_at("conflict") == verdict.json_at("conflict")
-
-    relying = draft(paul, "2027-04-01", [move("dev", "lab")])
-    expect paul.get("/bundles/{relying}/check").json_at("fits") == "true"
-    expect approve(hana, relying).status() == 200
-  })
-}
-
-// Saving a row again puts it last in its table, as a scan that's shared with other readers may.
-fn read_last(code: Str) {
-  expect can_commit(["update position_record set title = title where code = {code}"])
-}
-
-test "a check and its approval give one conflict, whatever order the rows are read in" {
-  with_server(() => {
-    hana = admin()
-    var founding: List<Change> = [open_department("hq"), open_department("ops")]
-    founding.push(samples.open("boss", "hq", none))
-    for n in 0..8 {
-      founding.push(
-        if n % 2 == 1 {
-          samples.open("p{n}", "ops", none)
-        } else {
-          samples.open("p{n}", "hq", "boss")
-        }
-      )
-    }
-
-    expect record(hana, "2020-01-01", founding).status() == 201
-    id = draft(hana, "2037-06-01", [close_department("ops"), samples.close("boss")])
-    first = hana.get("/bundles/{id}/check")
-    expect first.text_at("conflict.on") == "2037-06-01"
-    for n in 0..8 {
-      read_last("p{n}")
-      replies = [
-        hana.get("/bundles/{id}/check"),
-        approve(hana, id),
-        refused_replan(hana, replan(approve: [id])),
-      ]
-      for reply in replies {
-        expect reply.json_at("conflict") == first.json_at("conflict")
-      }
-    }
-  })
-}
-
-test "a bundle can't override what another of its date opens a position with" {
-  with_server(() => {
-    hana = found_company()
-    opening = draft(hana, "2027-04-01", [samples.open("coo", "hq", "ceo")])
-    rival = draft(hana, "2027-04-01", [report("coo", "cfo")])
-    expect approve(hana, opening).status() == 200
-
-    refused = approve(hana, rival)
-    expect refused.status() == 409
-    expect refused.json_at("conflict")
-      == `{"on":"2027-04-01","problem":{"reason":"contradiction","positions":["coo"]},"bundles":[2,3]}`
-    expect hana.get("/bundles/{rival}/check").json_at("conflict") == refused.json_at("conflict")
-    expect hana.get("/chart?on=2027-04-01").text_at("positions.2.reports_to") == "ceo"
-  })
-}
-
-// The department and the position that the test below opens.
-fn new_parts(staff: TestClient) -> List<Text> {
-  chart = staff.get("/chart?on=2027-03-01")
-  [chart.json_at("departments.2"), chart.json_at("positions.2")]
-}
-
-test "what a bundle opens is as it would be alone, whatever else is approved for that date" {
-  amendments: List<Change> = [
-    rename("lab", "Research"),
-    retitle("coo", "Chief"),
-    move("coo", "eng"),
-    report("coo", "cfo"),
-  ]
-  restatements: List<Change> = [
-    rename("lab", "LAB"),
-    retitle("coo", "COO"),
-    move("coo", "hq"),
-    report("coo", "ceo"),
-  ]
-  (own, is_drafted) = (each(0, 2, 4), each(false, true))
-  with_server(() => {
-    hana = found_company()
-    opening = amendments[..own] + [open_department("lab"), samples.open("coo", "hq", "ceo")]
-    expect record(hana, "2027-03-01", opening).status() == 201
-    alone = new_parts(hana)
-
-    var accepted = List<Change>()
-    for rival in amendments + restatements + [report("coo", none)] {
-      reply = if is_drafted {
-        approve(hana, draft(hana, "2027-03-01", [rival]))
-      } else {
-        record(hana, "2027-03-01", [rival])
-      }
-
-      expect new_parts(hana) == alone
-      if reply.status() < 300 { accepted.push(rival) }
-    }
-
-    expect accepted == amendments[..own] + restatements[own..]
-  })
-}
-
-test "a bundle can't be withdrawn if that would leave a loop" {
-  with_server(() => {
-    hana = found_company()
-    lift = record(hana, "2027-04-01", [report("dev", "ceo")]).int_at("id")
-    invert = record(hana, "2027-06-01", [report("cto", "dev")]).int_at("id")
-    expect withdraw(hana, lift).text_at("code") == "reporting_loop"
-    expect withdraw(hana, invert).status() == 200 and withdraw(hana, lift).status() == 200
-    expect withdraw(hana, lift).text_at("code") == "wrong_status"
-    expect hana.get("/chart?on=2028-01-01").json_at("positions")
-      == hana.get("/chart").json_at("positions")
-  })
-}
-
-test "of three approvals at once that together make a loop, just two succeed" {
-  with_server(() => {
-    hana = found_company()
-    ids = [
-      draft(hana, "2027-04-01", [report("cfo", "cto")]),
-      draft(hana, "2027-05-01", [report("cto", "dev"), report("lead", "ceo")]),
-      draft(hana, "2027-06-01", [report("dev", "cfo")]),
-    ]
-    statuses = tasks.map_index(3, i => approve(hana, ids[i]).status())
-    expect statuses.sorted() == [200, 200, 409]
-    expect hana.get("/chart?on=2027-06-01").status() == 200
-  })
-}
-
-test "of a withdrawal and an approval that relies on it, at once, just one succeeds" {
-  set_time_limit(5m)
-  with_server(() => {
-    hana = found_company()
-    lift = record(hana, "2027-04-01", [report("dev", "ceo")]).int_at("id")
-    invert = draft(hana, "2027-06-01", [report("cto", "dev")])
-    statuses = race(() => withdraw(hana, lift), () => approve(hana, invert))
-    expect statuses.sorted() == [200, 409]
-
-    // The bundles and the chart are as the winner left them.
-    saved = [lift, invert].map(id => hana.get("/bundles/{id}").text_at("status"))
-    chart = hana.get("/chart?on=2027-06-01")
-    bosses = [chart.text_at("positions.2.reports_to"), chart.text_at("positions.3.reports_to")]
-    if statuses[0] == 200 {
-      expect saved == ["withdrawn", "draft"] and bosses == ["ceo", "lead"]
-    } else {
-      expect saved == ["approved", "approved"] and bosses == ["dev", "ceo"]
-    }
-  })
-}
-
-test "of two withdrawals at once that together leave a loop, just one succeeds" {
-  set_time_limit(5m)
-  with_server(() => {
-    hana = found_company()
-
-    // Either of these takes dev out from under cto.
-    first = record(hana, "2027-04-01", [report("dev", "ceo")]).int_at("id")
-    second = record(hana, "2027-05-01", [report("lead", "ceo")]).int_at("id")
-    expect record(hana, "2027-06-01", [report("cto", "dev")]).status() == 201
-    expect race(() => withdraw(hana, first), () => withdraw(hana, second)).sorted() == [200, 409]
-    expect hana.get("/chart?on=2027-06-01").status() == 200
-  })
-}
-
-test "whatever fails during an approval, the bundle takes effect whole or not at all" {
-  set_time_limit(5m)
-  with_server(() => {
-    hana = found_company()
-    id = draft(hana, "2027-03-01", [rename("eng", "Product"), fill("lead", ed)])
-    retrying = hana.with_header("idempotency-key", "k")
-    _ = simulate(() => approve(retrying, id))
-
-    is_approved = hana.get("/bundles/{id}").text_at("status") == "approved"
-    chart = hana.get("/chart")
-    expect chart.body.contains("Product") == is_approved
-    expect chart.body.contains(`"Ed"`) == is_approved
-
-    expect approve(retrying, id).status() == 200
-    expect hana.get("/chart").text_at("positions.4.holder.name") == "Ed"
-  })
-}
-
-test "whatever fails during a withdrawal, the bundle is taken back whole or not at all" {
-  set_time_limit(5m)
-  with_server(() => {
-    hana = found_company()
-    id = record(hana, "2027-03-01", [rename("eng", "Product"), fill("lead", ed)]).int_at("id")
-    retrying = hana.with_header("idempotency-key", "k")
-    _ = simulate(() => withdraw(retrying, id))
-
-    is_approved = hana.get("/bundles/{id}").text_at("status") == "approved"
-    chart = hana.get("/chart")
-    expect chart.body.contains("Product") == is_approved
-    expect chart.body.contains(`"Ed"`) == is_approved
-
-    expect withdraw(retrying, id).status() == 200
-    expect hana.get("/chart").json_at("positions.4.holder") == "null"
   })
 }
 
@@ -717,121 +486,6 @@ test "a reader sees all of a replan or none of it" {
 
     expect replies[0].status() == 200
     expect replies[1].body == before or replies[1].body == hana.get(path).body
-  })
-}
-
-// ## What the database refuses
-
-fn position_record(code: Str, starts_on: Str, ends_on: Str?, holder: Int?) -> Sql {
-  """
-    insert into position_record (code, starts_on, ends_on, title, department, holder)
-    values ({code}, {starts_on}::text::date, {ends_on}::text::date, 'Clerk', 'hq', {holder})
-    """
-}
-
-test "the database refuses two records of a position for one date" {
-  with_server(() => {
-    _ = found_company()
-    expect not can_commit([position_record("lead", "2026-01-01", "2027-01-02", none)])
-    expect not can_commit([position_record("lead", "9999-12-30", "9999-12-31", none)])
-    expect can_commit([position_record("lead", "2026-01-01", "2027-01-01", none)])
-    expect not can_commit(["update position_record set ends_on = ends_on + 1"])
-    expect not can_commit(["update position_record set starts_on = starts_on - 1"])
-  })
-}
-
-test "the database refuses a person in two positions on one date" {
-  with_server(() => {
-    _ = found_company()
-    expect not can_commit([position_record("coo", "2026-01-01", "2027-01-02", ada)])
-    expect not can_commit(["update position_record set holder = 1 where code = 'lead'"])
-
-    // It's the commit that counts, and not the order of the steps.
-    hire = position_record("coo", "2027-06-01", none, ada)
-    expect not can_commit([hire])
-    expect can_commit([
-      hire,
-      "update position_record set ends_on = '2027-06-01' where code = 'ceo'",
-    ])
-  })
-}
-
-test "the database refuses to alter or delete a bundle that has been approved" {
-  with_server(() => {
-    hana = found_company()
-    expect not can_commit(["update bundle set changes = '[]'"])
-    expect not can_commit(["update bundle set status = 'draft'"])
-    expect not can_commit(["update bundle set status = 'withdrawn', effective_on = '2030-01-01'"])
-    expect not can_commit(["delete from bundle"])
-
-    expect withdraw(hana, 1).status() == 200
-    expect not can_commit(["update bundle set status = 'approved'"])
-    expect not can_commit(["delete from bundle"])
-  })
-}
-
-test "the database refuses a moved bundle that's in effect twice, or has no replacement" {
-  with_server(() => {
-    _ = plan_promotion()
-    replacement: Sql = """
-      insert into bundle (id, title, effective_on, changes, status, drafted_by, replaces)
-      select max(id) + 1, 'A plan', '2099-08-01', '[]', 'approved', 1, 4 from bundle
-      """
-    withdrawal: Sql = "update bundle set status = 'withdrawn', replaced_by = 5 where id = 4"
-    expect not can_commit([replacement], by_foreign_key: true)
-    expect not can_commit([withdrawal], by_foreign_key: true)
-    expect not can_commit([replacement, "update bundle set replaced_by = 5 where id = 4"])
-    expect can_commit([replacement, withdrawal])
-    expect not can_commit([replacement], by_foreign_key: true)
-  })
-}
-
-test "a bundle that was approved before there were replans can be moved" {
-  older = database.Migrations.steps[..15]
-  stored: List<Sql> = [
-    """
-      insert into bundle (title, effective_on, changes, status, drafted_by)
-      values ('Founding', '2026-01-01',
-        '[\{"type":"open_department","department":"hq","name":"HQ"}]', 'approved', 1)
-      """,
-    "insert into department_record values ('hq', '2026-01-01', null, 'HQ')",
-  ]
-  test_db.run(main, older, inserts: stored, () => {
-    expect not admin().get("/bundles/1").body.contains("replace")
-    _ = accepted_replan(admin(), replan(move: [(1, "2026-01-02")]))
-    expect admin().get("/chart?on=2026-01-01").int_at("departments.size") == 0
-    expect admin().get("/chart?on=2026-01-02").int_at("departments.size") == 1
-  })
-}
-
-test "a database from before these rules is upgraded, with its records" {
-  older = database.Migrations.steps[..9]
-  stored: List<Sql> = [
-    "insert into department_record values ('hq', '2026-01-01', null, 'HQ')",
-    "insert into position_record values ('ceo', '2026-01-01', '2026-02-01', 'Boss', 'hq')",
-    "insert into position_record values ('ceo', '2026-02-01', null, 'CEO', 'hq')",
-    "update account set token_hash = sha256('a second token')",
-  ]
-  test_db.run(main, older, inserts: stored, () => {
-    expect admin().get("/chart").text_at("positions.0.title") == "CEO"
-    expect test_db.rows("select id from account where token_hash is not null").is_empty()
-    expect not can_commit(["update account set token_hash = sha256('another')"])
-    expect not can_commit(["update position_record set ends_on = ends_on + 1"])
-  })
-}
-
-test "the database refuses two records of a department for one date" {
-  with_server(() => {
-    _ = found_company()
-    expect not can_commit([
-      "insert into department_record values ('hq', '2026-01-01', '2027-01-02', 'Old')",
-    ])
-    expect not can_commit([
-      "insert into department_record values ('hq', '2028-01-01', '2028-01-02', 'New')",
-    ])
-    expect can_commit([
-      "insert into department_record values ('hq', '2026-01-01', '2027-01-01', 'Old')",
-    ])
   })
 }
 
