@@ -1,6 +1,5 @@
 // Checking, approving and withdrawing one bundle.
 import keys { KeyChecks }
-import sql
 import tasks
 import server/scenarios { TestClient }
 import ../change { Change }

@@ -1,6 +1,5 @@
 // Records, which personnel staff enter and approve in one step, on any date.
 import keys { KeyChecks }
-import sql
 import server/scenarios
 import server/test_db
 import ../main { fake_keys, with_server }

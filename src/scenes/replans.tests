@@ -1,7 +1,6 @@
 // Replans, and their checks.
 import json
 import keys { KeyChecks }
-import sql
 import tasks
 import server/scenarios { TestClient, day, kill, start, wait }
 import server/test_db
