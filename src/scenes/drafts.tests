@@ -156,23 +156,8 @@ test "of two edits of one revision at once, just one is saved" {
   })
 }
 
-test "of an edit and an approval at once, just one succeeds" {
-  with_server(() => {
-    (hana, paul) = (found_company(), account("paul", :planner))
-    id = draft(paul, "2027-04-01", [fill("lead", ed)])
-    looping = edit_of(1, "2027-04-01", [report("ceo", "dev")])
-    editor = each(0, 1)
-    statuses = tasks.map_index(2, i => {
-      reply = if i == editor { paul.put("/bundles/{id}", looping) } else { approve(hana, id) }
-      reply.status()
-    })
-
-    expect statuses.sorted() == [200, 409]
-  })
-}
-
-// The edit in the test above would be refused anyway, for its loop.
-test "a harmless edit at once with an approval is never approved unseen" {
+// The edit is harmless, so nothing but the draft's lock can keep it from being approved.
+test "of an edit and an approval at once, just one succeeds, so nothing is approved unseen" {
   set_time_limit(5m)
   with_server(() => {
     (hana, paul) = (found_company(), account("paul", :planner))
