@@ -4,7 +4,10 @@ import tasks
 import server/scenarios { Reply, TestClient, as_user }
 import ../access { Role }
 import ../change { Change }
-import ../samples { ada, bo, cy, di, ed, fill, open, open_department, retitle, vacate }
+import ../samples {
+  ada, bo, close, close_department, cy, di, ed, fill, open, open_department, rename, retitle,
+  vacate,
+}
 
 pub const admin_token: Str = "the admin's token for tests"
 
@@ -144,6 +147,18 @@ pub fn plan_succession() -> TestClient {
     ("2099-06-01", [vacate("dev", cy)]),
     ("2099-07-01", [fill("dev", di)]),
   ])
+}
+
+// Sales has the code x until it closes on 2022-01-01, and Ed works in it. Then these follow.
+pub fn close_sales(later: [(Text, List<Change>)]) -> TestClient {
+  sales: List<(Text, List<Change>)> = [
+    (
+      "2020-06-01",
+      [open_department("x"), rename("x", "Sales"), open("rep", "x", "ceo"), fill("rep", ed)],
+    ),
+    ("2022-01-01", [vacate("rep", ed), close("rep"), close_department("x")]),
+  ]
+  small_company_with(sales + later)
 }
 
 // The method, the path and the body of a good request for each route that saves.

@@ -11,7 +11,7 @@ import ./clients {
   account, admin, approve, draft, edit_of, found_company, proposal, race, replan,
   small_company_with, withdraw,
 }
-import ./replies { holder_on }
+import ./replies { holder_on, pages }
 
 with scenarios
 with Keys, KeyChecks = fake_keys()
@@ -50,6 +50,17 @@ test "a planner can't touch an approved bundle, or draft for the past" {
     expect paul.post("/records", hire).status() == 403
     expect paul.post("/bundles", hire.replace("03-01", "02-28")).text_at("code") == "date_passed"
     expect paul.post("/bundles", hire).status() == 201
+  })
+}
+
+test "bundles are listed in pages of 1 to 100, by date and then by id" {
+  with_server(() => {
+    hana = small_company_with([])
+    dates = ["2099-02-01", "2099-02-01", "2099-01-01"]
+    expect dates.map(on => draft(hana, on, [retitle("dev", "Analyst")])) == [2, 3, 4]
+    expect pages(hana, "/bundles?status=draft&limit=2") == [[4, 2], [3]]
+    expect [100, 0, 101].map(limit => hana.get("/bundles?limit={limit}").status())
+      == [200, 400, 400]
   })
 }
 
@@ -136,6 +147,18 @@ test "a draft isn't approved if it was edited unseen, or its date has passed" {
     wait(day)
     start([])
     expect approve(hana, id, revision: 2).text_at("code") == "date_passed"
+  })
+}
+
+test "discarding a draft needs no revision, even after another planner's edit" {
+  with_server(() => {
+    _ = small_company_with([])
+    (paul, pia) = (account("paul", :planner), account("pia", :planner))
+    id = draft(paul, "2099-02-01", [retitle("dev", "Analyst")])
+    edited = pia.put("/bundles/{id}", edit_of(1, "2099-02-01", [retitle("dev", "Clerk")]))
+    expect edited.int_at("revision") == 2
+    expect paul.delete("/bundles/{id}").status() == 204
+    expect paul.get("/bundles/{id}").status() == 404
   })
 }
 

@@ -5,7 +5,7 @@ import server/scenarios { TestClient }
 import ../change { Change }
 import ../main { fake_keys, with_server }
 import ../samples { close_department, cy, ed, fill, move, open_department, rename, vacate }
-import ./clients { account, found_company, replan, small_company_with }
+import ./clients { account, close_sales, found_company, replan }
 import ./replies { accepted_replan, tallies }
 
 with scenarios
@@ -16,23 +16,6 @@ fn named_tallies(headcount: Str) -> List<Text> {
   names = json.parse(headcount).at("departments").items().map(line => line.at("name").text())
   counts = tallies(headcount)
   List.filled_by(names.size, at => "{counts[at]} {names[at]}")
-}
-
-// Sales has the code x until it closes on 2022-01-01, and Ed works in it. Then these follow.
-fn close_sales(later: [(Text, List<Change>)]) -> TestClient {
-  sales: List<(Text, List<Change>)> = [
-    (
-      "2020-06-01",
-      [
-        open_department("x"),
-        rename("x", "Sales"),
-        samples.open("rep", "x", "ceo"),
-        fill("rep", ed),
-      ],
-    ),
-    ("2022-01-01", [vacate("rep", ed), samples.close("rep"), close_department("x")]),
-  ]
-  small_company_with(sales + later)
 }
 
 test "headcount counts moves between departments and brief stays, but not moves within one" {

@@ -203,6 +203,19 @@ test "a manager isn't shown another team's use of a code that has closed in thei
   })
 }
 
+test "a manager is shown a later position that has the same code, if it's in their team" {
+  with_server(() => {
+    _ = small_company_with([
+      ("2099-01-01", [vacate("dev", cy), samples.close("dev")]),
+      ("2099-03-01", [samples.open("dev", "eng", "cto"), retitle("dev", "Tester")]),
+    ])
+    for caller in [account("bo", :manager, bo), account("paul", :planner)] {
+      expect spells_seen(caller, "dev")
+        == ["2020-01-01 2098-12-31 DEV eng cto Cy", "2099-03-01 - Tester eng cto vacant"]
+    }
+  })
+}
+
 test "a manager isn't shown an earlier position that had the same code" {
   (boss, reopened) = each(("cfo", "2023-01-01"), ("cto", "2022-01-02"))
   with_server(() => {

@@ -4,7 +4,7 @@ import server/scenarios
 import server/test_db
 import ../main { fake_keys, with_server }
 import ../samples { cy, ed, fill, rename, report, retitle, vacate }
-import ./clients { found_company, proposal, record, withdraw }
+import ./clients { found_company, proposal, record, small_company_with, withdraw }
 
 with scenarios
 with Keys, KeyChecks = fake_keys()
@@ -109,6 +109,17 @@ test "a record that's refused gives the same conflict when it's sent again" {
     replies = [1, 2].map(_ => record(hana, "2027-04-01", [report("cfo", "cto")]))
     expect replies[0].json_at("conflict") == replies[1].json_at("conflict")
     expect replies[0].json_at("conflict.bundles") == "[2]"
+  })
+}
+
+test "of the positions that a closure leaves adrift one is named, and the record uses up no id" {
+  with_server(() => {
+    hana = small_company_with([])
+    refused = record(hana, "2099-01-01", [samples.close_department("eng")])
+    expect refused.status() == 409
+    expect refused.json_at("conflict")
+      == `{"on":"2099-01-01","problem":{"reason":"department_not_open","department":"eng","positions":["cto"]},"bundles":[]}`
+    expect record(hana, "2099-01-01", [retitle("dev", "Analyst")]).int_at("id") == 2
   })
 }
 

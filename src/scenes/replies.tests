@@ -7,6 +7,17 @@ pub fn statuses_of(staff: TestClient, ids: [Int]) -> List<Text> {
   ids.map(id => staff.get("/bundles/{id}").text_at("status"))
 }
 
+// The ids on each page of a list. `path` has a query already.
+pub fn pages(caller: TestClient, path: Str) -> List<List<Int>> {
+  var found = List<List<Int>>(), after = ""
+  loop {
+    page = json.parse(caller.get("{path}{after}").body)
+    found.push(page.at("items").items().map(item => item.at("id").int()))
+    next = page.at("next").opt_text() else return found
+    after = "&after={next}"
+  }
+}
+
 // Who holds a position on that day.
 pub fn holder_on(staff: TestClient, on: Str, code: Str) -> Text {
   chart = json.parse(staff.get("/chart?on={on}").body)

@@ -4,7 +4,7 @@ import keys { KeyChecks }
 import server/scenarios { Reply }
 import ../main { fake_keys, with_server }
 import ../samples { ada, bo, cy, di, ed, fill, rename, report, retitle, vacate }
-import ./clients { account, admin, found_company, record }
+import ./clients { account, admin, close_sales, found_company, record, small_company_with }
 
 with scenarios
 with Keys, KeyChecks = fake_keys()
@@ -89,6 +89,37 @@ test "a manager learns who will approve for their team, but not what's planned f
   })
 }
 
+test "a manager who has left has no team, but can still find today's approvers" {
+  with_server(() => {
+    _ = small_company_with([("2025-01-01", [vacate("cto", bo)])])
+    manager = account("bo", :manager, bo)
+    expect manager.get("/team").body == `{"on":"2027-03-01","person":2,"head":null,"positions":[]}`
+
+    today = manager.get("/positions/dev/approver")
+    expect today.json_at("skipped") == `["cto"]`
+    expect ["code", "title", "holder.name"].map(field => today.text_at("approver.{field}"))
+      == ["ceo", "CEO", "Ada"]
+    expect manager.get("/positions/dev/history").status() == 404
+    expect manager.get("/positions/dev/approver?on=2099-01-01").status() == 404
+  })
+}
+
+test "a manager learns the codes of the vacant positions that are planned above them" {
+  with_server(() => {
+    layers = [
+      samples.open("unit", "hq", "ceo"),
+      samples.open("vp", "hq", "unit"),
+      report("cto", "vp"),
+    ]
+    _ = small_company_with([("2099-01-01", layers)])
+    manager = account("bo", :manager, bo)
+    found = manager.get("/positions/cto/approver?on=2099-01-01")
+    expect found.json_at("skipped") == `["vp","unit"]`
+    expect found.json_at("approver") == `{"code":"ceo","holder":{"id":1,"name":"Ada"}}`
+    expect manager.get("/positions/vp/approver?on=2099-01-01").status() == 404
+  })
+}
+
 test "comparing two dates shows what changed in a team, or in the whole chart" {
   with_server(() => {
     hana = found_company()
@@ -115,5 +146,15 @@ test "comparing two dates shows what changed in a team, or in the whole chart" {
 
     expect codes(hana.get("/chart/compare?from=2027-04-01&to=2027-04-01")) == []
     expect hana.get("/chart/compare?from=2027-04-02&to=2027-04-01").status() == 400
+  })
+}
+
+test "a comparison goes by code, even if another department has it by then" {
+  with_server(() => {
+    hana = close_sales([("2023-01-01", [samples.open_department("x"), rename("x", "Legal")])])
+    compared = hana.get("/chart/compare?from=2021-01-01&to=2024-01-01")
+    expect compared.json_at("departments")
+      == `[{"code":"x","before":{"code":"x","name":"Sales"},"after":{"code":"x","name":"Legal"}}]`
+    expect codes(compared) == ["rep"] and compared.json_at("positions.0.after") == "null"
   })
 }
