@@ -7,6 +7,6 @@ limits src/main.stet
 
   // One file says which rows a statement can reach. Plain SQL can reach any.
   only src/access may use server/tables
-  only src/records may use src/access.editable_department_records, src/access.editable_position_records
-  only src/schedule may use src/records.rewrite
+  only src/row_store may use src/access.editable_department_rows, src/access.editable_position_rows
+  only src/schedule may use src/row_store.rewrite
   nobody may use db.unchecked

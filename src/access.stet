@@ -200,22 +200,22 @@ pub fn drafts(_: Drafter) -> sql.Writable<Bundles, sql.Everyone> {
 
 pub fn bundles_to_decide(_: Personnel) -> sql.Writable<Bundles, sql.Everyone> { Bundles.rows() }
 
-pub type DepartmentRecords {}
-DepartmentRecords is tables.Shared { name = "department_record" }
+pub type DepartmentRows {}
+DepartmentRows is tables.Shared { name = "department_record" }
 
-pub fn department_records() -> sql.Rows<DepartmentRecords> { DepartmentRecords.rows().read_only() }
+pub fn department_rows() -> sql.Rows<DepartmentRows> { DepartmentRows.rows().read_only() }
 
-pub fn editable_department_records(_: Personnel) -> sql.Writable<DepartmentRecords, sql.Everyone> {
-  DepartmentRecords.rows()
+pub fn editable_department_rows(_: Personnel) -> sql.Writable<DepartmentRows, sql.Everyone> {
+  DepartmentRows.rows()
 }
 
-pub type PositionRecords {}
-PositionRecords is tables.Shared { name = "position_record" }
+pub type PositionRows {}
+PositionRows is tables.Shared { name = "position_record" }
 
-pub fn position_records() -> sql.Rows<PositionRecords> { PositionRecords.rows().read_only() }
+pub fn position_rows() -> sql.Rows<PositionRows> { PositionRows.rows().read_only() }
 
-pub fn editable_position_records(_: Personnel) -> sql.Writable<PositionRecords, sql.Everyone> {
-  PositionRecords.rows()
+pub fn editable_position_rows(_: Personnel) -> sql.Writable<PositionRows, sql.Everyone> {
+  PositionRows.rows()
 }
 
 type TimelineLock {}

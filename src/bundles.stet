@@ -220,7 +220,7 @@ fn recording(take bundle: Scheduled) -> Decision {
   Decision { action, bundle }
 }
 
-// Only the records that `changes` name are saved, so `publish` has to be given all of them.
+// Only the rows that `changes` name are saved, so `publish` has to be given all of them.
 spec fn was_published(id: Int?, on: Day, changes: [Change], status: Status) -> Bool {
   any schedule.publish(_, _, decisions) returned _ {
     decisions is [only]

@@ -1,4 +1,4 @@
-// The tables.
+// The tables. What the code calls a dated row is a "record" in their names.
 import server/db
 import server/db_rules
 import server/idempotency_sql
@@ -103,9 +103,9 @@ pub Migrations is db.Schema {
             and later.starts_on < coalesce(department_record.ends_on, 'infinity'))
         """,
     ),
-    // No two records of one position overlap, and nor do two of one holder. Exclusion constraints
+    // No two rows of one position overlap, and nor do two of one holder. Exclusion constraints
     // would say the same, but made a large bundle eight times slower. So each statement notes whose
-    // records it added or lengthened, and from when, and those are checked together at the commit.
+    // rows it added or lengthened, and from when, and those are checked together at the commit.
     // The last statement here has the rows that are already stored checked too.
     db.step(
       "keep_position_records_apart",
@@ -175,7 +175,7 @@ pub Migrations is db.Schema {
         having count(*) > 0
         """,
     ),
-    // The records follow from the approved bundles, so one of those can only be withdrawn.
+    // The dated rows follow from the approved bundles, so one of those can only be withdrawn.
     db_rules.on_update(
       "decided_bundle_is_final",
       "bundle",

@@ -4,14 +4,14 @@ import time { Date }
 import ./fields { Code, Name }
 
 // It holds from `starts_on` until the day before `ends_on`, or forever if that's none.
-pub data DepartmentRecord is Row { code: Code, starts_on: Date, ends_on: Date?, name: Name }
+pub data DepartmentRow is Row { code: Code, starts_on: Date, ends_on: Date?, name: Name }
   where if ends_on is some(end) { starts_on < end }
 
-pub fn DepartmentRecord.overlaps(self, from: Date, to: Date) -> Bool {
+pub fn DepartmentRow.overlaps(self, from: Date, to: Date) -> Bool {
   @starts_on <= to and not (@ends_on is some(end) and end <= from)
 }
 
-// The days of all of one department's records, with the last one's name.
+// The days of all of one department's rows, with the last one's name.
 pub data Department { code: Code, starts_on: Date, ends_on: Date?, name: Name }
   where if ends_on is some(end) { starts_on < end }
 
@@ -19,26 +19,26 @@ pub spec fn Department.is_open_on(self, day: Date) -> Bool {
   @starts_on <= day and not (@ends_on is some(end) and end <= day)
 }
 
-// A code's departments are open on just the days of its records, so none reaches across a closure.
-spec fn have_the_days_of(found: [Department], records: [DepartmentRecord]) -> Bool {
+// A code's departments are open on just the days of its rows, so none reaches across a closure.
+spec fn have_the_days_of(found: [Department], rows: [DepartmentRow]) -> Bool {
   every code: Code {
     every day: Date {
       (any department in found { department.code == code and department.is_open_on(day) })
-        == any record in records { record.code == code and record.overlaps(day, day) }
+        == any row in rows { row.code == code and row.overlaps(day, day) }
     }
   }
 }
 
 // They're in order of their codes, and those of one code are oldest first.
-pub fn from_records(records: [DepartmentRecord]) -> List<Department> {
-  claim have_the_days_of(result, records)
+pub fn from_rows(rows: [DepartmentRow]) -> List<Department> {
+  claim have_the_days_of(result, rows)
 
-  in_order = records.sorted_by(record => (record.code[..], record.starts_on))
+  in_order = rows.sorted_by(row => (row.code[..], row.starts_on))
   var found = List<Department>()
-  for at, record in in_order {
+  for at, row in in_order {
     invariant have_the_days_of(found, in_order[..at])
 
-    DepartmentRecord { code, starts_on, ends_on, name } = record
+    DepartmentRow { code, starts_on, ends_on, name } = row
     if found.last() is some(last) and last.code == code and last.ends_on == starts_on {
       found[found.size - 1] = Department { code, starts_on: last.starts_on, ends_on, name }
     } else {

@@ -4,7 +4,7 @@ import json { Json }
 import time { Date }
 import ./departments { Department }
 import ./fields { Code, Name, PersonId }
-import ./history { PositionRecord }
+import ./dated_rows { PositionRow }
 
 pub data Tally is Json { starting: Int, arrivals: Int, departures: Int, ending: Int }
 
@@ -12,73 +12,65 @@ pub spec fn Tally.adds_up(self) -> Bool { @starting + @arrivals - @departures ==
 
 pub data Line is Json { code: Code, name: Text, tally: format.Flat<Tally> }
 
-// The filled positions that these records give a department on one day.
-pub spec fn staff_on(records: [PositionRecord], department: Code, day: Date) -> Int {
-  records.count(record => {
-    record.covers(day)
-      and record.position.department == department
-      and record.position.holder is not none
+// The filled positions that these rows give a department on one day.
+pub spec fn staff_on(rows: [PositionRow], department: Code, day: Date) -> Int {
+  rows.count(row => {
+    row.covers(day) and row.position.department == department and row.position.holder is not none
   })
 }
 
 // That's the number in the day's chart.
 pub proof fn staff_are_in_chart(
   departments: Map<Code, Name>,
-  records: [PositionRecord],
+  rows: [PositionRow],
   department: Code,
   day: Date,
 ) {
-  claim if history.chart_of(departments, records, day) returns chart {
-    staff_on(records, department, day) == chart.positions().values().count(position => {
+  claim if dated_rows.chart_of(departments, rows, day) returns chart {
+    staff_on(rows, department, day) == chart.positions().values().count(position => {
       position.department == department and position.holder is not none
     })
   }
 }
 
 // Whoever works under its code on a day when it's closed belongs to another department.
-spec fn own_staff_on(records: [PositionRecord], department: Department, day: Date) -> Int {
-  if department.is_open_on(day) { staff_on(records, department.code, day) } else { 0 }
+spec fn own_staff_on(rows: [PositionRow], department: Department, day: Date) -> Int {
+  if department.is_open_on(day) { staff_on(rows, department.code, day) } else { 0 }
 }
 
 spec fn Tally.is_right(
   self,
   department: Department,
-  records: [PositionRecord],
+  rows: [PositionRow],
   from: Date,
   to: Date,
 ) -> Bool {
   @adds_up()
-    and @starting == own_staff_on(records, department, from)
-    and @ending == own_staff_on(records, department, to)
-    and (@arrivals + @departures == 0
-      or any day: Date { own_staff_on(records, department, day) > 0 })
+    and @starting == own_staff_on(rows, department, from)
+    and @ending == own_staff_on(rows, department, to)
+    and (@arrivals + @departures == 0 or any day: Date { own_staff_on(rows, department, day) > 0 })
 }
 
 pub spec fn are_right(
   lines: [Line],
   departments: [Department],
-  records: [PositionRecord],
+  rows: [PositionRow],
   from: Date,
   to: Date,
 ) -> Bool {
   lines.size == departments.size and every i, department in departments {
     lines[i].code == department.code
       and lines[i].name == department.name
-      and lines[i].tally.value.is_right(department, records, from, to)
+      and lines[i].tally.value.is_right(department, rows, from, to)
   }
 }
 
-// `records` has to have all that hold on any day of the period.
-pub fn report(
-  departments: [Department],
-  records: [PositionRecord],
-  from: Date,
-  to: Date,
-) -> List<Line> {
+// `rows` has to have all that hold on any day of the period.
+pub fn report(departments: [Department], rows: [PositionRow], from: Date, to: Date) -> List<Line> {
   proved require from <= to
-  claim are_right(result, departments, records, from, to)
+  claim are_right(result, departments, rows, from, to)
 
-  pieces = stints_by_department(records)
+  pieces = stints_by_department(rows)
   departments.map(department => {
     own = joined(within(department, pieces.get(department.code) else []))
     Line { code: department.code, name: department.name, tally: format.Flat(tally(own, from, to)) }
@@ -92,25 +84,25 @@ data Stint { person: PersonId, starts_on: Date, ends_on: Date? }
 
 spec fn present(stints: [Stint], day: Date) -> Int { stints.count(stint => stint.covers(day)) }
 
-// A stint for each record of a filled position.
-fn stints_by_department(records: [PositionRecord]) -> Map<Code, List<Stint>> {
+// A stint for each row of a filled position.
+fn stints_by_department(rows: [PositionRow]) -> Map<Code, List<Stint>> {
   claim every code: Code {
     every day: Date {
-      present(result.get(code) else [], day) == staff_on(records, code, day)
+      present(result.get(code) else [], day) == staff_on(rows, code, day)
     }
   }
 
   var stints = Map<Code, List<Stint>>()
-  for at, record in records {
+  for at, row in rows {
     invariant every code: Code {
       every day: Date {
-        present(stints.get(code) else [], day) == staff_on(records[..at], code, day)
+        present(stints.get(code) else [], day) == staff_on(rows[..at], code, day)
       }
     }
 
-    person = record.position.holder else continue
-    stint = Stint { person, starts_on: record.starts_on, ends_on: record.ends_on }
-    stints.get_or_insert(record.position.department, []).push(stint)
+    person = row.position.holder else continue
+    stint = Stint { person, starts_on: row.starts_on, ends_on: row.ends_on }
+    stints.get_or_insert(row.position.department, []).push(stint)
   }
 
   stints

@@ -1,9 +1,9 @@
 import ./samples { clerk, in_april }
 
 // Starting, arrivals, departures and ending, from the 5th through the 15th.
-fn figures(records: [PositionRecord]) -> List<Int> {
+fn figures(rows: [PositionRow]) -> List<Int> {
   hq = Department { code: "hq", starts_on: in_april(1), ends_on: none, name: "Head office" }
-  counted = report([hq], records, in_april(5), in_april(15))[0].tally.value
+  counted = report([hq], rows, in_april(5), in_april(15))[0].tally.value
   [counted.starting, counted.arrivals, counted.departures, counted.ending]
 }
 
@@ -13,7 +13,7 @@ expect figures([clerk("a", none, 1, 20)]) == [0, 0, 0, 0]
 // A change on the first day is already in `starting`, and one on the last is counted.
 expect figures([clerk("a", 1, 1, 5), clerk("b", 2, 5, 15), clerk("c", 3, 15, 16)]) == [1, 1, 1, 1]
 
-test "a person's records are joined in any order, but not across a gap or to someone else's" {
+test "a person's rows are joined in any order, but not across a gap or to someone else's" {
   expect figures([clerk("b", 1, 9, 20), clerk("c", 2, 6, 7), clerk("a", 1, 1, 9)]) == [1, 1, 1, 1]
   expect figures([clerk("a", 1, 1, 9), clerk("a", 1, 10, 20)]) == [1, 1, 1, 1]
   expect figures([clerk("a", 1, 1, 9), clerk("a", 2, 9, 20)]) == [1, 1, 1, 1]

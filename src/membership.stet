@@ -5,11 +5,11 @@ import sql { Row }
 import time { Date }
 import ./chart { Chart }
 import ./fields { Code, PersonId, earlier }
-import ./history { PositionRecord }
+import ./dated_rows { PositionRow }
 import ./spells { count_on, say }
 import ./teams
 
-// The part of a position's record that decides whose team it's in.
+// The part of a position's row that decides whose team it's in.
 pub data Link is Row {
   code: Code,
   starts_on: Date,
@@ -49,36 +49,36 @@ spec fn is_settled(
   }
 }
 
-spec fn may_be_seen(part: PositionRecord, links: [Link], manager: PersonId, today: Date) -> Bool {
+spec fn may_be_seen(part: PositionRow, links: [Link], manager: PersonId, today: Date) -> Bool {
   every day: Date {
     if today <= day and part.covers(day) { is_settled(links, part.code, manager, day, true) }
   }
 }
 
 spec fn is_hidden(
-  record: PositionRecord,
+  row: PositionRow,
   day: Date,
   links: [Link],
   manager: PersonId,
   today: Date,
 ) -> Bool {
-  is_settled(links, record.code, manager, max(day, today), false)
+  is_settled(links, row.code, manager, max(day, today), false)
 }
 
-spec fn is_part_of(part: PositionRecord, whole: PositionRecord) -> Bool {
+spec fn is_part_of(part: PositionRow, whole: PositionRow) -> Bool {
   part.code == whole.code and part.position == whole.position and every day: Date {
     if part.covers(day) { whole.covers(day) }
   }
 }
 
-// Cuts out of `records` each day after today on which their position isn't in the manager's team.
+// Cuts out of `rows` each day after today on which their position isn't in the manager's team.
 // `links` has to have all that hold today or later.
 pub fn visible_parts(
-  records: [PositionRecord],
+  rows: [PositionRow],
   links: [Link],
   manager: PersonId,
   today: Date,
-) -> List<PositionRecord> {
+) -> List<PositionRow> {
   // A manager never sees a plan for a position on a day when it isn't in their team.
   claim if succeeds {
     every part in result { may_be_seen(part, links, manager, today) }
@@ -87,36 +87,36 @@ pub fn visible_parts(
   // A day is only left out if the position is outside the team then, or today for a day in the
   // past.
   claim if succeeds {
-    every record in records {
+    every row in rows {
       every day: Date {
-        if record.covers(day) {
-          say(result, day, record.position) or is_hidden(record, day, links, manager, today)
+        if row.covers(day) {
+          say(result, day, row.position) or is_hidden(row, day, links, manager, today)
         }
       }
     }
   }
 
-  // The parts say nothing that the records don't, and don't overlap unless those do.
+  // The parts say nothing that the rows don't, and don't overlap unless those do.
   claim if succeeds {
     every part in result {
-      any record in records { is_part_of(part, record) }
+      any row in rows { is_part_of(part, row) }
     }
   }
 
   claim if succeeds {
-    every day: Date { count_on(result, day) <= count_on(records, day) }
+    every day: Date { count_on(result, day) <= count_on(rows, day) }
   }
 
   by_code = links.group_by(link => link.code)
-  var parts = List<PositionRecord>()
-  for at, record in records {
+  var parts = List<PositionRow>()
+  for at, row in rows {
     invariant every part in parts { may_be_seen(part, links, manager, today) }
     invariant every part in parts {
-      any whole in records { is_part_of(part, whole) }
+      any whole in rows { is_part_of(part, whole) }
     }
 
-    invariant every day: Date { count_on(parts, day) <= count_on(records[..at], day) }
-    invariant every done in records[..at] {
+    invariant every day: Date { count_on(parts, day) <= count_on(rows[..at], day) }
+    invariant every done in rows[..at] {
       every day: Date {
         if done.covers(day) {
           say(parts, day, done.position) or is_hidden(done, day, links, manager, today)
@@ -124,25 +124,25 @@ pub fn visible_parts(
       }
     }
 
-    if record.ends_on is some(end) and end <= today {
-      parts.push(record)
+    if row.ends_on is some(end) and end <= today {
+      parts.push(row)
       continue
     }
 
-    var starts_on = record.starts_on
+    var starts_on = row.starts_on
     loop {
-      invariant record.covers(starts_on) and record.covers(max(starts_on, today))
+      invariant row.covers(starts_on) and row.covers(max(starts_on, today))
       invariant every part in parts { may_be_seen(part, links, manager, today) }
       invariant every part in parts {
-        any whole in records { is_part_of(part, whole) }
+        any whole in rows { is_part_of(part, whole) }
       }
 
       invariant every day: Date {
         count_on(parts, day)
-          <= count_on(records[..at], day) + if record.starts_on <= day < starts_on { 1 } else { 0 }
+          <= count_on(rows[..at], day) + if row.starts_on <= day < starts_on { 1 } else { 0 }
       }
 
-      invariant every done in records[..at] {
+      invariant every done in rows[..at] {
         every day: Date {
           if done.covers(day) {
             say(parts, day, done.position) or is_hidden(done, day, links, manager, today)
@@ -151,15 +151,15 @@ pub fn visible_parts(
       }
 
       invariant every day: Date {
-        if record.starts_on <= day < starts_on {
-          say(parts, day, record.position) or is_hidden(record, day, links, manager, today)
+        if row.starts_on <= day < starts_on {
+          say(parts, day, row.position) or is_hidden(row, day, links, manager, today)
         }
       }
 
-      found = standing(by_code, record.code, manager, max(starts_on, today), proof_only(links))
-      ends_on = earlier(found.ends_on, record.ends_on)
-      if found.is_in_team { parts.push(PositionRecord { ..record, starts_on, ends_on }) }
-      if ends_on == record.ends_on { break }
+      found = standing(by_code, row.code, manager, max(starts_on, today), proof_only(links))
+      ends_on = earlier(found.ends_on, row.ends_on)
+      if found.is_in_team { parts.push(PositionRow { ..row, starts_on, ends_on }) }
+      if ends_on == row.ends_on { break }
       starts_on = ends_on else panic("only an end that has a date is earlier than another")
     }
   }
@@ -212,7 +212,7 @@ fn standing(
     next = link.reports_to else return Standing { is_in_team: false, ends_on }
   }
 
-  fail error.other("the records for {day} are damaged: a reporting line loops or leads nowhere")
+  fail error.other("the rows for {day} are damaged: a reporting line loops or leads nowhere")
 }
 
 spec fn is_before(day: Date, end: Date?) -> Bool { not (end is some(date) and date <= day) }

@@ -9,13 +9,13 @@ import ./bundles { Proposal, Stored, Summary }
 import ./change { Change }
 import ./fields { Day }
 import ./headcount
-import ./records
+import ./row_store
 import ./reports { ChartComparison, Headcount, Period }
 import ./schedule { Action, Decision, blame_entry }
 import ./timeline { Conflict, Scheduled }
 
 pub fn add_routes(edit router: http.Router<access.Bearer>) {
-  // Moving 100 of the largest bundles rewrites two million records.
+  // Moving 100 of the largest bundles rewrites two million rows.
   router.with(http.Options { max_body: 8 << 20, memory: 2 << 30 }, large => {
     large.change("POST /replans", carry_out)
     large.query("POST /replans/check", check_replan)
@@ -237,7 +237,7 @@ fn check_replan(planner: Planner, edit tx: Tx, preview: Preview, replan: Replan)
 
   // Its headcount adds up, for the period that was asked for.
   claim if succeeds and result.headcount is some(counts) {
-    any records.forecast(_, _, _, from, to) returned forecast {
+    any row_store.forecast(_, _, _, from, to) returned forecast {
       preview.from == from
         and preview.to == to
         and headcount.are_right(
@@ -259,8 +259,8 @@ fn check_replan(planner: Planner, edit tx: Tx, preview: Preview, replan: Replan)
   }
 
   (from, to) = period else return Verdict { fits: true }
-  before = records.chart_on(edit tx, to)
-  after = records.forecast(edit tx, outcome.since, outcome.turns, from, to)
+  before = row_store.chart_on(edit tx, to)
+  after = row_store.forecast(edit tx, outcome.since, outcome.turns, from, to)
   Verdict {
     fits: true,
     headcount: Headcount {

@@ -10,10 +10,10 @@ import ./chart { Chart }
 import ./comparison { Difference, differences }
 import ./fields { Code, Day, PersonId }
 import ./headcount
-import ./history { PositionRecord }
+import ./dated_rows { PositionRow }
 import ./membership
 import ./people
-import ./records
+import ./row_store
 import ./spells
 import ./teams
 import ./views { DepartmentView, PersonView, PositionView, SpellView }
@@ -42,7 +42,7 @@ data WholeChart is Json {
 
 fn show_chart(_: Planner, edit tx: Tx, when: When) -> WholeChart {
   on = when.day()
-  chart = records.chart_on(edit tx, on)
+  chart = row_store.chart_on(edit tx, on)
   positions = views.positions(edit tx, chart, chart.positions().keys())
   WholeChart { on, departments: views.departments(chart), positions }
 }
@@ -62,7 +62,7 @@ data Team { on: Date, person: PersonId, head: Code?, positions: List<PositionVie
 Team is Json { writes_null = true }
 
 fn show_team(viewer: Viewer, edit tx: Tx, whose: Whose, when: When) -> Team {
-  claim never uses records.chart_on except [team_on]
+  claim never uses row_store.chart_on except [team_on]
   claim if succeeds {
     any team_on(_, _, leader, day) returned team {
       result == team and (whose.person else viewer.person) == leader and (when.on else day) == day
@@ -77,12 +77,12 @@ fn show_team(viewer: Viewer, edit tx: Tx, whose: Whose, when: When) -> Team {
 fn team_on(edit tx: Tx, viewer: Viewer, person: PersonId, on: Date) -> Team {
   proved require viewer.may_see_team_of(person)
   claim if succeeds {
-    any records.chart_on(_, day) returned chart {
+    any row_store.chart_on(_, day) returned chart {
       day == on and views.shows_just(result.positions, chart, teams.team_of(chart, person))
     }
   }
 
-  chart = records.chart_on(edit tx, on)
+  chart = row_store.chart_on(edit tx, on)
   positions = views.positions(edit tx, chart, teams.team_of(chart, person))
   Team { on, person, head: chart.position_of(person), positions }
 }
@@ -107,7 +107,7 @@ fn show_approver(viewer: Viewer, edit tx: Tx, code: Code, when: When) -> Approve
   // About the future, a manager only gets an answer for a position in their own team, and only sees
   // the approver's whole position if that's in it too.
   claim if succeeds and not viewer.sees_everyone {
-    any records.chart_on(_, day) returned chart {
+    any row_store.chart_on(_, day) returned chart {
       (any fields.today() returned today { day <= today })
         or viewer.person is some(me)
           and teams.team_of(chart, me).has(code)
@@ -120,7 +120,7 @@ fn show_approver(viewer: Viewer, edit tx: Tx, code: Code, when: When) -> Approve
   // The reply is what `escalate` finds for this position, in the chart of the date that was asked
   // for.
   claim if succeeds {
-    any records.chart_on(_, day) returned chart {
+    any row_store.chart_on(_, day) returned chart {
       (when.on else day) == day and any teams.escalate(searched, start) returned nearest {
         identical(searched, chart)
           and start == code
@@ -130,10 +130,10 @@ fn show_approver(viewer: Viewer, edit tx: Tx, code: Code, when: When) -> Approve
     }
   }
 
-  claim records.chart_on.calls.size <= 1
+  claim row_store.chart_on.calls.size <= 1
 
   on = when.day()
-  chart = records.chart_on(edit tx, on)
+  chart = row_store.chart_on(edit tx, on)
   position = error.found(chart.positions().get(code))
 
   // This is a 404 too, so that a manager can't learn which positions are planned for other teams.
@@ -174,8 +174,8 @@ pub data ChartComparison is Json {
 
 fn compare_charts(_: Planner, edit tx: Tx, period: Period) -> ChartComparison {
   (from, to) = period.in_order()
-  first = records.chart_on(edit tx, from)
-  second = records.chart_on(edit tx, to)
+  first = row_store.chart_on(edit tx, from)
+  second = row_store.chart_on(edit tx, to)
   compare(edit tx, first, second)
 }
 
@@ -192,7 +192,7 @@ data TeamComparison is Json { person: PersonId, positions: List<Difference<Posit
 
 // A position that joins or leaves the team is only shown on the date when it's in it.
 fn compare_teams(viewer: Viewer, edit tx: Tx, whose: Whose, period: Period) -> TeamComparison {
-  claim never uses records.chart_on except [team_on]
+  claim never uses row_store.chart_on except [team_on]
 
   person = leader_for(edit tx, viewer, whose)
   (from, to) = period.in_order()
@@ -213,10 +213,10 @@ pub data Headcount is Json { departments: List<headcount.Line> }
 
 fn show_headcount(_: Planner, edit tx: Tx, period: Period) -> Headcount {
   claim if succeeds {
-    any records.positions_during(_, first, last) returned saved {
+    any row_store.positions_during(_, first, last) returned saved {
       first == period.from
         and last == period.to
-        and any records.departments_during(_, since, until) returned open {
+        and any row_store.departments_during(_, since, until) returned open {
           since == first
             and until == last
             and headcount.are_right(result.departments, open, saved, first, last)
@@ -225,8 +225,8 @@ fn show_headcount(_: Planner, edit tx: Tx, period: Period) -> Headcount {
   }
 
   (from, to) = period.in_order()
-  departments = records.departments_during(edit tx, from, to)
-  positions = records.positions_during(edit tx, from, to)
+  departments = row_store.departments_during(edit tx, from, to)
+  positions = row_store.positions_during(edit tx, from, to)
   Headcount { departments: headcount.report(departments, positions, from, to) }
 }
 
@@ -236,23 +236,23 @@ data History is Json { code: Code, spells: List<SpellView> }
 
 fn show_history(viewer: Viewer, edit tx: Tx, code: Code) -> History {
   claim if succeeds {
-    any records_for(_, asker, asked) returned shown {
+    any rows_for(_, asker, asked) returned shown {
       asker == viewer and asked == code and any views.spells_of(_, given) returned listed {
         given == shown and result.spells == listed and not shown.is_empty()
       }
     }
   }
 
-  shown = records_for(edit tx, viewer, code)
+  shown = rows_for(edit tx, viewer, code)
   if shown.is_empty() { fail error.not_found() }
   History { code, spells: views.spells_of(edit tx, shown) }
 }
 
 // A manager gets none unless the position is in their team today. They're cut before they're joined
 // into spells, so that not even a spell's end tells of another team's plans.
-fn records_for(edit tx: Tx, viewer: Viewer, code: Code) -> List<PositionRecord> {
+fn rows_for(edit tx: Tx, viewer: Viewer, code: Code) -> List<PositionRow> {
   claim if succeeds and viewer.sees_everyone {
-    any records.of_position(_, asked) returned saved { asked == code and result == saved }
+    any row_store.of_position(_, asked) returned saved { asked == code and result == saved }
   }
 
   claim if succeeds and not viewer.sees_everyone and not result.is_empty() {
@@ -261,12 +261,11 @@ fn records_for(edit tx: Tx, viewer: Viewer, code: Code) -> List<PositionRecord> 
         and viewer.person == manager
         and (any part in parts { part.covers(today) })
         and (any fields.today() returned now { now == today })
-        and (any records.of_position(_, asked) returned saved {
+        and (any row_store.of_position(_, asked) returned saved {
           asked == code
-            and given
-              == saved.filter(record => record.starts_on >= spells.last_opening(saved, today))
+            and given == saved.filter(row => row.starts_on >= spells.last_opening(saved, today))
         })
-        and any records.links_from(_, day) returned stored { day == today and links == stored }
+        and any row_store.links_from(_, day) returned stored { day == today and links == stored }
     }
   }
 
@@ -274,7 +273,7 @@ fn records_for(edit tx: Tx, viewer: Viewer, code: Code) -> List<PositionRecord> 
   // day that they're shown.
   claim if succeeds and not viewer.sees_everyone {
     every part in result {
-      any records.of_position(_, _) returned saved {
+      any row_store.of_position(_, _) returned saved {
         any fields.today() returned today {
           spells.is_open_throughout(saved, part.starts_on, today)
         }
@@ -282,13 +281,13 @@ fn records_for(edit tx: Tx, viewer: Viewer, code: Code) -> List<PositionRecord> 
     }
   }
 
-  saved = records.of_position(edit tx, code)
+  saved = row_store.of_position(edit tx, code)
   if viewer.sees_everyone { return saved }
 
   me = viewer.person else return []
   today = fields.today()
   opened = spells.last_opening(saved, today)
-  current = saved.filter(record => record.starts_on >= opened)
-  parts = membership.visible_parts(current, records.links_from(edit tx, today), me, today)
+  current = saved.filter(row => row.starts_on >= opened)
+  parts = membership.visible_parts(current, row_store.links_from(edit tx, today), me, today)
   if parts.any(part => part.covers(today)) { parts } else { [] }
 }

@@ -5,7 +5,7 @@ import ./change {
   ReportingLine, Seat,
 }
 import ./fields { Code, Name }
-import ./history { PositionRecord }
+import ./dated_rows { PositionRow }
 import ./sketch { Position }
 
 pub fn open_department(department: Code) -> Change {
@@ -49,9 +49,9 @@ pub fn clerk(
   from: Int = 1,
   until: Int? = 20,
   reports_to: Code? = none,
-) -> PositionRecord {
+) -> PositionRow {
   position = Position { title: "Clerk", department: "hq", reports_to, holder }
-  PositionRecord { code, starts_on: in_april(from), ends_on: until.map(in_april), position }
+  PositionRow { code, starts_on: in_april(from), ends_on: until.map(in_april), position }
 }
 
 pub const ada = 1

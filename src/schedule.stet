@@ -1,4 +1,4 @@
-// Keeps the dated records in step with the approved bundles.
+// Keeps the dated rows in step with the approved bundles.
 import error
 import json
 import sql { Row }
@@ -9,7 +9,7 @@ import ./access { Bundles, Personnel, Planner }
 import ./change { Changes }
 import ./chart { Chart }
 import ./fields { Day }
-import ./records
+import ./row_store
 import ./timeline { Conflict, Scheduled, Turn }
 
 // A correction is a record with a past date.
@@ -24,24 +24,24 @@ pub type Outcome { pub readonly since: Day, pub readonly turns: List<Turn> }
 // that they leave approved make no sense together it fails with 409, and so nothing is committed.
 pub fn publish(edit tx: Tx, staff: Personnel, decisions: [Decision]) {
   // Everything is read under the lock, so that of two approvals at once, the second sees the first.
-  claim before records.chart_on(_, _) { access.lock_timeline returned _ }
+  claim before row_store.chart_on(_, _) { access.lock_timeline returned _ }
   claim before others_approved(_, _, _, _) { access.lock_timeline returned _ }
 
   // What's saved is the outcome of these decisions, for all that they change.
-  claim before records.rewrite(_, _, since, named, saved) {
+  claim before row_store.rewrite(_, _, since, named, saved) {
     named == decisions.map(decision => decision.bundle)
       and any outcome_of(_, _, judged) returned outcome {
         judged == decisions and since == outcome.since and identical(saved, outcome.turns)
       }
   }
 
-  claim if succeeds { records.rewrite returned _ }
+  claim if succeeds { row_store.rewrite returned _ }
 
   access.lock_timeline(edit tx, staff)
   bundles = access.bundles_to_decide(staff).read_only()
   outcome = outcome_of(edit tx, bundles, decisions) catch Conflict(found) { fail refusal(found) }
   decided = decisions.map(decision => decision.bundle)
-  records.rewrite(edit tx, staff, outcome.since, decided, outcome.turns)
+  row_store.rewrite(edit tx, staff, outcome.since, decided, outcome.turns)
 }
 
 // What would go wrong if this draft were approved now.
@@ -89,7 +89,7 @@ pub fn outcome_of(edit tx: Tx, bundles: sql.Rows<Bundles>, decisions: [Decision]
 
   since = decisions.map(decision => decision.bundle.effective_on).min()
     else panic("there's at least one decision")
-  start = records.chart_on(edit tx, fields.day_before(since))
+  start = row_store.chart_on(edit tx, fields.day_before(since))
   others = others_approved(edit tx, bundles, since, decisions)
   planned = others.map(Approved.scheduled) + added_by(decisions)
   approvals = decisions.filter(each => each.action is :approval).map(each => each.bundle)
@@ -113,7 +113,7 @@ fn added_by(decisions: [Decision]) -> List<Scheduled> {
 }
 
 spec fn was_read_on_eve(start: Chart, day: Day) -> Bool {
-  any records.chart_on(_, eve) returned chart {
+  any row_store.chart_on(_, eve) returned chart {
     identical(start, chart) and every other: Date { (other <= eve) == (other < day) }
   }
 }

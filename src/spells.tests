@@ -4,7 +4,7 @@ expect joined([]) == []
 expect last_day(clerk("a", 1, 1, 2)) == in_april(1)
 expect last_day(clerk("a", 1, 1, none)) is none
 
-test "records that say the same are joined in any order, but not across a gap or a change" {
+test "rows that say the same are joined in any order, but not across a gap or a change" {
   expect joined([clerk("a", 1, 9, none), clerk("a", 1, 1, 5), clerk("a", 1, 5, 9)])
     == [clerk("a", 1, 1, none)]
   expect joined([clerk("a", 1, 10, 20), clerk("a", 1, 1, 9)])
@@ -15,12 +15,12 @@ test "records that say the same are joined in any order, but not across a gap or
 }
 
 test "a position's opening is found in any order, and not across a day when its code was closed" {
-  records = [
+  rows = [
     clerk("a", 1, 10, 15),
     clerk("a", 2, 1, 4),
     clerk("a", 3, 16, none),
     clerk("a", none, 5, 10),
   ]
-  expect [1, 3, 5, 9, 10, 14, 16, 30].map(day => Int(last_opening(records, in_april(day)).day))
+  expect [1, 3, 5, 9, 10, 14, 16, 30].map(day => Int(last_opening(rows, in_april(day)).day))
     == [1, 1, 5, 5, 5, 5, 16, 16]
 }

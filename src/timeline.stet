@@ -32,7 +32,7 @@ pub data Conflict is Json { on: Date, problem: Problem, bundles: List<Int> }
 
 // ## What the turns say about any date
 
-// The last word on a position up to that day, which is what its saved records will say.
+// The last word on a position up to that day, which is what its saved rows will say.
 spec fn position_on(start: Chart, turns: [Turn], day: Date, code: Code) -> Position? {
   last = turns.last() else return start.positions().get(code)
   if last.on <= day and last.positions.get(code) is some(position) { return position }

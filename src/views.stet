@@ -4,7 +4,7 @@ import time { Date }
 import server/db { Tx }
 import ./chart { Chart }
 import ./fields { Code, PersonId }
-import ./history { PositionRecord }
+import ./dated_rows { PositionRow }
 import ./sketch { Position }
 import ./people
 import ./spells
@@ -62,7 +62,7 @@ pub data SpellView {
 
 pub SpellView is Json { writes_null = true }
 
-spec fn SpellView.shows(self, spell: PositionRecord) -> Bool {
+spec fn SpellView.shows(self, spell: PositionRow) -> Bool {
   @title == spell.position.title
     and @department == spell.position.department
     and @reports_to == spell.position.reports_to
@@ -72,18 +72,18 @@ spec fn SpellView.shows(self, spell: PositionRecord) -> Bool {
     }
 }
 
-// `records` are those of one position.
-pub fn spells_of(edit tx: Tx, records: [PositionRecord]) -> List<SpellView> {
+// `rows` are those of one position.
+pub fn spells_of(edit tx: Tx, rows: [PositionRow]) -> List<SpellView> {
   claim if succeeds {
     any spells.joined(given) returned runs {
-      given == records
+      given == rows
         and result.size == runs.size
         and every i in 0..runs.size { result[i].shows(runs[i]) }
     }
   }
 
-  names = people.names(edit tx, records.filter_map(record => record.position.holder))
-  spells.joined(records).map(spell => {
+  names = people.names(edit tx, rows.filter_map(row => row.position.holder))
+  spells.joined(rows).map(spell => {
     Position { title, department, reports_to, holder } = spell.position
     SpellView {
       from: spell.starts_on,

@@ -12,25 +12,25 @@ import ./stored { can_commit }
 with scenarios
 with Keys, KeyChecks = fake_keys()
 
-fn position_record(code: Str, starts_on: Str, ends_on: Str?, holder: Int?) -> Sql {
+fn position_row(code: Str, starts_on: Str, ends_on: Str?, holder: Int?) -> Sql {
   """
     insert into position_record (code, starts_on, ends_on, title, department, holder)
     values ({code}, {starts_on}::text::date, {ends_on}::text::date, 'Clerk', 'hq', {holder})
     """
 }
 
-test "the database refuses two records of a position for one date" {
+test "the database refuses two rows of a position for one date" {
   with_server(() => {
     _ = found_company()
-    expect not can_commit([position_record("lead", "2026-01-01", "2027-01-02", none)])
-    expect not can_commit([position_record("lead", "9999-12-30", "9999-12-31", none)])
-    expect can_commit([position_record("lead", "2026-01-01", "2027-01-01", none)])
+    expect not can_commit([position_row("lead", "2026-01-01", "2027-01-02", none)])
+    expect not can_commit([position_row("lead", "9999-12-30", "9999-12-31", none)])
+    expect can_commit([position_row("lead", "2026-01-01", "2027-01-01", none)])
     expect not can_commit(["update position_record set ends_on = ends_on + 1"])
     expect not can_commit(["update position_record set starts_on = starts_on - 1"])
   })
 }
 
-test "the database refuses two records of a department for one date" {
+test "the database refuses two rows of a department for one date" {
   with_server(() => {
     _ = found_company()
     expect not can_commit([
@@ -48,11 +48,11 @@ test "the database refuses two records of a department for one date" {
 test "the database refuses a person in two positions on one date" {
   with_server(() => {
     _ = found_company()
-    expect not can_commit([position_record("coo", "2026-01-01", "2027-01-02", ada)])
+    expect not can_commit([position_row("coo", "2026-01-01", "2027-01-02", ada)])
     expect not can_commit(["update position_record set holder = 1 where code = 'lead'"])
 
     // It's the commit that counts, and not the order of the steps.
-    hire = position_record("coo", "2027-06-01", none, ada)
+    hire = position_row("coo", "2027-06-01", none, ada)
     expect not can_commit([hire])
     expect can_commit([
       hire,
@@ -93,7 +93,7 @@ test "the database refuses a moved bundle that's in effect twice, or has no repl
 
 // ## Upgrades
 
-test "a database from before these rules is upgraded, with its records" {
+test "a database from before these rules is upgraded, with its rows" {
   stored: List<Sql> = [
     "insert into department_record values ('hq', '2026-01-01', null, 'HQ')",
     "insert into position_record values ('ceo', '2026-01-01', '2026-02-01', 'Boss', 'hq')",

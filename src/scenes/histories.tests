@@ -171,7 +171,7 @@ test "a manager sees who held a position before it was theirs, or in their team"
 }
 
 test "a manager's history leaves out the later days on which the position isn't in their team" {
-  // dev moves to another team, or Bo is away, which changes none of dev's own records.
+  // dev moves to another team, or Bo is away, which changes none of dev's own rows.
   (leaving, returning) =
     each((report("dev", "cfo"), report("dev", "cto")), (vacate("cto", bo), fill("cto", bo)))
   with_server(() => {
@@ -250,7 +250,7 @@ test "a manager's history has all of a replan or none of it" {
     secret = [vacate("cto", bo), retitle("dev", "A secret title")]
     id = record(hana, "2099-08-01", secret).int_at("id")
 
-    // Bo would see that title if dev's old records were read with the new reporting lines.
+    // Bo would see that title if dev's old rows were read with the new reporting lines.
     path = "/positions/dev/history"
     before = manager.get(path).body
     replies = simulate(only: [:slow], () => {

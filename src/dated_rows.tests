@@ -1,22 +1,22 @@
 import ./problem { Reason }
 import ./samples { clerk, in_april }
 
-fn chart_for(records: [PositionRecord], day: Int) -> Chart {
-  chart_of(Map.of_pairs([("hq", "Head office")]), records, in_april(day))
+fn chart_for(rows: [PositionRow], day: Int) -> Chart {
+  chart_of(Map.of_pairs([("hq", "Head office")]), rows, in_april(day))
 }
 
-test "a record is in the chart from its first day until the day before its end" {
-  records = [clerk("a", 1, 2, 4), clerk("b", 1, 4, 5)]
-  expect [1, 2, 3, 4, 5].map(day => chart_for(records, day).position_of(1) else "none")
+test "a row is in the chart from its first day until the day before its end" {
+  rows = [clerk("a", 1, 2, 4), clerk("b", 1, 4, 5)]
+  expect [1, 2, 3, 4, 5].map(day => chart_for(rows, day).position_of(1) else "none")
     == ["none", "a", "a", "b", "none"]
 }
 
-fn damage(records: [PositionRecord]) -> Reason? {
-  _ = chart_for(records, 10) catch problem { return problem.reason }
+fn damage(rows: [PositionRow]) -> Reason? {
+  _ = chart_for(rows, 10) catch problem { return problem.reason }
   none
 }
 
-test "records that break a chart's rules give no chart" {
+test "rows that break a chart's rules give no chart" {
   expect damage([clerk("a", 1, reports_to: "b"), clerk("b", 2)]) is none
   expect damage([clerk("a", 1, reports_to: "b"), clerk("b", 2, reports_to: "a")]) == :reporting_loop
   expect damage([clerk("a", 1, reports_to: "b")]) == :superior_not_open
