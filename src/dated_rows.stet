@@ -5,18 +5,13 @@ import ./chart { Chart }
 import ./fields { Code, Name }
 import ./problem { Problem }
 import ./sketch { Position }
+import ./spans { Span }
 
-// It holds from `starts_on` until the day before `ends_on`, or forever if that's none.
-pub data PositionRow is Row { code: Code, starts_on: Date, ends_on: Date?, position: Position }
-  where if ends_on is some(end) { starts_on < end }
-
-pub fn PositionRow.covers(self, day: Date) -> Bool {
-  @starts_on <= day and not (@ends_on is some(end) and end <= day)
-}
+pub data PositionRow is Row { code: Code, span: Span, position: Position }
 
 // The chart has a position for each row of that day, just as the row says, and no others.
 pub spec fn has_just(chart: Chart, rows: [PositionRow], day: Date) -> Bool {
-  current = rows.filter(row => row.covers(day))
+  current = rows.filter(row => row.span.covers(day))
   chart.positions().keys() == current.map(row => row.code)
     and chart.positions().values() == current.map(row => row.position)
 }
@@ -27,11 +22,12 @@ pub fn chart_of(take departments: Map<Code, Name>, rows: [PositionRow], day: Dat
 
   var positions = Map<Code, Position>()
   for at, row in rows {
-    invariant positions.keys() == rows[..at].filter(each => each.covers(day)).map(each => each.code)
+    invariant positions.keys()
+      == rows[..at].filter(each => each.span.covers(day)).map(each => each.code)
     invariant positions.values()
-      == rows[..at].filter(each => each.covers(day)).map(each => each.position)
+      == rows[..at].filter(each => each.span.covers(day)).map(each => each.position)
 
-    if not row.covers(day) { continue }
+    if not row.span.covers(day) { continue }
     if positions.has(row.code) {
       fail Problem { reason: :position_already_open, positions: [row.code] }
     }

@@ -2,21 +2,15 @@
 import sql { Row }
 import time { Date }
 import ./fields { Code, Name }
+import ./spans { Span }
 
-// It holds from `starts_on` until the day before `ends_on`, or forever if that's none.
-pub data DepartmentRow is Row { code: Code, starts_on: Date, ends_on: Date?, name: Name }
-  where if ends_on is some(end) { starts_on < end }
-
-pub fn DepartmentRow.overlaps(self, from: Date, to: Date) -> Bool {
-  @starts_on <= to and not (@ends_on is some(end) and end <= from)
-}
+pub data DepartmentRow is Row { code: Code, span: Span, name: Name }
 
 // The days of all of one department's rows, with the last one's name.
-pub data Department { code: Code, starts_on: Date, ends_on: Date?, name: Name }
-  where if ends_on is some(end) { starts_on < end }
+pub data Department { code: Code, span: Span, name: Name }
 
 pub spec fn Department.is_open_on(self, day: Date) -> Bool {
-  @starts_on <= day and not (@ends_on is some(end) and end <= day)
+  @span.starts_on <= day and not (@span.ends_on is some(end) and end <= day)
 }
 
 // A code's departments are open on just the days of its rows, so none reaches across a closure.
@@ -24,7 +18,7 @@ spec fn have_the_days_of(found: [Department], rows: [DepartmentRow]) -> Bool {
   every code: Code {
     every day: Date {
       (any department in found { department.code == code and department.is_open_on(day) })
-        == any row in rows { row.code == code and row.overlaps(day, day) }
+        == any row in rows { row.code == code and row.span.covers(day) }
     }
   }
 }
@@ -33,16 +27,17 @@ spec fn have_the_days_of(found: [Department], rows: [DepartmentRow]) -> Bool {
 pub fn from_rows(rows: [DepartmentRow]) -> List<Department> {
   claim have_the_days_of(result, rows)
 
-  in_order = rows.sorted_by(row => (row.code[..], row.starts_on))
+  in_order = rows.sorted_by(row => (row.code[..], row.span.starts_on))
   var found = List<Department>()
   for at, row in in_order {
     invariant have_the_days_of(found, in_order[..at])
 
-    DepartmentRow { code, starts_on, ends_on, name } = row
-    if found.last() is some(last) and last.code == code and last.ends_on == starts_on {
-      found[found.size - 1] = Department { code, starts_on: last.starts_on, ends_on, name }
+    DepartmentRow { code, span, name } = row
+    if found.last() is some(last) and last.code == code and last.span.ends_on == span.starts_on {
+      whole = Span { ..last.span, ends_on: span.ends_on }
+      found[found.size - 1] = Department { code, span: whole, name }
     } else {
-      found.push(Department { code, starts_on, ends_on, name })
+      found.push(Department { code, span, name })
     }
   }
 

@@ -2,9 +2,10 @@
 import format
 import json { Json }
 import time { Date }
+import ./dated_rows { PositionRow }
 import ./departments { Department }
 import ./fields { Code, Name, PersonId }
-import ./dated_rows { PositionRow }
+import ./spans { Span }
 
 pub data Tally is Json { starting: Int, arrivals: Int, departures: Int, ending: Int }
 
@@ -15,7 +16,9 @@ pub data Line is Json { code: Code, name: Text, tally: format.Flat<Tally> }
 // The filled positions that these rows give a department on one day.
 pub spec fn staff_on(rows: [PositionRow], department: Code, day: Date) -> Int {
   rows.count(row => {
-    row.covers(day) and row.position.department == department and row.position.holder is not none
+    row.span.covers(day)
+      and row.position.department == department
+      and row.position.holder is not none
   })
 }
 
@@ -77,12 +80,10 @@ pub fn report(departments: [Department], rows: [PositionRow], from: Date, to: Da
   })
 }
 
-// A time that one person spends in one department. `ends_on` is the first day that they aren't
-// there.
-data Stint { person: PersonId, starts_on: Date, ends_on: Date? }
-  where if ends_on is some(end) { starts_on < end }
+// A time that one person spends in one department.
+data Stint { person: PersonId, span: Span }
 
-spec fn present(stints: [Stint], day: Date) -> Int { stints.count(stint => stint.covers(day)) }
+spec fn present(stints: [Stint], day: Date) -> Int { stints.count(stint => stint.span.covers(day)) }
 
 // A stint for each row of a filled position.
 fn stints_by_department(rows: [PositionRow]) -> Map<Code, List<Stint>> {
@@ -101,7 +102,7 @@ fn stints_by_department(rows: [PositionRow]) -> Map<Code, List<Stint>> {
     }
 
     person = row.position.holder else continue
-    stint = Stint { person, starts_on: row.starts_on, ends_on: row.ends_on }
+    stint = Stint { person, span: row.span }
     stints.get_or_insert(row.position.department, []).push(stint)
   }
 
@@ -120,10 +121,8 @@ fn within(department: Department, stints: [Stint]) -> List<Stint> {
       present(own, day) == if department.is_open_on(day) { present(stints[..at], day) } else { 0 }
     }
 
-    starts_on = max(stint.starts_on, department.starts_on)
-    ends_on = fields.earlier(stint.ends_on, department.ends_on)
-    if ends_on is some(end) and end <= starts_on { continue }
-    own.push(Stint { person: stint.person, starts_on, ends_on })
+    span = stint.span.shared_with(department.span) else continue
+    own.push(Stint { ..stint, span })
   }
 
   own
@@ -134,15 +133,18 @@ fn within(department: Department, stints: [Stint]) -> List<Stint> {
 fn joined(pieces: [Stint]) -> List<Stint> {
   claim every day: Date { present(result, day) == present(pieces, day) }
 
-  in_order = pieces.sorted_by(piece => (piece.person, piece.starts_on))
+  in_order = pieces.sorted_by(piece => (piece.person, piece.span.starts_on))
   var whole = List<Stint>()
   for at, piece in in_order {
     invariant every day: Date { present(whole, day) == present(in_order[..at], day) }
 
     if whole.last() is some(last)
         and last.person == piece.person
-        and last.ends_on == piece.starts_on {
-      whole[whole.size - 1] = Stint { ..last, ends_on: piece.ends_on }
+        and last.span.ends_on == piece.span.starts_on {
+      whole[whole.size - 1] = Stint {
+        ..last,
+        span: Span { ..last.span, ends_on: piece.span.ends_on },
+      }
     } else {
       whole.push(piece)
     }
@@ -161,13 +163,9 @@ fn tally(stints: [Stint], from: Date, to: Date) -> Tally {
 
   // Each number is counted by itself, and none is worked out from the others.
   Tally {
-    starting: stints.count(stint => stint.covers(from)),
-    arrivals: stints.count(stint => from < stint.starts_on <= to),
-    departures: stints.count(stint => stint.ends_on is some(end) and from < end <= to),
-    ending: stints.count(stint => stint.covers(to)),
+    starting: stints.count(stint => stint.span.covers(from)),
+    arrivals: stints.count(stint => from < stint.span.starts_on <= to),
+    departures: stints.count(stint => stint.span.ends_on is some(end) and from < end <= to),
+    ending: stints.count(stint => stint.span.covers(to)),
   }
-}
-
-fn Stint.covers(self, day: Date) -> Bool {
-  @starts_on <= day and not (@ends_on is some(end) and end <= day)
 }

@@ -1,8 +1,8 @@
-import ./samples { clerk, in_april }
+import ./samples { april, clerk, in_april }
 
 // Starting, arrivals, departures and ending, from the 5th through the 15th.
 fn figures(rows: [PositionRow]) -> List<Int> {
-  hq = Department { code: "hq", starts_on: in_april(1), ends_on: none, name: "Head office" }
+  hq = Department { code: "hq", span: april(1, none), name: "Head office" }
   counted = report([hq], rows, in_april(5), in_april(15))[0].tally.value
   [counted.starting, counted.arrivals, counted.departures, counted.ending]
 }

@@ -4,27 +4,18 @@ import error
 import sql { Row }
 import time { Date }
 import ./chart { Chart }
-import ./fields { Code, PersonId, earlier }
 import ./dated_rows { PositionRow }
+import ./fields { Code, PersonId, earlier }
+import ./spans { Span }
 import ./spells { count_on, say }
 import ./teams
 
 // The part of a position's row that decides whose team it's in.
-pub data Link is Row {
-  code: Code,
-  starts_on: Date,
-  ends_on: Date?,
-  reports_to: Code?,
-  holder: PersonId?,
-}
-
-fn Link.covers(self, day: Date) -> Bool {
-  @starts_on <= day and not (@ends_on is some(end) and end <= day)
-}
+pub data Link is Row { code: Code, span: Span, reports_to: Code?, holder: PersonId? }
 
 spec fn agree(links: [Link], chart: Chart, day: Date) -> Bool {
   every link in links {
-    if link.covers(day) {
+    if link.span.covers(day) {
       chart.positions().get(link.code) is some(position)
         and position.reports_to == link.reports_to
         and position.holder == link.holder
@@ -51,7 +42,7 @@ spec fn is_settled(
 
 spec fn may_be_seen(part: PositionRow, links: [Link], manager: PersonId, today: Date) -> Bool {
   every day: Date {
-    if today <= day and part.covers(day) { is_settled(links, part.code, manager, day, true) }
+    if today <= day and part.span.covers(day) { is_settled(links, part.code, manager, day, true) }
   }
 }
 
@@ -67,7 +58,7 @@ spec fn is_hidden(
 
 spec fn is_part_of(part: PositionRow, whole: PositionRow) -> Bool {
   part.code == whole.code and part.position == whole.position and every day: Date {
-    if part.covers(day) { whole.covers(day) }
+    if part.span.covers(day) { whole.span.covers(day) }
   }
 }
 
@@ -89,7 +80,7 @@ pub fn visible_parts(
   claim if succeeds {
     every row in rows {
       every day: Date {
-        if row.covers(day) {
+        if row.span.covers(day) {
           say(result, day, row.position) or is_hidden(row, day, links, manager, today)
         }
       }
@@ -118,20 +109,20 @@ pub fn visible_parts(
     invariant every day: Date { count_on(parts, day) <= count_on(rows[..at], day) }
     invariant every done in rows[..at] {
       every day: Date {
-        if done.covers(day) {
+        if done.span.covers(day) {
           say(parts, day, done.position) or is_hidden(done, day, links, manager, today)
         }
       }
     }
 
-    if row.ends_on is some(end) and end <= today {
+    if row.span.has_ended_by(today) {
       parts.push(row)
       continue
     }
 
-    var starts_on = row.starts_on
+    var starts_on = row.span.starts_on
     loop {
-      invariant row.covers(starts_on) and row.covers(max(starts_on, today))
+      invariant row.span.covers(starts_on) and row.span.covers(max(starts_on, today))
       invariant every part in parts { may_be_seen(part, links, manager, today) }
       invariant every part in parts {
         any whole in rows { is_part_of(part, whole) }
@@ -139,27 +130,30 @@ pub fn visible_parts(
 
       invariant every day: Date {
         count_on(parts, day)
-          <= count_on(rows[..at], day) + if row.starts_on <= day < starts_on { 1 } else { 0 }
+          <= count_on(rows[..at], day) + if row.span.starts_on <= day < starts_on { 1 } else { 0 }
       }
 
       invariant every done in rows[..at] {
         every day: Date {
-          if done.covers(day) {
+          if done.span.covers(day) {
             say(parts, day, done.position) or is_hidden(done, day, links, manager, today)
           }
         }
       }
 
       invariant every day: Date {
-        if row.starts_on <= day < starts_on {
+        if row.span.starts_on <= day < starts_on {
           say(parts, day, row.position) or is_hidden(row, day, links, manager, today)
         }
       }
 
       found = standing(by_code, row.code, manager, max(starts_on, today), proof_only(links))
-      ends_on = earlier(found.ends_on, row.ends_on)
-      if found.is_in_team { parts.push(PositionRow { ..row, starts_on, ends_on }) }
-      if ends_on == row.ends_on { break }
+      ends_on = earlier(found.ends_on, row.span.ends_on)
+      if found.is_in_team {
+        parts.push(PositionRow { ..row, span: Span { starts_on, ends_on } })
+      }
+
+      if ends_on == row.span.ends_on { break }
       starts_on = ends_on else panic("only an end that has a date is earlier than another")
     }
   }
@@ -206,8 +200,8 @@ fn standing(
       }
     }
 
-    link = (by_code.get(next) else break).first_where(each => each.covers(day)) else break
-    ends_on = earlier(ends_on, link.ends_on)
+    link = (by_code.get(next) else break).first_where(each => each.span.covers(day)) else break
+    ends_on = earlier(ends_on, link.span.ends_on)
     if link.holder == manager { return Standing { is_in_team: true, ends_on } }
     next = link.reports_to else return Standing { is_in_team: false, ends_on }
   }

@@ -1,15 +1,16 @@
-import ./samples { clerk, in_april }
+import ./samples { april, clerk, in_april }
 import ./spells
 
 fn link(code: Code, reports_to: Code?, holder: Int?, from: Int = 1, until: Int? = none) -> Link {
-  Link { code, starts_on: in_april(from), ends_on: until.map(in_april), reports_to, holder }
+  Link { code, span: april(from, until), reports_to, holder }
 }
 
 // The clerk is always under the lead. This is when person 1 sees that, if today is the 10th.
 fn runs_seen(above: List<Link>) -> List<(Int, Int?)> {
   row = clerk("clerk", none, until: none, reports_to: "lead")
   parts = visible_parts([row], above + [link("clerk", "lead", none)], 1, in_april(10))
-  spells.joined(parts).map(run => (Int(run.starts_on.day), run.ends_on.map(end => Int(end.day))))
+  spells.joined(parts)
+    .map(run => (Int(run.span.starts_on.day), run.span.ends_on.map(end => Int(end.day))))
 }
 
 test "a position is seen while any above it is the manager's, whatever order the links are in" {

@@ -9,8 +9,8 @@ import ./bundles { Proposal, Stored, Summary }
 import ./change { Change }
 import ./fields { Day }
 import ./headcount
-import ./row_store
 import ./reports { ChartComparison, Headcount, Period }
+import ./row_store
 import ./schedule { Action, Decision, blame_entry }
 import ./timeline { Conflict, Scheduled }
 

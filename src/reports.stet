@@ -8,9 +8,9 @@ import server/verbs { Verbs }
 import ./access { Planner, Viewer }
 import ./chart { Chart }
 import ./comparison { Difference, differences }
+import ./dated_rows { PositionRow }
 import ./fields { Code, Day, PersonId }
 import ./headcount
-import ./dated_rows { PositionRow }
 import ./membership
 import ./people
 import ./row_store
@@ -259,11 +259,12 @@ fn rows_for(edit tx: Tx, viewer: Viewer, code: Code) -> List<PositionRow> {
     any membership.visible_parts(given, links, manager, today) returned parts {
       result == parts
         and viewer.person == manager
-        and (any part in parts { part.covers(today) })
+        and (any part in parts { part.span.covers(today) })
         and (any fields.today() returned now { now == today })
         and (any row_store.of_position(_, asked) returned saved {
           asked == code
-            and given == saved.filter(row => row.starts_on >= spells.last_opening(saved, today))
+            and given
+              == saved.filter(row => row.span.starts_on >= spells.last_opening(saved, today))
         })
         and any row_store.links_from(_, day) returned stored { day == today and links == stored }
     }
@@ -275,7 +276,7 @@ fn rows_for(edit tx: Tx, viewer: Viewer, code: Code) -> List<PositionRow> {
     every part in result {
       any row_store.of_position(_, _) returned saved {
         any fields.today() returned today {
-          spells.is_open_throughout(saved, part.starts_on, today)
+          spells.is_open_throughout(saved, part.span.starts_on, today)
         }
       }
     }
@@ -287,7 +288,7 @@ fn rows_for(edit tx: Tx, viewer: Viewer, code: Code) -> List<PositionRow> {
   me = viewer.person else return []
   today = fields.today()
   opened = spells.last_opening(saved, today)
-  current = saved.filter(row => row.starts_on >= opened)
+  current = saved.filter(row => row.span.starts_on >= opened)
   parts = membership.visible_parts(current, row_store.links_from(edit tx, today), me, today)
-  if parts.any(part => part.covers(today)) { parts } else { [] }
+  if parts.any(part => part.span.covers(today)) { parts } else { [] }
 }

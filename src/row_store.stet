@@ -1,5 +1,5 @@
-// The dated rows of departments and positions, which follow from the approved bundles. A row
-// holds from `starts_on` until the day before `ends_on`, or forever if that's null.
+// Reads and writes the dated rows of departments and positions, which follow from the approved
+// bundles.
 import error
 import json
 import time { Date }
@@ -7,10 +7,11 @@ import server/db { Tx }
 import ./access { Personnel }
 import ./change { Change }
 import ./chart { Chart }
+import ./dated_rows { PositionRow }
 import ./departments { Department, DepartmentRow, from_rows }
 import ./fields { Code, Day, Name }
-import ./dated_rows { PositionRow }
 import ./membership { Link }
+import ./spans { Span }
 import ./timeline { Scheduled, Turn }
 
 pub fn chart_on(edit tx: Tx, day: Date) -> Chart {
@@ -89,7 +90,11 @@ fn fresh_departments(turns: [Turn], is_wanted: fn(Code) -> Bool) -> Fresh<Depart
     for code, outcome in turn.departments {
       if not is_wanted(code) { continue }
       if outcome is some(name) {
-        fresh.push(DepartmentRow { code, starts_on: turn.on, ends_on: next_change.get(code), name })
+        fresh.push(DepartmentRow {
+          code,
+          span: Span { starts_on: turn.on, ends_on: next_change.get(code) },
+          name,
+        })
       }
 
       next_change[code] = turn.on
@@ -107,8 +112,7 @@ fn fresh_positions(turns: [Turn], is_wanted: fn(Code) -> Bool) -> Fresh<Position
       if outcome is some(position) {
         fresh.push(PositionRow {
           code,
-          starts_on: turn.on,
-          ends_on: next_change.get(code),
+          span: Span { starts_on: turn.on, ends_on: next_change.get(code) },
           position,
         })
       }
@@ -176,19 +180,21 @@ pub fn forecast(edit tx: Tx, since: Day, turns: [Turn], from: Date, to: Date) ->
   new_departments = fresh_departments(turns, _ => true)
   var departments = department_rows_during(edit tx, first, last)
   for edit row in departments {
-    if row.overlaps(eve, eve) { row.ends_on = new_departments.first_change.get(row.code) }
+    if row.span.covers(eve) {
+      row.span.ends_on = new_departments.first_change.get(row.code)
+    }
   }
 
   departments.append(new_departments.rows)
-  departments.retain(row => row.overlaps(from, to))
+  departments.retain(row => row.span.overlaps(from, to))
 
   new_positions = fresh_positions(turns, _ => true)
   var positions = positions_during(edit tx, first, last)
   for edit row in positions {
-    if row.covers(eve) { row.ends_on = new_positions.first_change.get(row.code) }
+    if row.span.covers(eve) { row.span.ends_on = new_positions.first_change.get(row.code) }
   }
 
   positions.append(new_positions.rows)
-  chart = chart_of(departments.filter(row => row.overlaps(to, to)), positions, to)
+  chart = chart_of(departments.filter(row => row.span.covers(to)), positions, to)
   Forecast { departments: from_rows(departments), positions, chart }
 }

@@ -4,9 +4,10 @@ import ./change {
   Change, ClosedDepartment, ClosedPosition, Move, NamedDepartment, NewPosition, NewTitle,
   ReportingLine, Seat,
 }
-import ./fields { Code, Name }
 import ./dated_rows { PositionRow }
+import ./fields { Code, Name }
 import ./sketch { Position }
+import ./spans { Span }
 
 pub fn open_department(department: Code) -> Change {
   :open_department(NamedDepartment { department, name: department.upper_ascii() })
@@ -42,6 +43,10 @@ pub fn close(position: Code) -> Change { :close_position(ClosedPosition { positi
 
 pub fn in_april(day: Int) -> Date { Date.of(2027, 4, day) else panic("April has 30 days") }
 
+pub fn april(from: Int, until: Int?) -> Span {
+  Span { starts_on: in_april(from), ends_on: until.map(in_april) }
+}
+
 // A row of a position in hq, between two days of April.
 pub fn clerk(
   code: Code,
@@ -51,7 +56,7 @@ pub fn clerk(
   reports_to: Code? = none,
 ) -> PositionRow {
   position = Position { title: "Clerk", department: "hq", reports_to, holder }
-  PositionRow { code, starts_on: in_april(from), ends_on: until.map(in_april), position }
+  PositionRow { code, span: april(from, until), position }
 }
 
 pub const ada = 1

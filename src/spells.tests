@@ -1,8 +1,6 @@
 import ./samples { clerk, in_april }
 
 expect joined([]) == []
-expect last_day(clerk("a", 1, 1, 2)) == in_april(1)
-expect last_day(clerk("a", 1, 1, none)) is none
 
 test "rows that say the same are joined in any order, but not across a gap or a change" {
   expect joined([clerk("a", 1, 9, none), clerk("a", 1, 1, 5), clerk("a", 1, 5, 9)])

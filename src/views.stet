@@ -3,10 +3,10 @@ import json { Json }
 import time { Date }
 import server/db { Tx }
 import ./chart { Chart }
-import ./fields { Code, PersonId }
 import ./dated_rows { PositionRow }
-import ./sketch { Position }
+import ./fields { Code, PersonId }
 import ./people
+import ./sketch { Position }
 import ./spells
 
 pub data PersonView is Json { id: PersonId, name: Text }
@@ -68,7 +68,7 @@ spec fn SpellView.shows(self, spell: PositionRow) -> Bool {
     and @reports_to == spell.position.reports_to
     and @holder?.id == spell.position.holder
     and every day: Date {
-      spell.covers(day) == (@from <= day and not (@through is some(last) and last < day))
+      spell.span.covers(day) == (@from <= day and not (@through is some(last) and last < day))
     }
 }
 
@@ -86,8 +86,8 @@ pub fn spells_of(edit tx: Tx, rows: [PositionRow]) -> List<SpellView> {
   spells.joined(rows).map(spell => {
     Position { title, department, reports_to, holder } = spell.position
     SpellView {
-      from: spell.starts_on,
-      through: spells.last_day(spell),
+      from: spell.span.starts_on,
+      through: spell.span.last_day(),
       title,
       department,
       reports_to,
