@@ -2,7 +2,7 @@
 import sql { Row }
 import time { Date }
 import ./fields { Code, Name }
-import ./spans { Span }
+import ./spans { Run, Span }
 
 pub data DepartmentRow is Row { code: Code, span: Span, name: Name }
 
@@ -27,19 +27,10 @@ spec fn have_the_days_of(found: [Department], rows: [DepartmentRow]) -> Bool {
 pub fn from_rows(rows: [DepartmentRow]) -> List<Department> {
   claim have_the_days_of(result, rows)
 
-  in_order = rows.sorted_by(row => (row.code[..], row.span.starts_on))
-  var found = List<Department>()
-  for at, row in in_order {
-    invariant have_the_days_of(found, in_order[..at])
-
-    DepartmentRow { code, span, name } = row
-    if found.last() is some(last) and last.code == code and last.span.ends_on == span.starts_on {
-      whole = Span { ..last.span, ends_on: span.ends_on }
-      found[found.size - 1] = Department { code, span: whole, name }
-    } else {
-      found.push(Department { code, span, name })
-    }
-  }
-
-  found
+  names_by_end = Map.of(rows, row => ((row.code, row.span.ends_on), row.name))
+  var pieces = rows.map(row => Run { span: row.span, value: row.code })
+  pieces.sort_by(piece => (piece.value[..], piece.span.starts_on))
+  spans.joined(pieces).map((Run { span, value: code }) => {
+    Department { code, span, name: names_by_end[(code, span.ends_on)] }
+  })
 }

@@ -5,7 +5,7 @@ import time { Date }
 import ./dated_rows { PositionRow }
 import ./departments { Department }
 import ./fields { Code, Name, PersonId }
-import ./spans { Span }
+import ./spans { Run, count_on }
 
 pub data Tally is Json { starting: Int, arrivals: Int, departures: Int, ending: Int }
 
@@ -75,21 +75,19 @@ pub fn report(departments: [Department], rows: [PositionRow], from: Date, to: Da
 
   pieces = stints_by_department(rows)
   departments.map(department => {
-    own = joined(within(department, pieces.get(department.code) else []))
+    own = whole_stays(within(department, pieces.get(department.code) else []))
     Line { code: department.code, name: department.name, tally: format.Flat(tally(own, from, to)) }
   })
 }
 
 // A time that one person spends in one department.
-data Stint { person: PersonId, span: Span }
-
-spec fn present(stints: [Stint], day: Date) -> Int { stints.count(stint => stint.span.covers(day)) }
+type Stint = Run<PersonId>
 
 // A stint for each row of a filled position.
 fn stints_by_department(rows: [PositionRow]) -> Map<Code, List<Stint>> {
   claim every code: Code {
     every day: Date {
-      present(result.get(code) else [], day) == staff_on(rows, code, day)
+      count_on(result.get(code) else [], day) == staff_on(rows, code, day)
     }
   }
 
@@ -97,12 +95,12 @@ fn stints_by_department(rows: [PositionRow]) -> Map<Code, List<Stint>> {
   for at, row in rows {
     invariant every code: Code {
       every day: Date {
-        present(stints.get(code) else [], day) == staff_on(rows[..at], code, day)
+        count_on(stints.get(code) else [], day) == staff_on(rows[..at], code, day)
       }
     }
 
     person = row.position.holder else continue
-    stint = Stint { person, span: row.span }
+    stint = Stint { span: row.span, value: person }
     stints.get_or_insert(row.position.department, []).push(stint)
   }
 
@@ -112,13 +110,13 @@ fn stints_by_department(rows: [PositionRow]) -> Map<Code, List<Stint>> {
 // What there is of these stints while the department is open.
 fn within(department: Department, stints: [Stint]) -> List<Stint> {
   claim every day: Date {
-    present(result, day) == if department.is_open_on(day) { present(stints, day) } else { 0 }
+    count_on(result, day) == if department.is_open_on(day) { count_on(stints, day) } else { 0 }
   }
 
   var own = List<Stint>()
   for at, stint in stints {
     invariant every day: Date {
-      present(own, day) == if department.is_open_on(day) { present(stints[..at], day) } else { 0 }
+      count_on(own, day) == if department.is_open_on(day) { count_on(stints[..at], day) } else { 0 }
     }
 
     span = stint.span.shared_with(department.span) else continue
@@ -128,29 +126,12 @@ fn within(department: Department, stints: [Stint]) -> List<Stint> {
   own
 }
 
-// Joins a person's stints where one begins as another ends. So a new title, or a move within the
-// department, is neither a departure nor an arrival.
-fn joined(pieces: [Stint]) -> List<Stint> {
-  claim every day: Date { present(result, day) == present(pieces, day) }
+// Joins a person's stints where they touch. So a new title, or a move within the department, is
+// neither a departure nor an arrival.
+fn whole_stays(pieces: [Stint]) -> List<Stint> {
+  claim every day: Date { count_on(result, day) == count_on(pieces, day) }
 
-  in_order = pieces.sorted_by(piece => (piece.person, piece.span.starts_on))
-  var whole = List<Stint>()
-  for at, piece in in_order {
-    invariant every day: Date { present(whole, day) == present(in_order[..at], day) }
-
-    if whole.last() is some(last)
-        and last.person == piece.person
-        and last.span.ends_on == piece.span.starts_on {
-      whole[whole.size - 1] = Stint {
-        ..last,
-        span: Span { ..last.span, ends_on: piece.span.ends_on },
-      }
-    } else {
-      whole.push(piece)
-    }
-  }
-
-  whole
+  spans.joined(pieces.sorted_by(piece => (piece.value, piece.span.starts_on)))
 }
 
 // A change takes effect at the start of its day. So one on `from` is already in `starting`, and one
@@ -158,8 +139,8 @@ fn joined(pieces: [Stint]) -> List<Stint> {
 fn tally(stints: [Stint], from: Date, to: Date) -> Tally {
   proved require from <= to
   claim result.adds_up()
-  claim result.starting == present(stints, from) and result.ending == present(stints, to)
-  claim result.arrivals + result.departures == 0 or any day: Date { present(stints, day) > 0 }
+  claim result.starting == count_on(stints, from) and result.ending == count_on(stints, to)
+  claim result.arrivals + result.departures == 0 or any day: Date { count_on(stints, day) > 0 }
 
   // Each number is counted by itself, and none is worked out from the others.
   Tally {

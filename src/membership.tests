@@ -9,7 +9,7 @@ fn link(code: Code, reports_to: Code?, holder: Int?, from: Int = 1, until: Int? 
 fn runs_seen(above: List<Link>) -> List<(Int, Int?)> {
   row = clerk("clerk", none, until: none, reports_to: "lead")
   parts = visible_parts([row], above + [link("clerk", "lead", none)], 1, in_april(10))
-  spells.joined(parts)
+  spells.of_rows(parts)
     .map(run => (Int(run.span.starts_on.day), run.span.ends_on.map(end => Int(end.day))))
 }
 

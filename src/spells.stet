@@ -2,7 +2,7 @@
 import time { Date }
 import ./dated_rows { PositionRow }
 import ./sketch { Position }
-import ./spans { Span }
+import ./spans { Run }
 
 pub spec fn count_on(rows: [PositionRow], day: Date) -> Int {
   rows.count(row => row.span.covers(day))
@@ -22,53 +22,20 @@ pub spec fn is_open_throughout(rows: [PositionRow], first: Date, end: Date) -> B
   }
 }
 
-// The oldest is first, and none just carries on from the one before.
-spec fn are_whole_runs(spells: [PositionRow]) -> Bool {
-  every i in 1..spells.size {
-    spells[i - 1].span.starts_on <= spells[i].span.starts_on
-      and (spells[i - 1].span.ends_on != spells[i].span.starts_on
-        or spells[i - 1].position != spells[i].position)
-  }
-}
+pub type Spell = Run<Position>
 
 // Puts a position's rows in order, and joins each to the one before if it only restates it.
-pub fn joined(rows: [PositionRow]) -> List<PositionRow> {
-  claim are_whole_runs(result)
+pub fn of_rows(rows: [PositionRow]) -> List<Spell> {
+  claim spans.are_oldest_first(result) and spans.are_whole(result)
   claim every day: Date {
-    every position: Position { say(result, day, position) == say(rows, day, position) }
+    every position: Position { spans.say(result, day, position) == say(rows, day, position) }
   }
 
   // So no two overlap, unless two rows do.
-  claim every day: Date { count_on(result, day) == count_on(rows, day) }
+  claim every day: Date { spans.count_on(result, day) == count_on(rows, day) }
 
-  in_order = rows.sorted_by(row => row.span.starts_on)
-  var spells = List<PositionRow>()
-  for at, row in in_order {
-    invariant if spells.last() is some(last) {
-      every later in in_order[at..] { last.span.starts_on <= later.span.starts_on }
-    }
-
-    invariant every day: Date {
-      every position: Position {
-        say(spells, day, position) == say(in_order[..at], day, position)
-      }
-    }
-
-    invariant every day: Date { count_on(spells, day) == count_on(in_order[..at], day) }
-
-    if spells.last() is some(last)
-        and last.span.ends_on == row.span.starts_on
-        and last.position == row.position {
-      spells[spells.size - 1] = PositionRow {
-        ..last,
-        span: Span { ..last.span, ends_on: row.span.ends_on },
-      }
-    } else {
-      spells.push(row)
-    }
-  }
-
-  spells
+  pieces = rows.map(row => Spell { span: row.span, value: row.position })
+  spans.joined(pieces.sorted_by(piece => piece.span.starts_on))
 }
 
 // The day on which the position that's open today opened. A code is closed for at least a day

@@ -7,7 +7,7 @@ import ./dated_rows { PositionRow }
 import ./fields { Code, PersonId }
 import ./people
 import ./sketch { Position }
-import ./spells
+import ./spells { Spell }
 
 pub data PersonView is Json { id: PersonId, name: Text }
 pub data DepartmentView is Json { code: Code, name: Text }
@@ -62,11 +62,11 @@ pub data SpellView {
 
 pub SpellView is Json { writes_null = true }
 
-spec fn SpellView.shows(self, spell: PositionRow) -> Bool {
-  @title == spell.position.title
-    and @department == spell.position.department
-    and @reports_to == spell.position.reports_to
-    and @holder?.id == spell.position.holder
+spec fn SpellView.shows(self, spell: Spell) -> Bool {
+  @title == spell.value.title
+    and @department == spell.value.department
+    and @reports_to == spell.value.reports_to
+    and @holder?.id == spell.value.holder
     and every day: Date {
       spell.span.covers(day) == (@from <= day and not (@through is some(last) and last < day))
     }
@@ -75,7 +75,7 @@ spec fn SpellView.shows(self, spell: PositionRow) -> Bool {
 // `rows` are those of one position.
 pub fn spells_of(edit tx: Tx, rows: [PositionRow]) -> List<SpellView> {
   claim if succeeds {
-    any spells.joined(given) returned runs {
+    any spells.of_rows(given) returned runs {
       given == rows
         and result.size == runs.size
         and every i in 0..runs.size { result[i].shows(runs[i]) }
@@ -83,8 +83,8 @@ pub fn spells_of(edit tx: Tx, rows: [PositionRow]) -> List<SpellView> {
   }
 
   names = people.names(edit tx, rows.filter_map(row => row.position.holder))
-  spells.joined(rows).map(spell => {
-    Position { title, department, reports_to, holder } = spell.position
+  spells.of_rows(rows).map(spell => {
+    Position { title, department, reports_to, holder } = spell.value
     SpellView {
       from: spell.span.starts_on,
       through: spell.span.last_day(),
