@@ -1,10 +1,8 @@
 // Tells apart the departments that have had one code. It's closed for at least a day between two.
-import sql { Row }
 import time { Date }
+import ./dated_rows { DepartmentRow }
 import ./fields { Code, Name }
 import ./spans { Run, Span }
-
-pub data DepartmentRow is Row { code: Code, span: Span, name: Name }
 
 // The days of all of one department's rows, with the last one's name.
 pub data Department { code: Code, span: Span, name: Name }
@@ -27,7 +25,7 @@ spec fn have_the_days_of(found: [Department], rows: [DepartmentRow]) -> Bool {
 pub fn from_rows(rows: [DepartmentRow]) -> List<Department> {
   claim have_the_days_of(result, rows)
 
-  names_by_end = Map.of(rows, row => ((row.code, row.span.ends_on), row.name))
+  names_by_end = Map.of(rows, row => ((row.code, row.span.ends_on), row.details))
   var pieces = rows.map(row => Run { span: row.span, value: row.code })
   pieces.sort_by(piece => (piece.value[..], piece.span.starts_on))
   spans.joined(pieces).map((Run { span, value: code }) => {

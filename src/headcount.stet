@@ -16,9 +16,7 @@ pub data Line is Json { code: Code, name: Text, tally: format.Flat<Tally> }
 // The filled positions that these rows give a department on one day.
 pub spec fn staff_on(rows: [PositionRow], department: Code, day: Date) -> Int {
   rows.count(row => {
-    row.span.covers(day)
-      and row.position.department == department
-      and row.position.holder is not none
+    row.span.covers(day) and row.details.department == department and row.details.holder is not none
   })
 }
 
@@ -99,9 +97,9 @@ fn stints_by_department(rows: [PositionRow]) -> Map<Code, List<Stint>> {
       }
     }
 
-    person = row.position.holder else continue
+    person = row.details.holder else continue
     stint = Stint { span: row.span, value: person }
-    stints.get_or_insert(row.position.department, []).push(stint)
+    stints.get_or_insert(row.details.department, []).push(stint)
   }
 
   stints

@@ -57,7 +57,7 @@ spec fn is_hidden(
 }
 
 spec fn is_part_of(part: PositionRow, whole: PositionRow) -> Bool {
-  part.code == whole.code and part.position == whole.position and every day: Date {
+  part.code == whole.code and part.details == whole.details and every day: Date {
     if part.span.covers(day) { whole.span.covers(day) }
   }
 }
@@ -81,7 +81,7 @@ pub fn visible_parts(
     every row in rows {
       every day: Date {
         if row.span.covers(day) {
-          say(result, day, row.position) or is_hidden(row, day, links, manager, today)
+          say(result, day, row.details) or is_hidden(row, day, links, manager, today)
         }
       }
     }
@@ -110,7 +110,7 @@ pub fn visible_parts(
     invariant every done in rows[..at] {
       every day: Date {
         if done.span.covers(day) {
-          say(parts, day, done.position) or is_hidden(done, day, links, manager, today)
+          say(parts, day, done.details) or is_hidden(done, day, links, manager, today)
         }
       }
     }
@@ -136,14 +136,14 @@ pub fn visible_parts(
       invariant every done in rows[..at] {
         every day: Date {
           if done.span.covers(day) {
-            say(parts, day, done.position) or is_hidden(done, day, links, manager, today)
+            say(parts, day, done.details) or is_hidden(done, day, links, manager, today)
           }
         }
       }
 
       invariant every day: Date {
         if row.span.starts_on <= day < starts_on {
-          say(parts, day, row.position) or is_hidden(row, day, links, manager, today)
+          say(parts, day, row.details) or is_hidden(row, day, links, manager, today)
         }
       }
 

@@ -2,14 +2,15 @@
 // bundles.
 import error
 import json
+import sql
 import time { Date }
 import server/db { Tx }
 import ./access { Personnel }
 import ./change { Change }
 import ./chart { Chart }
-import ./dated_rows { PositionRow }
-import ./departments { Department, DepartmentRow, from_rows }
-import ./fields { Code, Day, Name }
+import ./dated_rows { DatedRow, DepartmentRow, PositionRow }
+import ./departments { Department, from_rows }
+import ./fields { Code, Day }
 import ./membership { Link }
 import ./spans { Span }
 import ./timeline { Scheduled, Turn }
@@ -28,7 +29,7 @@ pub fn chart_on(edit tx: Tx, day: Date) -> Chart {
 
 // `departments` are just those of that day.
 fn chart_of(departments: [DepartmentRow], positions: [PositionRow], day: Date) -> Chart {
-  names = Map.of(departments, row => (row.code, row.name))
+  names = Map.of(departments, row => (row.code, row.details))
   if names.size < departments.size {
     fail error.other("the rows for {day} are damaged: a department has two")
   }
@@ -81,47 +82,29 @@ fn department_rows_during(edit tx: Tx, from: Date, to: Date) -> List<DepartmentR
 // ## The rows that a replay gives
 
 // The rows that start at some turns. `first_change` says when each of the eve's rows ends.
-data Fresh<R> { rows: List<R>, first_change: Map<Code, Date> }
+data Fresh<T> { rows: List<DatedRow<T>>, first_change: Map<Code, Date> }
 
-// A row ends at its subject's next change, so this goes through the turns from the last.
-fn fresh_departments(turns: [Turn], is_wanted: fn(Code) -> Bool) -> Fresh<DepartmentRow> {
-  var fresh = List<DepartmentRow>(), next_change = Map<Code, Date>()
+// `changed_in` picks a turn's departments or its positions. A row ends at its subject's next
+// change, so this goes through the turns from the last.
+fn fresh_rows<T: Copy>(
+  turns: [Turn],
+  changed_in: fn(Turn) -> read Map<Code, T?>,
+  is_wanted: fn(Code) -> Bool,
+) -> Fresh<T> {
+  var rows = List<DatedRow<T>>(), next_change = Map<Code, Date>()
   for turn in reverse turns {
-    for code, outcome in turn.departments {
+    for code, outcome in changed_in(turn) {
       if not is_wanted(code) { continue }
-      if outcome is some(name) {
-        fresh.push(DepartmentRow {
-          code,
-          span: Span { starts_on: turn.on, ends_on: next_change.get(code) },
-          name,
-        })
+      if outcome is some(details) {
+        span = Span { starts_on: turn.on, ends_on: next_change.get(code) }
+        rows.push(DatedRow { code, span, details })
       }
 
       next_change[code] = turn.on
     }
   }
 
-  Fresh { rows: fresh, first_change: next_change }
-}
-
-fn fresh_positions(turns: [Turn], is_wanted: fn(Code) -> Bool) -> Fresh<PositionRow> {
-  var fresh = List<PositionRow>(), next_change = Map<Code, Date>()
-  for turn in reverse turns {
-    for code, outcome in turn.positions {
-      if not is_wanted(code) { continue }
-      if outcome is some(position) {
-        fresh.push(PositionRow {
-          code,
-          span: Span { starts_on: turn.on, ends_on: next_change.get(code) },
-          position,
-        })
-      }
-
-      next_change[code] = turn.on
-    }
-  }
-
-  Fresh { rows: fresh, first_change: next_change }
+  Fresh { rows, first_change: next_change }
 }
 
 // ## Saving them
@@ -135,29 +118,30 @@ pub fn rewrite(edit tx: Tx, staff: Personnel, from: Date, bundles: [Scheduled], 
     positions.extend(bundle.changes.filter_map(Change.position))
   }
 
-  rewrite_departments(edit tx, staff, from, departments, turns)
-  rewrite_positions(edit tx, staff, from, positions, turns)
+  department_rows = access.editable_department_rows(staff)
+  rewrite_table(edit tx, department_rows, from, departments, turns, turn => turn.departments)
+  position_rows = access.editable_position_rows(staff)
+  rewrite_table(edit tx, position_rows, from, positions, turns, turn => turn.positions)
 }
 
-fn rewrite_departments(edit tx: Tx, staff: Personnel, from: Date, codes: Set<Code>, turns: [Turn]) {
-  fresh = fresh_departments(turns, code => codes.has(code))
-  rows = access.editable_department_rows(staff)
+fn rewrite_table<Table: sql.Named, T: sql.Row + Copy>(
+  edit tx: Tx,
+  rows: sql.Writable<Table, sql.Everyone>,
+  from: Date,
+  codes: Set<Code>,
+  turns: [Turn],
+  changed_in: fn(Turn) -> read Map<Code, T?>,
+) {
+  fresh = fresh_rows(turns, changed_in, code => codes.has(code))
   stale = rows.where("code = any({codes.keys()})")
-  ends = json.encode(fresh.first_change)
   tx.execute("delete from {stale} where starts_on >= {from}")
-  tx.execute("""
-    update {stale} set ends_on = ((select {ends}::text::jsonb) ->> code)::date
-    where ends_on is null or ends_on >= {from}
-    """)
-  _ = tx.insert_all(rows, fresh.rows)
-}
 
-fn rewrite_positions(edit tx: Tx, staff: Personnel, from: Date, codes: Set<Code>, turns: [Turn]) {
-  fresh = fresh_positions(turns, code => codes.has(code))
-  rows = access.editable_position_rows(staff)
-  stale = rows.where("code = any({codes.keys()})")
+  // Each code's row of the eve now ends at its first change. The dates are sent as one JSON object
+  // and looked up by code, because the library lets no update join a list, and a statement for each
+  // of 20,000 codes would be slow. The subquery has Postgres parse it just once.
+  // A code that isn't in it has no change left from that day on, as after a withdrawal. It gets
+  // null, which is right, since its row now lasts forever.
   ends = json.encode(fresh.first_change)
-  tx.execute("delete from {stale} where starts_on >= {from}")
   tx.execute("""
     update {stale} set ends_on = ((select {ends}::text::jsonb) ->> code)::date
     where ends_on is null or ends_on >= {from}
@@ -171,30 +155,34 @@ fn rewrite_positions(edit tx: Tx, staff: Personnel, from: Date, codes: Set<Code>
 // last day. `positions` may have rows from outside the period too.
 pub data Forecast { departments: List<Department>, positions: List<PositionRow>, chart: Chart }
 
-// `turns` take the place of all that's rowed from the day `since` on.
+// `turns` take the place of all that's stored from the day `since` on.
 pub fn forecast(edit tx: Tx, since: Day, turns: [Turn], from: Date, to: Date) -> Forecast {
   // A row of the eve may now last into the period, even if the one that's stored ends before it.
   eve = fields.day_before(since)
   (first, last) = (min(from, eve), min(to, eve))
 
-  new_departments = fresh_departments(turns, _ => true)
-  var departments = department_rows_during(edit tx, first, last)
-  for edit row in departments {
-    if row.span.covers(eve) {
-      row.span.ends_on = new_departments.first_change.get(row.code)
-    }
-  }
-
-  departments.append(new_departments.rows)
+  stored_departments = department_rows_during(edit tx, first, last)
+  var departments = as_if_saved(stored_departments, eve, turns, turn => turn.departments)
   departments.retain(row => row.span.overlaps(from, to))
 
-  new_positions = fresh_positions(turns, _ => true)
-  var positions = positions_during(edit tx, first, last)
-  for edit row in positions {
-    if row.span.covers(eve) { row.span.ends_on = new_positions.first_change.get(row.code) }
-  }
-
-  positions.append(new_positions.rows)
+  stored_positions = positions_during(edit tx, first, last)
+  positions = as_if_saved(stored_positions, eve, turns, turn => turn.positions)
   chart = chart_of(departments.filter(row => row.span.covers(to)), positions, to)
   Forecast { departments: from_rows(departments), positions, chart }
+}
+
+// What `rewrite_table` would make of these rows, which all start by the eve.
+fn as_if_saved<T: Copy>(
+  take rows: List<DatedRow<T>>,
+  eve: Date,
+  turns: [Turn],
+  changed_in: fn(Turn) -> read Map<Code, T?>,
+) -> List<DatedRow<T>> {
+  fresh = fresh_rows(turns, changed_in, _ => true)
+  for edit row in rows {
+    if row.span.covers(eve) { row.span.ends_on = fresh.first_change.get(row.code) }
+  }
+
+  rows.append(fresh.rows)
+  rows
 }

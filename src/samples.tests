@@ -56,7 +56,7 @@ pub fn clerk(
   reports_to: Code? = none,
 ) -> PositionRow {
   position = Position { title: "Clerk", department: "hq", reports_to, holder }
-  PositionRow { code, span: april(from, until), position }
+  PositionRow { code, span: april(from, until), details: position }
 }
 
 pub const ada = 1

@@ -10,7 +10,7 @@ pub spec fn count_on(rows: [PositionRow], day: Date) -> Int {
 
 // Whether a row of that day has the position as this.
 pub spec fn say(rows: [PositionRow], day: Date, position: Position) -> Bool {
-  any row in rows { row.span.covers(day) and row.position == position }
+  any row in rows { row.span.covers(day) and row.details == position }
 }
 
 // On each day from `first` until the day before `end`.
@@ -34,7 +34,7 @@ pub fn of_rows(rows: [PositionRow]) -> List<Spell> {
   // So no two overlap, unless two rows do.
   claim every day: Date { spans.count_on(result, day) == count_on(rows, day) }
 
-  pieces = rows.map(row => Spell { span: row.span, value: row.position })
+  pieces = rows.map(row => Spell { span: row.span, value: row.details })
   spans.joined(pieces.sorted_by(piece => piece.span.starts_on))
 }
 

@@ -1,7 +1,7 @@
 import ./samples { april, clerk, in_april }
 
 fn held(holder: Int?, from: Int, until: Int?) -> Spell {
-  Spell { span: april(from, until), value: clerk("a", holder).position }
+  Spell { span: april(from, until), value: clerk("a", holder).details }
 }
 
 expect of_rows([]) == []

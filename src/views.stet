@@ -82,7 +82,7 @@ pub fn spells_of(edit tx: Tx, rows: [PositionRow]) -> List<SpellView> {
     }
   }
 
-  names = people.names(edit tx, rows.filter_map(row => row.position.holder))
+  names = people.names(edit tx, rows.filter_map(row => row.details.holder))
   spells.of_rows(rows).map(spell => {
     Position { title, department, reports_to, holder } = spell.value
     SpellView {
