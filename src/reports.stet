@@ -8,13 +8,11 @@ import server/verbs { Verbs }
 import ./access { Planner, Viewer }
 import ./chart { Chart }
 import ./comparison { Difference, differences }
-import ./dated_rows { PositionRow }
 import ./fields { Code, Day, PersonId }
 import ./headcount
-import ./membership
+import ./history
 import ./people
 import ./row_store
-import ./spells
 import ./teams
 import ./views { DepartmentView, PersonView, PositionView, SpellView }
 
@@ -236,59 +234,14 @@ data History is Json { code: Code, spells: List<SpellView> }
 
 fn show_history(viewer: Viewer, edit tx: Tx, code: Code) -> History {
   claim if succeeds {
-    any rows_for(_, asker, asked) returned shown {
+    any history.rows_for(_, asker, asked) returned shown {
       asker == viewer and asked == code and any views.spells_of(_, given) returned listed {
         given == shown and result.spells == listed and not shown.is_empty()
       }
     }
   }
 
-  shown = rows_for(edit tx, viewer, code)
+  shown = history.rows_for(edit tx, viewer, code)
   if shown.is_empty() { fail error.not_found() }
   History { code, spells: views.spells_of(edit tx, shown) }
-}
-
-// A manager gets none unless the position is in their team today. They're cut before they're joined
-// into spells, so that not even a spell's end tells of another team's plans.
-fn rows_for(edit tx: Tx, viewer: Viewer, code: Code) -> List<PositionRow> {
-  claim if succeeds and viewer.sees_everyone {
-    any row_store.of_position(_, asked) returned saved { asked == code and result == saved }
-  }
-
-  claim if succeeds and not viewer.sees_everyone and not result.is_empty() {
-    any membership.visible_parts(given, links, manager, today) returned parts {
-      result == parts
-        and viewer.person == manager
-        and (any part in parts { part.span.covers(today) })
-        and (any fields.today() returned now { now == today })
-        and (any row_store.of_position(_, asked) returned saved {
-          asked == code
-            and given
-              == saved.filter(row => row.span.starts_on >= spells.last_opening(saved, today))
-        })
-        and any row_store.links_from(_, day) returned stored { day == today and links == stored }
-    }
-  }
-
-  // A manager is shown nothing of an earlier position, since the code has been open ever since each
-  // day that they're shown.
-  claim if succeeds and not viewer.sees_everyone {
-    every part in result {
-      any row_store.of_position(_, _) returned saved {
-        any fields.today() returned today {
-          spells.is_open_throughout(saved, part.span.starts_on, today)
-        }
-      }
-    }
-  }
-
-  saved = row_store.of_position(edit tx, code)
-  if viewer.sees_everyone { return saved }
-
-  me = viewer.person else return []
-  today = fields.today()
-  opened = spells.last_opening(saved, today)
-  current = saved.filter(row => row.span.starts_on >= opened)
-  parts = membership.visible_parts(current, row_store.links_from(edit tx, today), me, today)
-  if parts.any(part => part.span.covers(today)) { parts } else { [] }
 }

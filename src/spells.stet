@@ -13,15 +13,6 @@ pub spec fn say(rows: [PositionRow], day: Date, position: Position) -> Bool {
   any row in rows { row.span.covers(day) and row.details == position }
 }
 
-// On each day from `first` until the day before `end`.
-pub spec fn is_open_throughout(rows: [PositionRow], first: Date, end: Date) -> Bool {
-  every day: Date {
-    if first <= day < end {
-      any row in rows { row.span.covers(day) }
-    }
-  }
-}
-
 pub type Spell = Run<Position>
 
 // Puts a position's rows in order, and joins each to the one before if it only restates it.
@@ -36,27 +27,4 @@ pub fn of_rows(rows: [PositionRow]) -> List<Spell> {
 
   pieces = rows.map(row => Spell { span: row.span, value: row.details })
   spans.joined(pieces.sorted_by(piece => piece.span.starts_on))
-}
-
-// The day on which the position that's open today opened. A code is closed for at least a day
-// between two positions, so any row that starts before then is of an earlier one.
-pub fn last_opening(rows: [PositionRow], today: Date) -> Date {
-  claim result <= today and is_open_throughout(rows, result, today)
-  claim every row in rows {
-    if row.span.starts_on < result { row.span.ends_on is some(end) and end < result }
-  }
-
-  newest_last = rows.sorted_by(row => row.span.starts_on)
-  var opened = today
-  for at, row in reverse newest_last {
-    invariant every later in newest_last[at..] {
-      if later.span.starts_on < opened { later.span.ends_on is some(end) and end < opened }
-    }
-
-    if not (row.span.ends_on is some(end) and end < opened) {
-      opened = min(opened, row.span.starts_on)
-    }
-  }
-
-  opened
 }

@@ -1,5 +1,5 @@
+import error
 import ./samples { april, clerk, in_april }
-import ./spells
 
 fn link(code: Code, reports_to: Code?, holder: Int?, from: Int = 1, until: Int? = none) -> Link {
   Link { code, span: april(from, until), reports_to, holder }
@@ -31,4 +31,15 @@ test "a reporting line that loops or leads nowhere fails the read" {
   expect runs_seen([link("lead", "clerk", none)]) fails error.Error { status: 500, .. }
   expect runs_seen([link("lead", "head", none)]) fails error.Error { status: 500, .. }
   expect runs_seen([link("lead", none, 1, until: 15)]) fails error.Error { status: 500, .. }
+}
+
+test "a position's opening is found in any order, and not across a day when its code was closed" {
+  rows = [
+    clerk("a", 1, 10, 15),
+    clerk("a", 2, 1, 4),
+    clerk("a", 3, 16, none),
+    clerk("a", none, 5, 10),
+  ]
+  expect [1, 3, 5, 9, 10, 14, 16, 30].map(day => Int(last_opening(rows, in_april(day)).day))
+    == [1, 1, 5, 5, 5, 5, 16, 16]
 }
