@@ -7,6 +7,7 @@ limits src/main.stet
 
   // One file says which rows a statement can reach. Plain SQL can reach any.
   only src/access may use server/tables
+  only src/tokens may use src/access.account_tokens, src/access.token_owner
   only src/row_store may use src/access.editable_department_rows, src/access.editable_position_rows
   only src/schedule may use src/row_store.rewrite
   nobody may use db.unchecked

@@ -8,11 +8,12 @@ import server/owned
 import server/row
 import server/row_ids { Id }
 import server/verbs { Verbs }
-import ./access { AccountEditor, Accounts, Admin, Role, Signed }
+import ./access { AccountEditor, Accounts, Admin, Role }
 import ./fields { Name, PersonId }
 import ./people
+import ./tokens { Bearer, Signed }
 
-pub fn add_routes(edit router: http.Router<access.Bearer>) {
+pub fn add_routes(edit router: http.Router<Bearer>) {
   router.read("GET /accounts", list_accounts)
   router.change("POST /accounts", add_account)
 }
@@ -36,5 +37,5 @@ fn add_account(admin: AccountEditor, edit tx: Tx, new: NewAccount) -> Signed<Cre
     insert into {access.editable_accounts(admin)} (name, role, person)
     values ({new.name}, {new.role}, {new.person}) returning *
     """))
-  admin.sign(Created(added))
+  tokens.sign(admin, Created(added))
 }

@@ -9,14 +9,15 @@ import server/owned
 import server/row
 import server/row_ids { Id }
 import server/verbs { Verbs }
-import ./access { Bundles, Drafter, Personnel, Planner, Signed }
+import ./access { Bundles, Drafter, Personnel, Planner }
 import ./change { Change, Changes }
 import ./fields { Day, Name }
 import ./people
 import ./schedule { Action, Decision }
 import ./timeline { Conflict, Scheduled }
+import ./tokens { Bearer, Signed }
 
-pub fn add_routes(edit router: http.Router<access.Bearer>) {
+pub fn add_routes(edit router: http.Router<Bearer>) {
   router.with(http.Options { max_body: 8 << 20 }, large => {
     large.change("POST /records", record)
     large.change("POST /bundles", draft)
@@ -101,7 +102,7 @@ fn draft(planner: Drafter, edit tx: Tx, new: Proposal) -> Signed<Created<Summary
     values ({new.title}, {new.effective_on}, {changes}, 'draft', {planner.account})
     returning *
     """))
-  planner.sign(Created(saved))
+  tokens.sign(planner, Created(saved))
 }
 
 // `revision` is the one that the editor read. It's needed, but an edit's other refusals come first.
@@ -126,7 +127,7 @@ fn redraft(planner: Drafter, edit tx: Tx, id: Int, sent: Edit) -> Signed<Summary
       drafted_by = {planner.account}, revision = revision + 1
     where id = {id} returning *
     """))
-  planner.sign(saved)
+  tokens.sign(planner, saved)
 }
 
 fn lock_draft(edit tx: Tx, planner: Drafter, id: Int) -> Summary {
@@ -137,7 +138,7 @@ fn lock_draft(edit tx: Tx, planner: Drafter, id: Int) -> Summary {
 fn discard(planner: Drafter, edit tx: Tx, id: Int) -> Signed<()> {
   deleted = tx.execute_and_count("delete from {access.drafts(planner)} where id = {id}")
   if deleted == 0 { fail no_such_draft(edit tx, planner, id) }
-  planner.sign(())
+  tokens.sign(planner, ())
 }
 
 fn no_such_draft(edit tx: Tx, planner: Drafter, id: Int) -> error.Error {
@@ -264,7 +265,7 @@ fn approve(staff: Personnel, edit tx: Tx, id: Int, approval: Approval) -> Signed
   decision = lock_bundle(edit tx, staff, id).approval(approval.revision)
   approved = save_approval(edit tx, staff, id)
   schedule.publish(edit tx, staff, [decision])
-  staff.sign(approved)
+  tokens.sign(staff, approved)
 }
 
 // Later bundles may rely on this one, so taking it away is checked just as adding it was.
@@ -275,7 +276,7 @@ fn withdraw(staff: Personnel, edit tx: Tx, id: Int) -> Signed<Summary> {
   decision = lock_bundle(edit tx, staff, id).withdrawal()
   withdrawn = save_withdrawal(edit tx, staff, id)
   schedule.publish(edit tx, staff, [decision])
-  staff.sign(withdrawn)
+  tokens.sign(staff, withdrawn)
 }
 
 // A record is a bundle that personnel staff enter and approve in one step. It may be in the past.
@@ -290,7 +291,7 @@ fn record(staff: Personnel, edit tx: Tx, new: Proposal) -> Signed<Created<Summar
 
   check_people(edit tx, new)
   schedule.publish(edit tx, staff, [new.recording()])
-  staff.sign(Created(save_record(edit tx, staff, new)))
+  tokens.sign(staff, Created(save_record(edit tx, staff, new)))
 }
 
 // ## Saving a decision, which has to be published in the same transaction

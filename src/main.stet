@@ -28,7 +28,7 @@ claim never uses access.bundles_to_decide except [
   replans.carry_out,
 ]
 
-fn add_routes(edit router: http.Router<access.Bearer>, reserve: db.Database) {
+fn add_routes(edit router: http.Router<tokens.Bearer>, reserve: db.Database) {
   from reserve
 
   accounts.add_routes(edit router)
@@ -75,7 +75,7 @@ fn main() {
         host,
         port,
         http_config,
-        request => access.sign_in(request, admin_token),
+        request => tokens.sign_in(request, admin_token),
         schedule.error_reply,
         router => add_routes(edit router, reserve),
       )

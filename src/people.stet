@@ -8,10 +8,11 @@ import server/owned
 import server/row
 import server/row_ids { Id }
 import server/verbs { Verbs }
-import ./access { People, Personnel, Planner, Signed }
+import ./access { People, Personnel, Planner }
 import ./fields { Name, PersonId }
+import ./tokens { Bearer, Signed }
 
-pub fn add_routes(edit router: http.Router<access.Bearer>) {
+pub fn add_routes(edit router: http.Router<Bearer>) {
   router.read("GET /people", list_people)
   router.change("POST /people", add_person)
   router.change("PUT /people/:id", rename_person)
@@ -28,14 +29,14 @@ fn add_person(staff: Personnel, edit tx: Tx, new: NewPerson) -> Signed<Created<P
   added = tx.execute_one<Person>(
     "insert into {access.editable_people(staff)} (name) values ({new.name}) returning *"
   )
-  staff.sign(Created(row.required(added)))
+  tokens.sign(staff, Created(row.required(added)))
 }
 
 fn rename_person(staff: Personnel, edit tx: Tx, id: Int, new: NewPerson) -> Signed<Person> {
   renamed = tx.execute_one<Person>(
     "update {access.editable_people(staff)} set name = {new.name} where id = {id} returning *"
   )
-  staff.sign(error.found(renamed))
+  tokens.sign(staff, error.found(renamed))
 }
 
 // An id that nobody has is left out.

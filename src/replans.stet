@@ -4,7 +4,7 @@ import json { Json }
 import server/db { Tx }
 import server/http
 import server/verbs { Verbs }
-import ./access { Personnel, Planner, Signed }
+import ./access { Personnel, Planner }
 import ./bundles { Proposal, Stored, Summary }
 import ./change { Change }
 import ./fields { Day }
@@ -13,8 +13,9 @@ import ./reports { ChartComparison, Headcount, Period }
 import ./row_store
 import ./schedule { Action, Decision, blame_entry }
 import ./timeline { Conflict, Scheduled }
+import ./tokens { Bearer, Signed }
 
-pub fn add_routes(edit router: http.Router<access.Bearer>) {
+pub fn add_routes(edit router: http.Router<Bearer>) {
   // Moving 100 of the largest bundles rewrites two million rows.
   router.with(http.Options { max_body: 8 << 20, memory: 2 << 30 }, large => {
     large.change("POST /replans", carry_out)
@@ -195,7 +196,7 @@ fn carry_out(staff: Personnel, edit tx: Tx, replan: Replan) -> Signed<Replanned>
   found = bundles.lock_all(edit tx, staff, replan.bundle_ids())
   decisions = decisions_of(edit tx, replan, found)
   schedule.publish(edit tx, staff, decisions)
-  staff.sign(Replanned {
+  tokens.sign(staff, Replanned {
     withdrawn: replan.withdraw.map(id => bundles.save_withdrawal(edit tx, staff, id)),
     moved: replan.move.map(move => bundles.save_move(edit tx, staff, move.id, move.effective_on)),
     approved: replan.approve.map(approval => bundles.save_approval(edit tx, staff, approval.id)),

@@ -14,9 +14,10 @@ import ./history
 import ./people
 import ./row_store
 import ./teams
+import ./tokens { Bearer }
 import ./views { DepartmentView, PersonView, PositionView, SpellView }
 
-pub fn add_routes(edit router: http.Router<access.Bearer>) {
+pub fn add_routes(edit router: http.Router<Bearer>) {
   router.query("GET /chart", show_chart)
   router.query("GET /chart/compare", compare_charts)
   router.query("GET /team", show_team)

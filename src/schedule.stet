@@ -5,12 +5,14 @@ import sql { Row }
 import time { Date }
 import server/db { Tx }
 import server/http
+import server/row
 import ./access { Bundles, Personnel, Planner }
 import ./change { Changes }
 import ./chart { Chart }
 import ./fields { Day }
 import ./row_store
 import ./timeline { Conflict, Scheduled, Turn }
+import ./tokens
 
 // A correction is a record with a past date.
 pub type Action = approval | correction | withdrawal
@@ -24,8 +26,8 @@ pub type Outcome { pub readonly since: Day, pub readonly turns: List<Turn> }
 // that they leave approved make no sense together it fails with 409, and so nothing is committed.
 pub fn publish(edit tx: Tx, staff: Personnel, decisions: [Decision]) {
   // Everything is read under the lock, so that of two approvals at once, the second sees the first.
-  claim before row_store.chart_on(_, _) { access.lock_timeline returned _ }
-  claim before others_approved(_, _, _, _) { access.lock_timeline returned _ }
+  claim before row_store.chart_on(_, _) { lock_timeline returned _ }
+  claim before others_approved(_, _, _, _) { lock_timeline returned _ }
 
   // What's saved is the outcome of these decisions, for all that they change.
   claim before row_store.rewrite(_, _, since, named, saved) {
@@ -37,11 +39,18 @@ pub fn publish(edit tx: Tx, staff: Personnel, decisions: [Decision]) {
 
   claim if succeeds { row_store.rewrite returned _ }
 
-  access.lock_timeline(edit tx, staff)
+  lock_timeline(edit tx, staff)
   bundles = access.bundles_to_decide(staff).read_only()
   outcome = outcome_of(edit tx, bundles, decisions) catch Conflict(found) { fail refusal(found) }
   decided = decisions.map(decision => decision.bundle)
   row_store.rewrite(edit tx, staff, outcome.since, decided, outcome.turns)
+}
+
+// Waits until no other transaction is changing the timeline, and holds them off until this one
+// ends. It fails if the token was revoked meanwhile.
+fn lock_timeline(edit tx: Tx, staff: Personnel) {
+  _ = row.required(tx.one<Int>("select id from {access.timeline_lock(staff)} for update"))
+  tokens.check_token(edit tx, staff.bearer)
 }
 
 // What would go wrong if this draft were approved now.
