@@ -10,12 +10,12 @@ import server/db { Db, Tx }
 import server/http
 import ./access { Role }
 import ./accounts
-import ./database
-import ./schedule
-import ./reports
 import ./bundles
+import ./database
 import ./people
+import ./refusals
 import ./replans
+import ./reports
 import ./tokens
 
 const longest_replay = 10s
@@ -76,7 +76,7 @@ fn main() {
         port,
         http_config,
         request => tokens.sign_in(request, admin_token),
-        schedule.error_reply,
+        refusals.error_reply,
         router => add_routes(edit router, reserve),
       )
     }

@@ -9,9 +9,10 @@ import ./bundles { Proposal, Stored, Summary }
 import ./change { Change }
 import ./fields { Day }
 import ./headcount
+import ./refusals { blame_entry }
 import ./reports { ChartComparison, Headcount, Period }
 import ./row_store
-import ./schedule { Action, Decision, blame_entry }
+import ./schedule { Action, Decision }
 import ./timeline { Conflict, Scheduled }
 import ./tokens { Bearer, Signed }
 

@@ -1,15 +1,14 @@
 // Keeps the dated rows in step with the approved bundles.
-import error
 import json
 import sql { Row }
 import time { Date }
 import server/db { Tx }
-import server/http
 import server/row
 import ./access { Bundles, Personnel, Planner }
 import ./change { Changes }
 import ./chart { Chart }
 import ./fields { Day }
+import ./refusals
 import ./row_store
 import ./timeline { Conflict, Scheduled, Turn }
 import ./tokens
@@ -41,7 +40,7 @@ pub fn publish(edit tx: Tx, staff: Personnel, decisions: [Decision]) {
 
   lock_timeline(edit tx, staff)
   bundles = access.bundles_to_decide(staff).read_only()
-  outcome = outcome_of(edit tx, bundles, decisions) catch Conflict(found) { fail refusal(found) }
+  outcome = outcome_of(edit tx, bundles, decisions) catch Conflict(found) { fail refusals.of_conflict(found) }
   decided = decisions.map(decision => decision.bundle)
   row_store.rewrite(edit tx, staff, outcome.since, decided, outcome.turns)
 }
@@ -145,33 +144,4 @@ fn others_approved(
     select id, effective_on, changes from {bundles}
     where status = 'approved' and effective_on >= {from} and id <> all({decided})
     """)
-}
-
-// ## Replying with a refusal's details
-
-data Refusal is json.Json { error: Text, code: Text, conflict: Conflict }
-
-fn refusal(conflict: Conflict) -> error.Error {
-  reason = conflict.problem.reason
-  body = json.encode(Refusal { error: reason.message, code: reason.name, conflict })
-  error.with_attachment(error.conflict(code: "{reason}"), "refusal", body.into_bytes())
-}
-
-data BadEntry is json.Json { error: Text, code: Text?, entry: Text }
-
-// Says which of a replan's entries was refused. A failure of the server's own is left as it is.
-pub fn blame_entry(take failure: error.Error, entry: Str) -> error.Error {
-  if failure.status >= 500 { return failure }
-  code: Text? = if failure.client_code().is_empty() { none } else { failure.client_code() }
-  body = json.encode(BadEntry { error: failure.public_message(), code, entry })
-  error.with_attachment(failure, "refusal", body.into_bytes())
-}
-
-// The library's usual reply to a failure, apart from those two, which have their details too.
-pub fn error_reply(request: http.Request, failure: error.Error) -> http.Response {
-  if failure.attachments() is [("refusal", body)] {
-    return http.json(failure.status, body.utf8_lossy())
-  }
-
-  http.json_errors(request, failure)
 }
