@@ -171,14 +171,19 @@ fn Proposal.stored_changes(self) -> json.AsText<Changes> { json.AsText(Changes(@
 
 // ## Deciding
 
-data Verdict is Json { revision: Int, fits: Bool, conflict: Conflict? }
+// An approval, a withdrawal, a record and a replan all take the same steps:
+// 1. Lock the bundles that are named, and make a Decision about each.
+// 2. Have `schedule.publish` judge those, and rewrite the dated rows.
+// 3. Save the bundles. This comes last so that a record which is refused uses up no id.
 
-fn check_draft(planner: Planner, edit tx: Tx, id: Int) -> Verdict {
+data DraftVerdict is Json { revision: Int, fits: Bool, conflict: Conflict? }
+
+fn check_draft(planner: Planner, edit tx: Tx, id: Int) -> DraftVerdict {
   bundle = error.found(tx.find<Stored>(access.bundles(planner), id))
   check_approvable(bundle.summary)
   planned = bundle.summary.scheduled(bundle.change_list())
   conflict = schedule.conflict_with(edit tx, planner, planned)
-  Verdict { revision: bundle.summary.revision, fits: conflict is none, conflict }
+  DraftVerdict { revision: bundle.summary.revision, fits: conflict is none, conflict }
 }
 
 fn check_approvable(bundle: Summary) {
@@ -256,16 +261,15 @@ pub fn lock_all(edit tx: Tx, staff: Personnel, ids: [Int]) -> List<Stored> {
 }
 
 // The revision that the approver read, so that they can't approve an edit that they haven't seen.
-data Approval is Json { revision: Int }
+data SeenRevision is Json { revision: Int }
 
-fn approve(staff: Personnel, edit tx: Tx, id: Int, approval: Approval) -> Signed<Summary> {
+fn approve(staff: Personnel, edit tx: Tx, id: Int, seen: SeenRevision) -> Signed<Summary> {
   claim if succeeds { was_published_as_stored(id, :approved) }
   claim before save_approval(_, _, saved) { saved == id }
 
-  decision = lock_bundle(edit tx, staff, id).approval(approval.revision)
-  approved = save_approval(edit tx, staff, id)
+  decision = lock_bundle(edit tx, staff, id).approval(seen.revision)
   schedule.publish(edit tx, staff, [decision])
-  tokens.sign(staff, approved)
+  tokens.sign(staff, save_approval(edit tx, staff, id))
 }
 
 // Later bundles may rely on this one, so taking it away is checked just as adding it was.
@@ -274,9 +278,8 @@ fn withdraw(staff: Personnel, edit tx: Tx, id: Int) -> Signed<Summary> {
   claim before save_withdrawal(_, _, saved, _) { saved == id }
 
   decision = lock_bundle(edit tx, staff, id).withdrawal()
-  withdrawn = save_withdrawal(edit tx, staff, id)
   schedule.publish(edit tx, staff, [decision])
-  tokens.sign(staff, withdrawn)
+  tokens.sign(staff, save_withdrawal(edit tx, staff, id))
 }
 
 // A record is a bundle that personnel staff enter and approve in one step. It may be in the past.
@@ -294,7 +297,7 @@ fn record(staff: Personnel, edit tx: Tx, new: Proposal) -> Signed<Created<Summar
   tokens.sign(staff, Created(save_record(edit tx, staff, new)))
 }
 
-// ## Saving a decision, which has to be published in the same transaction
+// ## Saving a decision, once it has been published in the same transaction
 
 pub fn save_approval(edit tx: Tx, staff: Personnel, id: Int) -> Summary {
   row.required(tx.execute_one<Summary>("""

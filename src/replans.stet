@@ -28,13 +28,13 @@ pub fn add_routes(edit router: http.Router<Bearer>) {
 
 const max_entries = 100
 
-data Move { id: Int, effective_on: Day }
-data Approval { id: Int, revision: Int }
+data MoveEntry { id: Int, effective_on: Day }
+data ApproveEntry { id: Int, revision: Int }
 
 data Replan is Json {
   withdraw: List<Int> = [],
-  move: List<Move> = [],
-  approve: List<Approval> = [],
+  move: List<MoveEntry> = [],
+  approve: List<ApproveEntry> = [],
   record: List<Proposal> = [],
 }
 
@@ -68,7 +68,7 @@ spec fn makes_bundle(decision: Decision, on: Day, changes: [Change]) -> Bool {
 }
 
 // Just what's taken away is put back, on the new date.
-spec fn moves(taken: Decision, put_back: Decision, move: Move, found: [Stored]) -> Bool {
+spec fn moves(taken: Decision, put_back: Decision, move: MoveEntry, found: [Stored]) -> Bool {
   decides(taken, :withdrawal, move.id, found)
     and makes_bundle(put_back, move.effective_on, taken.bundle.changes)
 }
@@ -95,76 +95,35 @@ fn decisions_of(edit tx: Tx, replan: Replan, found: [Stored]) -> List<Decision> 
       }
   }
 
-  withdrawn = withdrawals(replan.withdraw, found)
-  moved = halves_of_moves(replan.move, found)
-  approved = approvals(replan.approve, found)
-  recorded = recordings(edit tx, replan.record)
+  withdrawn = each_entry("withdraw", replan.withdraw, id => with_id(found, id).withdrawal())
+  moved =
+    each_entry("move", replan.move, move => with_id(found, move.id).move_to(move.effective_on))
+  approved = each_entry(
+    "approve",
+    replan.approve,
+    draft => with_id(found, draft.id).approval(draft.revision),
+  )
+  recorded = each_entry("record", replan.record, new => {
+    bundles.check_people(edit tx, new)
+    new.recording()
+  })
+
+  prove every i, id in replan.withdraw { decides(withdrawn[i], :withdrawal, id, found) }
+  prove every i, move in replan.move { moves(moved[i].0, moved[i].1, move, found) }
+  prove every i, draft in replan.approve { decides(approved[i], :approval, draft.id, found) }
+  prove every i, new in replan.record { makes_bundle(recorded[i], new.effective_on, new.changes) }
   withdrawn + moved.map(halves => halves.0) + moved.map(halves => halves.1) + approved + recorded
 }
 
-fn withdrawals(ids: [Int], found: [Stored]) -> List<Decision> {
-  claim if succeeds {
-    result.size == ids.size and every i, id in ids { decides(result[i], :withdrawal, id, found) }
-  }
-
-  var decisions = List<Decision>()
-  for at, id in ids {
-    decision = with_id(found, id).withdrawal() catch e { fail blame_entry(e, "withdraw[{at}]") }
-    decisions.push(decision)
-  }
-
-  decisions
-}
-
-fn halves_of_moves(asked: [Move], found: [Stored]) -> List<(Decision, Decision)> {
-  claim if succeeds {
-    result.size == asked.size
-      and every i, move in asked { moves(result[i].0, result[i].1, move, found) }
-  }
-
-  var decisions = List<(Decision, Decision)>()
-  for at, move in asked {
-    halves = with_id(found, move.id).move_to(move.effective_on) catch e {
-      fail blame_entry(e, "move[{at}]")
-    }
-
-    decisions.push(halves)
-  }
-
-  decisions
-}
-
-fn approvals(drafts: [Approval], found: [Stored]) -> List<Decision> {
-  claim if succeeds {
-    result.size == drafts.size
-      and every i, draft in drafts { decides(result[i], :approval, draft.id, found) }
-  }
-
-  var decisions = List<Decision>()
-  for at, draft in drafts {
-    decision = with_id(found, draft.id).approval(draft.revision) catch e {
-      fail blame_entry(e, "approve[{at}]")
-    }
-
-    decisions.push(decision)
-  }
-
-  decisions
-}
-
-fn recordings(edit tx: Tx, proposals: [Proposal]) -> List<Decision> {
-  claim if succeeds {
-    result.size == proposals.size
-      and every i, new in proposals { makes_bundle(result[i], new.effective_on, new.changes) }
-  }
-
-  var decisions = List<Decision>()
-  for at, new in proposals {
-    bundles.check_people(edit tx, new) catch e { fail blame_entry(e, "record[{at}]") }
-    decisions.push(new.recording())
-  }
-
-  decisions
+// Decides each entry of one of the replan's lists. A refusal says which entry it's about.
+fn each_entry<Entry, Decided>(
+  list: Str,
+  entries: [Entry],
+  decide: fn(Entry) -> Decided fails error.Error,
+) -> List<Decided> {
+  List.filled_by(entries.size, at => {
+    decide(entries[at]) catch e { fail blame_entry(e, "{list}[{at}]") }
+  })
 }
 
 fn with_id(found: [Stored], id: Int) -> read Stored {
@@ -218,14 +177,14 @@ fn Preview.period(self) -> (Day, Day)? {
   }
 }
 
-data Verdict is Json {
+data ReplanVerdict is Json {
   fits: Bool,
   conflict: Conflict? = none,
   headcount: Headcount? = none,
   differences: ChartComparison? = none,
 }
 
-fn check_replan(planner: Planner, edit tx: Tx, preview: Preview, replan: Replan) -> Verdict {
+fn check_replan(planner: Planner, edit tx: Tx, preview: Preview, replan: Replan) -> ReplanVerdict {
   // It judges what `carry_out` would, and only says that the replan fits if that succeeds.
   claim before schedule.outcome_of(_, _, judged) {
     any bundles.find_all(_, _, _) returned found { were_decided(judged, replan, found) }
@@ -257,13 +216,13 @@ fn check_replan(planner: Planner, edit tx: Tx, preview: Preview, replan: Replan)
     access.bundles(planner),
     decisions,
   ) catch Conflict(conflict) {
-    return Verdict { fits: false, conflict }
+    return ReplanVerdict { fits: false, conflict }
   }
 
-  (from, to) = period else return Verdict { fits: true }
+  (from, to) = period else return ReplanVerdict { fits: true }
   before = row_store.chart_on(edit tx, to)
   after = row_store.forecast(edit tx, outcome.since, outcome.turns, from, to)
-  Verdict {
+  ReplanVerdict {
     fits: true,
     headcount: Headcount {
       departments: headcount.report(after.departments, after.positions, from, to),

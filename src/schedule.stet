@@ -21,8 +21,8 @@ pub data Decision { action: Action, bundle: Scheduled }
 // The timeline that some decisions leave. Before `since`, it's as it was.
 pub type Outcome { pub readonly since: Day, pub readonly turns: List<Turn> }
 
-// Call this in the transaction that saves these decisions, before or after it does. If the bundles
-// that they leave approved make no sense together it fails with 409, and so nothing is committed.
+// Call this before saving these decisions, in the same transaction. It fails with 409 if the
+// bundles that they leave approved make no sense together.
 pub fn publish(edit tx: Tx, staff: Personnel, decisions: [Decision]) {
   // Everything is read under the lock, so that of two approvals at once, the second sees the first.
   claim before row_store.chart_on(_, _) { lock_timeline returned _ }
@@ -40,7 +40,10 @@ pub fn publish(edit tx: Tx, staff: Personnel, decisions: [Decision]) {
 
   lock_timeline(edit tx, staff)
   bundles = access.bundles_to_decide(staff).read_only()
-  outcome = outcome_of(edit tx, bundles, decisions) catch Conflict(found) { fail refusals.of_conflict(found) }
+  outcome = outcome_of(edit tx, bundles, decisions) catch Conflict(found) {
+    fail refusals.of_conflict(found)
+  }
+
   decided = decisions.map(decision => decision.bundle)
   row_store.rewrite(edit tx, staff, outcome.since, decided, outcome.turns)
 }
