@@ -25,10 +25,24 @@ spec fn have_the_days_of(found: [Department], rows: [DepartmentRow]) -> Bool {
 pub fn from_rows(rows: [DepartmentRow]) -> List<Department> {
   claim have_the_days_of(result, rows)
 
-  names_by_end = Map.of(rows, row => ((row.code, row.span.ends_on), row.details))
-  var pieces = rows.map(row => Run { span: row.span, value: row.code })
-  pieces.sort_by(piece => (piece.value[..], piece.span.starts_on))
-  spans.joined(pieces).map((Run { span, value: code }) => {
+  names_by_end = Map.of(rows, row => ((row.code[..], row.span.ends_on), row.details[..]))
+  var pieces = rows.map(row => Run { span: row.span, value: row.code[..] })
+  pieces.sort_by(piece => (piece.value, piece.span.starts_on))
+  runs = spans.joined(pieces)
+  prove every code: Code {
+    every day: Date {
+      spans.say(pieces, day, code[..])
+        == any row in rows { row.code == code and row.span.covers(day) }
+    }
+  }
+
+  prove every code: Code {
+    every day: Date {
+      spans.say(runs, day, code[..]) == spans.say(pieces, day, code[..])
+    }
+  }
+
+  runs.map((Run { span, value: code }) => {
     Department { code, span, name: names_by_end[(code, span.ends_on)] }
   })
 }
