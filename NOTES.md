@@ -70,11 +70,3 @@
 - An account's role is fixed, and its token works until it's revoked or replaced. So a manager who has
   left keeps their access until an admin revokes it.
 - Account 1's only token is `ADMIN_TOKEN`, so revoking or replacing it gets 409. Change the setting.
-
-### Limits
-- A write that isn't done in 30 s is stopped, and nothing is saved, even if it's a replan. Only revoking or
-  replacing a token gets longer, 5 minutes.
-- A long replay may delay other callers on the same core, for seconds if a record is dated years back
-  in a large company. So load history through a copy of the server that managers don't use.
-- A bundle has 1 to 20,000 changes, in at most 8 MiB. A code has up to 64 lower-case letters, digits,
-  hyphens and underscores, and a name or a title up to 200 characters. Years run from 2 to 9999.
