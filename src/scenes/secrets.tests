@@ -4,7 +4,7 @@ import server/scenarios
 import server/two_worlds
 import ../main { fake_keys, with_server }
 import ../samples { bo, cy, di, ed, fill, move, rename, report, retitle, vacate }
-import ./clients { account, approve, draft, found_company, record }
+import ./clients { account, approve, draft, edit_of, found_company, record }
 
 with scenarios
 with Keys, KeyChecks = fake_keys()
@@ -12,7 +12,7 @@ with Keys, KeyChecks = fake_keys()
 // `two_worlds` plays this with the secret and without it. It compares the manager's replies here,
 // and then to every route, including any that's added later.
 test "a manager can't tell that there's a draft, or what's approved for other teams" {
-  set_time_limit(10m)
+  set_time_limit(20m)
   two_worlds.run(with_server, worlds => {
     hana = found_company()
     manager = account("bo", :manager, bo)
@@ -35,7 +35,9 @@ test "a manager can't tell that there's a draft, or what's approved for other te
       ])
     })
 
-    _ = approve(manager, 3)  // That's the draft's id.
+    // The draft's id is 3.
+    _ = approve(manager, 3)
+    _ = manager.put("/bundles/3", edit_of(1, "2027-03-02", [retitle("dev", "Aide")]))
 
     // Both are for tomorrow, the first day that's hidden.
     for whose in ["", "&person={di}"] {
